@@ -1,0 +1,123 @@
+// The Gregorian and Julian calendars, on one count of days.
+//
+// Day 1 is 1 January of the year 1 in the Gregorian calendar. Both calendars run back for ever,
+// and the year before 1 is 0, which is written 1 BCE.
+
+pub type Calendar = gregorian | julian
+pub type Month = Int where 1 <= it <= 12
+pub type DayOfMonth = Int where 1 <= it <= 31
+
+// This may name a day that a calendar lacks, such as 30 February. `Calendar.has` says so.
+pub data Date { year: Int, month: Month, day: DayOfMonth }
+
+pub const month_names: [Str; 12] = [
+  "JANUARY", "FEBRUARY", "MARCH", "APRIL", "MAY", "JUNE",
+  "JULY", "AUGUST", "SEPTEMBER", "OCTOBER", "NOVEMBER", "DECEMBER",
+]
+
+fn Calendar.is_leap_year(self, year: Int) -> Bool {
+  year.floor_mod(4) == 0
+    and (self is :julian or year.floor_mod(100) != 0 or year.floor_mod(400) == 0)
+}
+
+pub fn Calendar.days_in_month(self, year: Int, month: Month) -> DayOfMonth {
+  match month {
+    2 => if @is_leap_year(year) { 29 } else { 28 }
+    4 | 6 | 9 | 11 => 30
+    else => 31
+  }
+}
+
+pub fn Calendar.has(self, date: Date) -> Bool { date.day <= @days_in_month(date.year, date.month) }
+
+fn Calendar.days_before_year(self, year: Int) -> Int {
+  past = year - 1
+  match self {
+    :gregorian => 365 * past + past.floor_div(4) - past.floor_div(100) + past.floor_div(400)
+    :julian => 365 * past + past.floor_div(4) - 2
+  }
+}
+
+fn Calendar.days_before_month(self, year: Int, month: Month) -> Int {
+  leap_day = if month > 2 and @is_leap_year(year) { 1 } else { 0 }
+  [0, 31, 59, 90, 120, 151, 181, 212, 243, 273, 304, 334][month - 1] + leap_day
+}
+
+pub fn Calendar.day_number(self, date: Date) -> Int {
+  @days_before_year(date.year) + @days_before_month(date.year, date.month) + date.day
+}
+
+// In either calendar, each day's number is one more than that of the day before.
+pub proof fn days_are_consecutive(calendar: Calendar, date: Date, next: Date) {
+  require calendar.has(date)
+  require if date.day < calendar.days_in_month(date.year, date.month) {
+    next.year == date.year and next.month == date.month and next.day == date.day + 1
+  } else if date.month < 12 {
+    next.year == date.year and next.month == date.month + 1 and next.day == 1
+  } else {
+    next.year == date.year + 1 and next.month == 1 and next.day == 1
+  }
+
+  claim calendar.day_number(next) == calendar.day_number(date) + 1
+}
+
+pub fn gregorian_date(day: Int) -> Date {
+  claim Calendar.gregorian.has(result) and Calendar.gregorian.day_number(result) == day
+
+  calendar = Calendar.gregorian
+  var year = (day * 400).floor_div(146_097) + 2  // There are 146,097 days in 400 years.
+  while calendar.days_before_year(year) >= day { year -= 1 }
+  day_of_year = day - calendar.days_before_year(year)
+  var month: Month = 12
+  while calendar.days_before_month(year, month) >= day_of_year { month -= 1 }
+  Date { year, month, day: day_of_year - calendar.days_before_month(year, month) }
+}
+
+// Writes a day as a Gregorian date, in GEDCOM's form.
+pub fn day_text(day: Int) -> Text {
+  date = gregorian_date(day)
+  year = if date.year > 0 { date.year.zero_pad(3) } else { "{1 - date.year} BCE" }
+  "{date.day} {month_names[date.month - 1][..3]} {year}"
+}
+
+// An age in whole years. GEDCOM's years have at most four digits.
+pub type Years = Int where 0 <= it <= 9999
+
+// A birthday comes early for someone whose country left the Julian calendar, and late for someone
+// who moved to a country that kept it. Until 2100, the two differ by at most this many days.
+const calendar_shift = 13
+
+// No one reaches this age in fewer days.
+pub fn fewest_days_at_age(age: Years) -> Int {
+  max(365 * age + age / 4 - age / 100 + age / 400 - calendar_shift - 2, 0)
+}
+
+// No one who has lived more days is still this age.
+pub fn most_days_at_age(age: Years) -> Int { 365 * (age + 1) + age / 4 + 1 + calendar_shift }
+
+// The age that someone would give, by comparing the two dates as they're written.
+spec fn age_on(born: Date, today: Date) -> Int {
+  is_before_birthday =
+    today.month < born.month or (today.month == born.month and today.day < born.day)
+  today.year - born.year - if is_before_birthday { 1 } else { 0 }
+}
+
+// An age limit never rules out someone who meets it, even if the calendar changed in their life.
+pub proof fn ages_allow_for_a_change_of_calendar(
+  first: Calendar,
+  born: Date,
+  second: Calendar,
+  today: Date,
+  limit: Years,
+) {
+  require first.has(born) and second.has(today)
+  require 1 <= born.year < 2100 and 1 <= today.year < 2100
+
+  claim if age_on(born, today) >= limit > 0 {
+    second.day_number(today) - first.day_number(born) >= fewest_days_at_age(limit)
+  }
+
+  claim if age_on(born, today) <= limit {
+    second.day_number(today) - first.day_number(born) <= most_days_at_age(limit)
+  }
+}
