@@ -1,0 +1,127 @@
+// One date as a record gives it, such as "@#DJULIAN@ FEB 1699/00", and the days that it may mean.
+import ./calendar { Calendar, Date, DayOfMonth, Month, month_names }
+import ./span { Span }
+
+pub table Unreadable | message: Str {
+  not_a_date         | "it isn't in a form that GEDCOM gives for dates"
+  other_calendar     | "only the Gregorian and Julian calendars are supported"
+  short_year         | "a year needs three or four digits"
+  bad_dual_year      | "the two parts of a dual year have to be consecutive years"
+  no_such_day        | "its calendar has no such day"
+}
+
+pub type WrittenDate {
+  calendar: Calendar?,  // This is none if the date has no calendar mark.
+  year: Int,            // Of a dual year, this is the first.
+  is_dual: Bool,
+  month: Month?,
+  day: DayOfMonth?,
+}
+
+// The last year that began on 25 March anywhere. Britain's 1752 began on 1 January.
+const last_march_year = 1751
+
+table marked_calendar(word: Str) -> Calendar? {
+  "@#DGREGORIAN@" or "GREGORIAN" => :gregorian
+  "@#DJULIAN@" or "JULIAN"       => :julian
+  else                           => none
+}
+
+fn parse_month(word: Str) -> Month? {
+  Month.of(1 + try month_names.find_where(name => word == name or word == name[..3]))
+}
+
+fn parse_number(digits: Str) -> Int {
+  if digits.size > 4 { fail Unreadable.not_a_date }
+  Int(digits.parse_digits(10) else fail Unreadable.not_a_date)
+}
+
+// Returns the year, and whether it's dual.
+fn parse_year(word: Str, is_bce: Bool) -> (Int, Bool) {
+  (digits, second) = word.cut('/')
+  year = parse_number(digits)
+  if year == 0 or (is_bce and second is not none) { fail Unreadable.not_a_date }
+  if is_bce { return (1 - year, false) }
+
+  // "12 MAR 85" has probably lost its century, and "MAR 12" its year.
+  if digits.size < 3 { fail Unreadable.short_year }
+  ending = second else return (year, false)
+  if ending.is_empty() or not "{year + 1}".ends_with(ending) { fail Unreadable.bad_dual_year }
+  (year, true)
+}
+
+// Reads `[calendar] [[day] month] year [BCE]`, from words in upper case.
+pub fn WrittenDate.parse(words: [Str]) -> WrittenDate {
+  first = words.first() else fail Unreadable.not_a_date
+  calendar = marked_calendar(first)
+  if calendar is none and (first.starts_with("@#D") or first is "HEBREW" | "FRENCH_R") {
+    fail Unreadable.other_calendar
+  }
+
+  var rest = if calendar is none { words } else { words[1..] }
+  is_bce = rest.last() is some("BCE" | "B.C." | "BC")
+  if is_bce { rest = rest[..rest.size - 1] }
+  if not (1 <= rest.size <= 3) { fail Unreadable.not_a_date }
+
+  var month: Month? = none, day: DayOfMonth? = none
+  if rest.size >= 2 {
+    month = some(parse_month(rest[rest.size - 2]) else fail Unreadable.not_a_date)
+  }
+
+  (year, is_dual) = parse_year(rest[rest.size - 1], is_bce)
+  if rest.size == 3 {
+    day = some(DayOfMonth.of(parse_number(rest[0])) else fail Unreadable.no_such_day)
+  }
+
+  WrittenDate { calendar, year, is_dual, month, day }
+}
+
+// GEDCOM counts dual years as Gregorian, but the people who wrote them mostly kept the Julian
+// calendar. So unless it's marked Julian, such a date may be in either.
+fn WrittenDate.calendars(self) -> List<Calendar> {
+  if @calendar == :julian { return [:julian] }
+  if @is_dual { [:gregorian, :julian] } else { [:gregorian] }
+}
+
+// Whether this falls between 1 January and a new year's day of 25 March.
+fn WrittenDate.is_before_march_new_year(self) -> Bool {
+  month = @month else return false
+  @year <= last_march_year and (month, @day else 1) < (3, 25)
+}
+
+// The years that this may be in, if years begin in January. A dual year that the March new year
+// doesn't explain, as in "JUN 1699/00" or "FEB 1850/51", may be either of its two.
+fn WrittenDate.years(self) -> List<Int> {
+  if not @is_dual { return [@year] }
+  if @is_before_march_new_year() { [@year + 1] } else { [@year, @year + 1] }
+}
+
+// Returns the number of a day in a month, or of the month's last day if it's too short.
+fn day_in_month(calendar: Calendar, year: Int, month: Month, day: DayOfMonth) -> Int {
+  calendar.day_number(Date { year, month, day: min(day, calendar.days_in_month(year, month)) })
+}
+
+// Returns none if the day doesn't exist in that calendar and year.
+fn WrittenDate.span_in(self, calendar: Calendar, year: Int) -> Span? {
+  if @month is some(month) and @day is some(day) and not calendar.has(Date { year, month, day }) {
+    return none
+  }
+
+  Span {
+    earliest: day_in_month(calendar, year, @month else 1, @day else 1),
+    latest: day_in_month(calendar, year, @month else 12, @day else 31),
+  }
+}
+
+// Returns the span that covers every way to read this date.
+pub fn WrittenDate.span(self) -> Span {
+  var covered: Span? = none
+  for calendar in @calendars() {
+    for year in @years() {
+      span = @span_in(calendar, year) else continue
+      covered = span.cover(covered else span)
+    }
+  }
+
+  covered else fail Unreadable.no_such_day
+}
