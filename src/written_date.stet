@@ -1,5 +1,6 @@
 // One date as a record gives it, such as "@#DJULIAN@ FEB 1699/00", and the days that it may mean.
 import ./calendar { Calendar, Date, DayOfMonth, Month, month_names }
+import ./slack { Slack }
 import ./span { Span }
 
 pub table Unreadable | message: Str {
@@ -7,6 +8,8 @@ pub table Unreadable | message: Str {
   other_calendar     | "only the Gregorian and Julian calendars are supported"
   short_year         | "a year needs three or four digits"
   bad_dual_year      | "the two parts of a dual year have to be consecutive years"
+  backward           | "it ends before it begins"
+  only_words         | "it's a phrase, and not a date"
   no_such_day        | "its calendar has no such day"
 }
 
@@ -18,7 +21,7 @@ pub type WrittenDate {
   day: DayOfMonth?,
 }
 
-// The last year that began on 25 March anywhere. Britain's 1752 began on 1 January.
+// The last year that began on 25 March in Britain and its colonies.
 const last_march_year = 1751
 
 table marked_calendar(word: Str) -> Calendar? {
@@ -96,29 +99,33 @@ fn WrittenDate.years(self) -> List<Int> {
   if @is_before_march_new_year() { [@year + 1] } else { [@year, @year + 1] }
 }
 
-// Returns the number of a day in a month, or of the month's last day if it's too short.
-fn day_in_month(calendar: Calendar, year: Int, month: Month, day: DayOfMonth) -> Int {
-  calendar.day_number(Date { year, month, day: min(day, calendar.days_in_month(year, month)) })
+// Returns the number of a day in the month that's `shift` months away, or of that month's last day
+// if it's too short.
+fn shifted_day(calendar: Calendar, date: Date, shift: Int) -> Int {
+  months = 12 * date.year + date.month - 1 + shift
+  year = months.floor_div(12)
+  month = months.floor_mod(12) + 1
+  calendar.day_number(Date { year, month, day: min(date.day, calendar.days_in_month(year, month)) })
 }
 
 // Returns none if the day doesn't exist in that calendar and year.
-fn WrittenDate.span_in(self, calendar: Calendar, year: Int) -> Span? {
-  if @month is some(month) and @day is some(day) and not calendar.has(Date { year, month, day }) {
-    return none
-  }
+fn WrittenDate.span_in(self, calendar: Calendar, year: Int, slack: Slack) -> Span? {
+  first = Date { year, month: @month else 1, day: @day else 1 }
+  last = Date { year, month: @month else 12, day: @day else 31 }
+  if not calendar.has(first) { return none }
 
   Span {
-    earliest: day_in_month(calendar, year, @month else 1, @day else 1),
-    latest: day_in_month(calendar, year, @month else 12, @day else 31),
+    earliest: shifted_day(calendar, first, -slack.months()) - slack.days(),
+    latest: shifted_day(calendar, last, slack.months()) + slack.days(),
   }
 }
 
-// Returns the span that covers every way to read this date.
-pub fn WrittenDate.span(self) -> Span {
+// Returns the span that covers every way to read this date, with the slack on either side.
+pub fn WrittenDate.span(self, slack: Slack) -> Span {
   var covered: Span? = none
   for calendar in @calendars() {
     for year in @years() {
-      span = @span_in(calendar, year) else continue
+      span = @span_in(calendar, year, slack) else continue
       covered = span.cover(covered else span)
     }
   }

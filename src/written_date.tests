@@ -1,4 +1,6 @@
-fn days(text: Str) -> Text { WrittenDate.parse(text.words().list()).span().text() }
+import ./slack { no_slack }
+
+fn days(text: Str) -> Text { WrittenDate.parse(text.words().list()).span(no_slack).text() }
 
 test "a day, a month and a year are each a span" {
   expect days("3 MAR 1850") == "3 MAR 1850"
