@@ -1,0 +1,102 @@
+// Builds a tree from a GEDCOM file.
+import ./date_value { DateStyle }
+import ./gedcom { Node }
+import ./span { Span }
+import ./tree { DateLine, Event, Kind, Owner, Person, Tree }
+
+// Warns of dates anywhere in the record, including those that no rule uses.
+fn warn_of_unreadable_dates(edit tree: Tree, record: Node, style: DateStyle) {
+  for date in record.descendants_tagged("DATE") {
+    text = date.value()
+    _ = style.read(text) catch reason {
+      tree.warn(date.number(), "the date \"{text}\" can't be read: {reason.message}")
+    }
+  }
+}
+
+fn read_dates(event: Node, style: DateStyle) -> List<DateLine> {
+  event.tagged("DATE").map(date => {
+    text = date.value()
+    span: Span? = some(style.read(text)) catch _ { none }  // It has had its warning.
+    DateLine { line: date.number(), text, span }
+  })
+}
+
+fn event_kind(node: Node) -> Kind? {
+  kind = try Kind.all.first_where(kind => kind.tag == node.tag())
+
+  // Some programs write "1 MARR N" to say that there was no marriage.
+  if node.value() == "N" { none } else { kind }
+}
+
+fn add_event(edit tree: Tree, take event: Event) -> Size {
+  tree.events.push(event)
+  tree.events.size - 1
+}
+
+fn warn_of_rival_dates(edit tree: Tree, event: Size) {
+  dates = tree.events[event].dates
+  if dates.size < 2 or dates.all(date => date.span == dates[0].span) { return }
+  message = "this {tree.events[event].kind.noun} has {dates.size} dates, so any day from the "
+    + "earliest to the latest is allowed"
+  tree.warn(dates[0].line, message)
+}
+
+fn record_label(record: Node) -> Text { record.id() else "line {record.number()}" }
+
+fn person_label(record: Node) -> Text {
+  name = record.tagged("NAME").first()?.value() else ""
+  words = name.replace("/", " ").words().list().join(" ")
+  if words.is_empty() { record_label(record) } else { "{words} ({record_label(record)})" }
+}
+
+fn add_person(edit tree: Tree, record: Node, style: DateStyle) {
+  owner = Owner.person(tree.people.size)
+  birth = add_event(edit tree, Event { kind: :birth, owner, line: record.number(), dates: [] })
+  death = add_event(edit tree, Event { kind: :death, owner, line: record.number(), dates: [] })
+  var events: List<Size> = [birth, death]
+  for node in record.children() {
+    kind = event_kind(node) else continue
+    dates = read_dates(node, style)
+    match kind.timing {
+      :birth => tree.events[birth].dates.append(dates)
+      :death => tree.events[death].dates.append(dates)
+      :in_life | :after_death => {
+        events.push(add_event(edit tree, Event { kind, owner, line: node.number(), dates }))
+      }
+      :marriage | :divorce => {}  // These belong in a family's record.
+    }
+  }
+
+  events.sort_by(event => Int(tree.events[event].kind))
+  tree.people.push(Person { label: person_label(record), birth, death, events })
+}
+
+pub fn read(bytes: [u8], style: DateStyle) -> Tree {
+  var tree = Tree {}, last_line: Size = 0, has_trailer = false
+  gedcom.each_record(gedcom.decode(bytes), record => {
+    match record {
+      :damaged(first_line, bad_line) => tree.warn(
+        bad_line,
+        "this line isn't valid GEDCOM, so the record that begins at line {first_line} is left out",
+      )
+      :whole(node) => {
+        warn_of_unreadable_dates(edit tree, node, style)
+        if node.tag() == "INDI" { add_person(edit tree, node, style) }
+      }
+    }
+
+    (last_line, has_trailer) = match record {
+      :damaged(first_line, _) => (first_line, false)
+      :whole(node) => (node.number(), node.tag() == "TRLR")
+    }
+  })
+
+  if not has_trailer {
+    tree.warn(last_line, "no TRLR follows this record, so the file may have been cut short")
+  }
+
+  for event in 0..tree.events.size { warn_of_rival_dates(edit tree, event) }
+  tree.warnings.sort_by(warning => warning.line)
+  tree
+}

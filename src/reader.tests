@@ -1,0 +1,56 @@
+import ./samples { tree_of, warnings_of }
+import ./slack { no_slack }
+
+fn life(tree: Tree) -> List<Text> {
+  tree.people[0].events.map(at => "{tree.events[at].kind.noun} {tree.events[at].span().text()}")
+}
+
+test "a person has a name, a birth, a death and any other events" {
+  tree = tree_of([
+    "0 @I1@ INDI|1 NAME Ann /Lee/|1 BURI|2 DATE 5 MAY 1900|1 CHR|2 DATE 1 JAN 1850|1 OCCU smith",
+    "0 @I2@ INDI",
+    "0 INDI",
+  ])
+
+  expect tree.people.map(person => person.label) == ["Ann Lee (@I1@)", "@I2@", "line 9"]
+  expect life(tree)
+    == ["birth any time", "christening 1 JAN 1850", "death any time", "burial 5 MAY 1900"]
+  expect warnings_of(tree) == []
+}
+
+test "the date of a source isn't the date of its event" {
+  tree = tree_of(["0 @I1@ INDI|1 BIRT|2 SOUR @S1@|3 DATA|4 DATE 1990"])
+  expect life(tree) == ["birth any time", "death any time"]
+}
+
+test "an unreadable date is reported wherever it is, and limits nothing" {
+  tree = tree_of(["0 @I1@ INDI|1 BIRT|2 DATE 31 FEB 1850|1 OCCU|2 DATE spring"])
+  expect life(tree) == ["birth any time", "death any time"]
+  expect warnings_of(tree) == [
+    `3: the date "31 FEB 1850" can't be read: its calendar has no such day`,
+    `5: the date "spring" can't be read: it isn't in a form that GEDCOM gives for dates`,
+  ]
+}
+
+test "rival birth dates are all allowed" {
+  tree = tree_of(["0 @I1@ INDI|1 BIRT|2 DATE 1852|1 BIRT|2 PLAC York|1 BIRT|2 DATE 1850"])
+  expect life(tree)[0] == "birth 1 JAN 1850 to 31 DEC 1852"
+  expect warnings_of(tree)
+    == ["3: this birth has 2 dates, so any day from the earliest to the latest is allowed"]
+}
+
+test "a rival date that can't be read could be any day" {
+  expect life(tree_of(["0 @I1@ INDI|1 BIRT|2 DATE 1852|1 BIRT|2 DATE 18?2"]))[0] == "birth any time"
+}
+
+test "a damaged record is left out, and reported" {
+  tree = tree_of(["0 @I1@ INDI|1 BIRT|1BURI|2 DATE 1900", "0 @I2@ INDI"])
+  expect tree.people.map(person => person.label) == ["@I2@"]
+  expect warnings_of(tree)
+    == ["3: this line isn't valid GEDCOM, so the record that begins at line 1 is left out"]
+}
+
+test "a file that's cut short is reported" {
+  expect warnings_of(read("0 HEAD\n0 @I1@ INDI\n1 BIRT", DateStyle { about: no_slack }))
+    == ["2: no TRLR follows this record, so the file may have been cut short"]
+}

@@ -1,0 +1,59 @@
+// What a GEDCOM file says about people, families and events. They're named by their positions.
+import ./span { Span }
+
+pub type Timing = birth | death | in_life | after_death | marriage | divorce
+
+pub table Kind   | tag: Str | noun: Str        | timing: Timing {
+  birth          | "BIRT"   | "birth"          | :birth
+  christening    | "CHR"    | "christening"    | :in_life
+  baptism        | "BAPM"   | "baptism"        | :in_life
+  confirmation   | "CONF"   | "confirmation"   | :in_life
+  census         | "CENS"   | "census entry"   | :in_life
+  emigration     | "EMIG"   | "emigration"     | :in_life
+  immigration    | "IMMI"   | "immigration"    | :in_life
+  naturalization | "NATU"   | "naturalization" | :in_life
+  retirement     | "RETI"   | "retirement"     | :in_life
+  death          | "DEAT"   | "death"          | :death
+  burial         | "BURI"   | "burial"         | :after_death
+  cremation      | "CREM"   | "cremation"      | :after_death
+  probate        | "PROB"   | "probate"        | :after_death
+  marriage       | "MARR"   | "marriage"       | :marriage
+  divorce        | "DIV"    | "divorce"        | :divorce
+}
+
+// A DATE line. Its span is none if it can't be read.
+pub data DateLine { line: Size, text: Text, span: Span? }
+
+pub type Owner = person(Size) | family(Size)
+
+// Everyone has one birth and one death, even if the file doesn't mention them. Then `line` is that
+// of the person's record.
+pub data Event { kind: Kind, owner: Owner, line: Size, dates: List<DateLine> }
+
+// Several dates for one event are rival opinions, and any of them may be the right one. That
+// includes one that can't be read, which could be any day at all.
+pub fn Event.span(self) -> Span {
+  claim every date in @dates {
+    every day: Int {
+      if (date.span else Span {}).has(day) { result.has(day) }
+    }
+  }
+
+  claim if @dates.is_empty() { result == Span {} }
+
+  var covered = @dates.first()?.span else Span {}
+  for date in @dates { covered = covered.cover(date.span else Span {}) }
+  covered
+}
+
+// `events` has the birth and the death too.
+pub data Person { label: Text, birth: Size, death: Size, events: List<Size> }
+
+// Something in the file that couldn't be used as it stands.
+pub data Warning { line: Size, message: Text }
+
+pub data Tree { people: List<Person> = [], events: List<Event> = [], warnings: List<Warning> = [] }
+
+pub fn Tree.warn(edit self, line: Size, take message: Text) {
+  @warnings.push(Warning { line, message })
+}
