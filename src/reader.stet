@@ -1,8 +1,9 @@
 // Builds a tree from a GEDCOM file.
 import ./date_value { DateStyle }
 import ./gedcom { Node }
+import ./links { Links }
 import ./span { Span }
-import ./tree { DateLine, Event, Kind, Owner, Person, Tree }
+import ./tree { DateLine, Event, Family, Kind, Owner, Person, Tree }
 
 // Warns of dates anywhere in the record, including those that no rule uses.
 fn warn_of_unreadable_dates(edit tree: Tree, record: Node, style: DateStyle) {
@@ -72,18 +73,39 @@ fn add_person(edit tree: Tree, record: Node, style: DateStyle) {
   tree.people.push(Person { label: person_label(record), birth, death, events })
 }
 
+fn add_family(edit tree: Tree, record: Node, style: DateStyle) {
+  owner = Owner.family(tree.families.size)
+  var events = List<Size>()
+  for node in record.children() {
+    kind = event_kind(node) else continue
+    if kind.timing is not (:marriage | :divorce) { continue }
+    dates = read_dates(node, style)
+    events.push(add_event(edit tree, Event { kind, owner, line: node.number(), dates }))
+  }
+
+  tree.families.push(Family { label: record_label(record), events })
+}
+
+fn add_record(edit tree: Tree, edit links: Links, record: Node, style: DateStyle) {
+  warn_of_unreadable_dates(edit tree, record, style)
+  if record.tag() == "INDI" {
+    links.add_person(record)
+    add_person(edit tree, record, style)
+  } else if record.tag() == "FAM" {
+    links.add_family(record, tree.families.size)
+    add_family(edit tree, record, style)
+  }
+}
+
 pub fn read(bytes: [u8], style: DateStyle) -> Tree {
-  var tree = Tree {}, last_line: Size = 0, has_trailer = false
+  var tree = Tree {}, links = Links.new(), last_line: Size = 0, has_trailer = false
   gedcom.each_record(gedcom.decode(bytes), record => {
     match record {
       :damaged(first_line, bad_line) => tree.warn(
         bad_line,
         "this line isn't valid GEDCOM, so the record that begins at line {first_line} is left out",
       )
-      :whole(node) => {
-        warn_of_unreadable_dates(edit tree, node, style)
-        if node.tag() == "INDI" { add_person(edit tree, node, style) }
-      }
+      :whole(node) => add_record(edit tree, edit links, node, style)
     }
 
     (last_line, has_trailer) = match record {
@@ -96,6 +118,7 @@ pub fn read(bytes: [u8], style: DateStyle) -> Tree {
     tree.warn(last_line, "no TRLR follows this record, so the file may have been cut short")
   }
 
+  links.resolve(edit tree)
   for event in 0..tree.events.size { warn_of_rival_dates(edit tree, event) }
   tree.warnings.sort_by(warning => warning.line)
   tree

@@ -49,11 +49,43 @@ pub fn Event.span(self) -> Span {
 // `events` has the birth and the death too.
 pub data Person { label: Text, birth: Size, death: Size, events: List<Size> }
 
+// What a partner is to the family's children, if it has any.
+pub type Role = father | mother
+
+// `line` is that of the link to the family.
+pub data Partner { person: Size, role: Role, line: Size }
+pub data Child { person: Size, line: Size }
+
+// `children` has only those who were born to these partners.
+pub data Family {
+  label: Text,
+  events: List<Size>,
+  partners: List<Partner> = [],
+  children: List<Child> = [],
+}
+
 // Something in the file that couldn't be used as it stands.
 pub data Warning { line: Size, message: Text }
 
-pub data Tree { people: List<Person> = [], events: List<Event> = [], warnings: List<Warning> = [] }
+pub data Tree {
+  people: List<Person> = [],
+  families: List<Family> = [],
+  events: List<Event> = [],
+  warnings: List<Warning> = [],
+}
 
 pub fn Tree.warn(edit self, line: Size, take message: Text) {
   @warnings.push(Warning { line, message })
+}
+
+// Names a person, or a family by its partners.
+pub fn Tree.name(self, owner: Owner) -> Text {
+  match owner {
+    :person(person) => @people[person].label
+    :family(family) => {
+      names = @families[family].partners.map(partner => @people[partner.person].label)
+      label = "family {@families[family].label}"
+      if names.is_empty() { label } else { "{names.join(" and ")}, {label}" }
+    }
+  }
 }

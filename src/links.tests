@@ -1,0 +1,65 @@
+import ./samples { tree_of, warnings_of }
+
+fn members(tree: Tree) -> List<Text> {
+  tree.families.map(family => {
+    partners = family.partners.map(link => "{link.role.name} {tree.people[link.person].label}")
+    children = family.children.map(link => "child {tree.people[link.person].label}")
+    (partners + children).join(", ")
+  })
+}
+
+test "pointers work in either direction, and a child needs only one" {
+  tree = tree_of([
+    "0 @F@ FAM|1 HUSB @H@|1 WIFE @W@|1 CHIL @A@|1 CHIL @B@|1 CHIL @VOID@|1 MARR Y",
+    "0 @H@ INDI|1 FAMS @F@|0 @W@ INDI|0 @A@ INDI|1 FAMC @F@|0 @B@ INDI|0 @C@ INDI|1 FAMC @F@",
+  ])
+
+  expect members(tree) == ["father @H@, mother @W@, child @A@, child @B@, child @C@"]
+  expect tree.name(:family(0)) == "@H@ and @W@, family @F@"
+  expect tree.families[0].events.size == 1
+  expect warnings_of(tree) == []
+}
+
+test "a family that says there was no marriage has none" {
+  expect tree_of(["0 @F@ FAM|1 MARR N"]).families[0].events == []
+}
+
+test "a partner's sex counts for more than HUSB or WIFE" {
+  expect members(tree_of(["0 @F@ FAM|1 WIFE @A@|0 @A@ INDI|1 SEX M"])) == ["father @A@"]
+}
+
+test "adopted, foster and disproved children weren't born to the family" {
+  (in_family, in_person) = each(
+    ("", "|1 FAMC @F@|2 PEDI adopted"),
+    ("", "|1 FAMC @F@|2 PEDI FOSTER"),
+    ("", "|1 FAMC @F@|2 PEDI birth|2 STAT disproven"),
+    ("", "|1 FAMC @F@|1 ADOP|2 FAMC @F@"),
+    ("|2 _FREL Natural|2 _MREL Step", "|1 FAMC @F@"),
+  )
+
+  tree = tree_of(["0 @F@ FAM|1 CHIL @A@{in_family}", "0 @A@ INDI{in_person}"])
+  expect members(tree) == [""] and warnings_of(tree) == []
+}
+
+test "of two families, only the one that's known to be by birth is used" {
+  families = "0 @F@ FAM|1 CHIL @A@|0 @G@ FAM|1 CHIL @A@|0 @A@ INDI"
+  which = each("1 FAMC @G@|2 PEDI birth", "1 BIRT|2 FAMC @G@", "1 FAMC @F@|2 PEDI adopted")
+  expect members(tree_of([families, which])) == ["", "child @A@"]
+}
+
+test "parents aren't guessed" {
+  tree = tree_of(["0 @F@ FAM|1 CHIL @A@|0 @A@ INDI", each("1 ADOP Y", "0 @G@ FAM|1 CHIL @A@")])
+  expect members(tree).all(family => family == "")
+  expect warnings_of(tree)
+    == ["2: it isn't clear which family @A@ was born into, so no parents are used"]
+}
+
+test "broken links are reported" {
+  tree = tree_of(["0 @F@ FAM|1 HUSB @X@|1 WIFE @A@|0 @A@ INDI|0 @A@ INDI|0 @B@ INDI|1 FAMS @F@"])
+  expect members(tree) == [""]
+  expect warnings_of(tree) == [
+    `2: "@X@" points to no record of the right kind, so this link isn't used`,
+    `3: "@A@" points to more than one record, so this link isn't used`,
+    `7: @F@ doesn't have this person as HUSB or WIFE, so this link isn't used`,
+  ]
+}
