@@ -46,3 +46,19 @@ pub spec fn Network.are_all_needed(self, facts: [Fact]) -> Bool {
     any timeline: Timeline { @hold_without(facts, dropped, timeline) }
   }
 }
+
+pub spec fn are_within(spans: [Span], days: [Int]) -> Bool {
+  days.size == spans.size and every event in 0..spans.size { is_within(spans[event], days[event]) }
+}
+
+// The timeline makes every fact true.
+pub spec fn Network.allows(self, timeline: Timeline) -> Bool {
+  are_within(@dates, timeline.days) and every gap in @gaps { is_met(gap, timeline.days) }
+}
+
+// These spans leave out no day on which an event could have happened.
+pub spec fn Network.is_covered_by(self, spans: [Span]) -> Bool {
+  every timeline: Timeline {
+    if @allows(timeline) { are_within(spans, timeline.days) }
+  }
+}
