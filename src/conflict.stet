@@ -25,7 +25,6 @@ fn step_of(network: Network, fact: Fact, is_first: Bool) -> Step? {
     }
     :gap(at) => {
       gap = try network.gaps.get(at)
-      if gap.from >= network.dates.size or gap.to >= network.dates.size { return none }
       Step { from: gap.from, to: gap.to, days: gap.days }
     }
   }

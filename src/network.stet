@@ -7,6 +7,7 @@ pub data Gap { from: Size, to: Size, days: Int }
 
 // Each event has a date, though it may be open at both ends.
 pub data Network { dates: List<Span>, gaps: List<Gap> }
+  where every gap in gaps { gap.from < dates.size and gap.to < dates.size }
 
 // The date of an event, or a gap, by its position in the network.
 pub type Fact = date(Size) | gap(Size)
@@ -22,6 +23,13 @@ pub spec fn is_met(gap: Gap, days: [Int]) -> Bool {
   gap.from < days.size and gap.to < days.size and days[gap.to] - days[gap.from] >= gap.days
 }
 
+pub spec fn Network.has(self, fact: Fact) -> Bool {
+  match fact {
+    :date(event) => event < @dates.size
+    :gap(at) => at < @gaps.size
+  }
+}
+
 pub spec fn Network.holds(self, fact: Fact, timeline: Timeline) -> Bool {
   timeline.days.size == @dates.size and match fact {
     :date(event) => event < @dates.size and is_within(@dates[event], timeline.days[event])
@@ -29,9 +37,9 @@ pub spec fn Network.holds(self, fact: Fact, timeline: Timeline) -> Bool {
   }
 }
 
-// No timeline makes all of these facts true.
+// These are facts of the network, and no timeline makes all of them true.
 pub spec fn Network.really_conflict(self, facts: [Fact]) -> Bool {
-  every timeline: Timeline {
+  (every fact in facts { @has(fact) }) and every timeline: Timeline {
     not every fact in facts { @holds(fact, timeline) }
   }
 }
@@ -54,6 +62,13 @@ pub spec fn are_within(spans: [Span], days: [Int]) -> Bool {
 // The timeline makes every fact true.
 pub spec fn Network.allows(self, timeline: Timeline) -> Bool {
   are_within(@dates, timeline.days) and every gap in @gaps { is_met(gap, timeline.days) }
+}
+
+// The timeline makes every fact true, apart from these.
+pub spec fn Network.allows_except(self, excused: Set<Fact>, timeline: Timeline) -> Bool {
+  timeline.days.size == @dates.size and every fact: Fact {
+    if @has(fact) and not excused.has(fact) { @holds(fact, timeline) }
+  }
 }
 
 // These spans leave out no day on which an event could have happened.
