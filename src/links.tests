@@ -15,7 +15,7 @@ test "pointers work in either direction, and a child needs only one" {
   ])
 
   expect members(tree) == ["father @H@, mother @W@, child @A@, child @B@, child @C@"]
-  expect tree.name(:family(0)) == "@H@ and @W@, family @F@"
+  expect tree.name(:family(0)) == "@H@ and @W@ in @F@"
   expect tree.families[0].events.size == 1
   expect warnings_of(tree) == []
 }

@@ -84,8 +84,8 @@ pub fn Tree.name(self, owner: Owner) -> Text {
     :person(person) => @people[person].label
     :family(family) => {
       names = @families[family].partners.map(partner => @people[partner.person].label)
-      label = "family {@families[family].label}"
-      if names.is_empty() { label } else { "{names.join(" and ")}, {label}" }
+      label = @families[family].label
+      if names.is_empty() { "family {label}" } else { "{names.join(" and ")} in {label}" }
     }
   }
 }

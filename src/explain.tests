@@ -1,0 +1,46 @@
+import ./chronology { apply_rules }
+import ./samples { tree_of }
+
+const family: [Str] = [
+  "0 @F@ FAM|1 HUSB @H@|1 WIFE @W@|1 CHIL @C@|1 MARR|2 DATE ABT 1840",
+  "0 @H@ INDI|0 @W@ INDI|0 @C@ INDI|1 BIRT|2 DATE 3 MAY 1850",
+]
+
+fn citations(limits: Limits) -> List<Text> {
+  tree = tree_of(family)
+  built = apply_rules(tree, limits)
+  dated = List.filled_by(tree.events.size, at => at).filter(at => tree.events[at].dates.size > 0)
+  facts = dated.map(at => Fact.date(at)) + List.filled_by(built.reasons.size, at => Fact.gap(at))
+  facts.map(fact => {
+    citation = cite(tree, limits, built, fact)
+    "{citation.line}: {citation.sentence}"
+  })
+}
+
+test "every kind of fact has its sentence and its line" {
+  expect citations(Limits {}) == [
+    "6: The marriage of @H@ and @W@ in @F@ is dated ABT 1840, which is 1 JAN 1838 to 31 DEC 1842.",
+    "11: The birth of @C@ is dated 3 MAY 1850.",
+    "7: The death of @H@ isn't before the birth of @H@.",
+    "7: @H@ died aged at most 122 (--max-age).",
+    "8: The death of @W@ isn't before the birth of @W@.",
+    "8: @W@ died aged at most 122 (--max-age).",
+    "9: The death of @C@ isn't before the birth of @C@.",
+    "9: @C@ died aged at most 122 (--max-age).",
+    "2: @H@ was at least 12 at the marriage of @H@ and @W@ in @F@ (--min-marriage-age).",
+    "2: The death of @H@ isn't before the marriage of @H@ and @W@ in @F@.",
+    "4: @H@ is the father of @C@, so was at least 12 at that birth (--min-parent-age).",
+    "4: @H@ is the father of @C@, so was at most 95 at that birth (--max-father-age).",
+    "4: @H@ is the father of @C@, so didn't die more than 300 days before that birth.",
+    "3: @W@ was at least 12 at the marriage of @H@ and @W@ in @F@ (--min-marriage-age).",
+    "3: The death of @W@ isn't before the marriage of @H@ and @W@ in @F@.",
+    "4: @W@ is the mother of @C@, so was at least 12 at that birth (--min-parent-age).",
+    "4: @W@ is the mother of @C@, so was at most 60 at that birth (--max-mother-age).",
+    "4: @W@ is the mother of @C@, so didn't die before that birth.",
+  ]
+}
+
+test "with no youngest age, a parent is still born first" {
+  expect citations(Limits { min_parent_age: 0 })
+    .has("4: @W@ is the mother of @C@, so was born first.")
+}
