@@ -1,0 +1,87 @@
+// Checks a tree, and writes what was found.
+import printf
+import unicode
+import ./chronology { Chronology, Limits, apply_rules }
+import ./date_value { DateStyle }
+import ./explain { cite, written_dates }
+import ./network { Fact }
+import ./reader
+import ./solver { Solution, solve }
+import ./span { Span }
+import ./tree { Owner, Tree }
+
+pub type Report { tree: Tree, limits: Limits, built: Chronology, pub readonly solution: Solution }
+
+pub fn Report.of(file: [u8], style: DateStyle, limits: Limits) -> Report {
+  tree = reader.read(file, style)
+  built = apply_rules(tree, limits)
+  solution = solve(built.network)
+  Report { tree, limits, built, solution }
+}
+
+// Names and dates come from the file, and mustn't be able to control a terminal.
+fn line(text: Str) -> Text { printf.replace_control_chars(text) + "\n" }
+
+fn Report.summary(self) -> Text {
+  people = @tree.people.size.with_noun("person", "people")
+  families = @tree.families.size.with_noun("family", "families")
+  conflicts = @solution.conflicts.size.with_noun("contradiction", "contradictions")
+  warnings = @tree.warnings.size.with_noun("warning", "warnings")
+  line("Checked {people} and {families}: {conflicts}, {warnings}.")
+}
+
+fn Report.contradiction(self, number: Int, facts: [Fact]) -> Text {
+  var text = if facts.size == 1 {
+    "\nContradiction {number}: this fact can't be true.\n"
+  } else {
+    "\nContradiction {number}: these {facts.size} facts can't all be true.\n"
+  }
+
+  for fact in facts {
+    citation = cite(@tree, @limits, @built, fact)
+    text.add(line("  line {citation.line}: {citation.sentence}"))
+  }
+
+  text
+}
+
+// Says how an event's span came about, unless it's just what the file says.
+fn Report.remark(self, event: Size) -> Str {
+  recorded = @built.network.dates[event]
+  if @solution.in_doubt.has(:date(event)) { return "in doubt" }
+  if @tree.events[event].dates.any(date => date.span is none) { return "unreadable" }
+  if @solution.spans[event] == recorded { return "" }
+  if recorded == Span {} { "inferred" } else { "narrowed" }
+}
+
+fn Report.dates_of(self, owner: Owner, events: [Size]) -> Text {
+  rows = events.map(at => {
+    event = @tree.events[at]
+    written = if event.dates.is_empty() { "-" } else { written_dates(event) }
+    row: List<Text> = ["  {event.kind.noun}", written, @solution.spans[at].text(), @remark(at)]
+    row
+  })
+
+  "\n" + line(@tree.name(owner)) + unicode.format_table(rows, [])
+}
+
+pub fn Report.write<E>(self, add: fn([u8]) fails E) {
+  add(@summary())
+  for at, facts in @solution.conflicts { add(@contradiction(at + 1, facts)) }
+
+  if not @tree.warnings.is_empty() { add("\nWarnings\n") }
+  for warning in @tree.warnings { add(line("  line {warning.line}: {warning.message}")) }
+
+  if @tree.events.is_empty() { return }
+  add("\nDates as recorded, and the days that are possible (Gregorian)\n")
+  if not @solution.in_doubt.is_empty() {
+    add(
+      "These ignore the dates that a contradiction cites, or all its facts if it cites no date.\n"
+    )
+  }
+
+  for at, person in @tree.people { add(@dates_of(:person(at), person.events)) }
+  for at, family in @tree.families {
+    if not family.events.is_empty() { add(@dates_of(:family(at), family.events)) }
+  }
+}
