@@ -81,3 +81,11 @@ test "nobody is their own ancestor, even with no dates and no youngest age" {
   expect broken(["0 @F@ FAM|1 HUSB @A@|1 CHIL @A@|0 @A@ INDI"], Limits { min_parent_age: 0 })
     == [[:old_enough_parent(:father)]]
 }
+
+test "an explanation takes no detour through the mother's own birth" {
+  expect broken([
+    "0 @C@ INDI|1 BIRT|2 DATE 1890",
+    "0 @W@ INDI|1 DEAT|2 DATE BEF 1880|1 BURI|2 DATE 1800",
+    "0 @F@ FAM|1 WIFE @W@|1 CHIL @C@",
+  ]) == [[:living_parent(:mother)], [:living_parent(:mother), :in_order]]
+}

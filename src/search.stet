@@ -5,6 +5,7 @@
 // Nothing here is proved. The solver checks whatever it finds.
 import ./forest { Forest }
 import ./network { Fact, Network }
+import ./shorten { shorten }
 
 // `days` has a day for each event. If there are no conflicts, those days meet all the facts.
 pub data Findings { conflicts: List<List<Fact>>, days: List<Int> }
@@ -36,12 +37,18 @@ fn Search.chain_to(self, last: Size, is_start: fn(Size, Int) -> Bool) -> List<Si
   }
 }
 
+// Returns the facts for a chain that's longer than the `room` that it has to fit in.
+fn Search.facts_of(self, chain: [Size], room: Int) -> List<Fact> {
+  excess = chain.sum(at => @network.gaps[at].days) - room
+  shorten(@network.gaps, @gaps_from, chain, excess).map(at => Fact.gap(at))
+}
+
 fn Search.note_loop(edit self, last: Size) {
   start = @network.gaps[last].to
   chain = @chain_to(last, (event, _) => event == start)
   if chain.any(at => @explained_gaps.has(at)) { return }
   @explained_gaps.extend(chain)
-  @conflicts.push(chain.map(at => Fact.gap(at)))
+  @conflicts.push(@facts_of(chain, room: 0))
 }
 
 // Blames the nearest date that's enough to push the event past its latest day.
@@ -53,7 +60,10 @@ fn Search.note_late_event(edit self, last: Size, latest: Int) {
   (first, late) = (@network.gaps[chain[0]].from, @network.gaps[last].to)
   if @explained_dates.has((first, late)) { return }
   @explained_dates.add((first, late))
-  @conflicts.push([Fact.date(first)] + chain.map(at => Fact.gap(at)) + [Fact.date(late)])
+  earliest = @network.dates[first].earliest else panic("the chain starts at an earliest day")
+  @conflicts.push(
+    [Fact.date(first)] + @facts_of(chain, room: latest - earliest) + [Fact.date(late)]
+  )
 }
 
 // Returns whether the gap pushed its second event later.
