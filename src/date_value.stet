@@ -4,10 +4,10 @@ import ./span { Span }
 import ./written_date { Unreadable, WrittenDate }
 
 // What the user has said about how to read dates.
-pub data DateStyle { about: Slack }
+pub data DateStyle { about: Slack, old_style_until: Int? = none }
 
 fn DateStyle.span(self, words: [Str], slack: Slack = no_slack) -> Span {
-  WrittenDate.parse(words).span(slack)
+  WrittenDate.parse(words).span(slack, @old_style_until)
 }
 
 fn DateStyle.range(self, from: [Str], to: [Str]) -> Span {

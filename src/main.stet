@@ -16,18 +16,21 @@ data Options {
   file: cli.File?,  // the tree, or else standard input is read
   // how far either way ABT, CAL, EST and INT reach, as in 5y, 18m or 30d
   about: Slack = usual_slack,
-  min_parent_age: Years = usual.min_parent_age,      // the youngest age at a child's birth
-  max_mother_age: Years = usual.max_mother_age,      // a mother's oldest age at a birth
-  max_father_age: Years = usual.max_father_age,      // a father's oldest age at a birth
+  old_style_until: Years?,  // up to this year, a date may be Julian or count its year from March
+  min_parent_age: Years = usual.min_parent_age,  // the youngest age at a child's birth
+  max_mother_age: Years = usual.max_mother_age,  // a mother's oldest age at a birth
+  max_father_age: Years = usual.max_father_age,  // a father's oldest age at a birth
   min_marriage_age: Years = usual.min_marriage_age,  // the youngest age at a marriage
-  max_age: Years = usual.max_age,                    // the oldest age that anyone reaches
+  max_age: Years = usual.max_age,  // the oldest age that anyone reaches
 }
   where min_parent_age <= max_mother_age, "--min-parent-age is above --max-mother-age",
     min_parent_age <= max_father_age, "--min-parent-age is above --max-father-age",
     min_parent_age <= max_age, "--min-parent-age is above --max-age",
     min_marriage_age <= max_age, "--min-marriage-age is above --max-age"
 
-Options is cli.Cli { file as "FILE", about as "--about SLACK" }
+Options is cli.Cli {
+  file as "FILE", about as "--about SLACK", old_style_until as "--old-style-until YEAR"
+}
 
 fn Options.limits(self) -> Limits {
   Limits {
@@ -41,7 +44,8 @@ fn Options.limits(self) -> Limits {
 
 fn check(options: Options) -> Report {
   input = io.reader_or_stdin(options.file?.path())
-  Report.of(input.read_all(), DateStyle { about: options.about }, options.limits())
+  style = DateStyle { about: options.about, old_style_until: options.old_style_until }
+  Report.of(input.read_all(), style, options.limits())
 }
 
 fn main() -> u8 {

@@ -15,12 +15,13 @@ fn warn_of_unreadable_dates(edit tree: Tree, record: Node, style: DateStyle) {
   }
 }
 
+pub fn date_line(line: Size, text: Str, style: DateStyle) -> DateLine {
+  span: Span? = some(style.read(text)) catch _ { none }  // It has had its warning.
+  DateLine { line, text, span }
+}
+
 fn read_dates(event: Node, style: DateStyle) -> List<DateLine> {
-  event.tagged("DATE").map(date => {
-    text = date.value()
-    span: Span? = some(style.read(text)) catch _ { none }  // It has had its warning.
-    DateLine { line: date.number(), text, span }
-  })
+  event.tagged("DATE").map(date => date_line(date.number(), date.value(), style))
 }
 
 fn event_kind(node: Node) -> Kind? {

@@ -8,15 +8,21 @@ import ./network { Fact }
 import ./reader
 import ./solver { Solution, solve }
 import ./span { Span }
-import ./tree { Owner, Tree }
+import ./tree { Event, Owner, Tree }
 
-pub type Report { tree: Tree, limits: Limits, built: Chronology, pub readonly solution: Solution }
+pub type Report {
+  tree: Tree,
+  style: DateStyle,
+  limits: Limits,
+  built: Chronology,
+  pub readonly solution: Solution,
+}
 
 pub fn Report.of(file: [u8], style: DateStyle, limits: Limits) -> Report {
   tree = reader.read(file, style)
   built = apply_rules(tree, limits)
   solution = solve(built.network)
-  Report { tree, limits, built, solution }
+  Report { tree, style, limits, built, solution }
 }
 
 // Names and dates come from the file, and mustn't be able to control a terminal.
@@ -30,6 +36,27 @@ fn Report.summary(self) -> Text {
   line("Checked {people} and {families}: {conflicts}, {warnings}.")
 }
 
+// Greece was the last country to give up the Julian calendar.
+const last_julian_year = 1923
+
+fn Report.old_style_span(self, at: Size) -> Span {
+  style = DateStyle { ..@style, old_style_until: last_julian_year }
+  event = @tree.events[at]
+  Event {
+    ..event,
+    dates: event.dates.map(date => reader.date_line(date.line, date.text, style)),
+  }.span()
+}
+
+// Whether a conflict would go away if its dates had been copied unmarked from an old register.
+fn Report.fits_old_style(self, facts: [Fact]) -> Bool {
+  [:date(first), .., :date(last)] = facts else return false
+  days = facts.sum(fact => if fact is :gap(at) { @built.network.gaps[at].days } else { 0 })
+  earliest = @old_style_span(first).earliest else return true
+  latest = @old_style_span(last).latest else return true
+  earliest + days <= latest
+}
+
 fn Report.contradiction(self, number: Int, facts: [Fact]) -> Text {
   var text = if facts.size == 1 {
     "\nContradiction {number}: this fact can't be true.\n"
@@ -40,6 +67,12 @@ fn Report.contradiction(self, number: Int, facts: [Fact]) -> Text {
   for fact in facts {
     citation = cite(@tree, @limits, @built, fact)
     text.add(line("  line {citation.line}: {citation.sentence}"))
+  }
+
+  if @fits_old_style(facts) {
+    text.add(
+      "  They could be, if a date is in the Old Style but doesn't say so. See --old-style-until.\n"
+    )
   }
 
   text

@@ -81,9 +81,9 @@ pub fn WrittenDate.parse(words: [Str]) -> WrittenDate {
 
 // GEDCOM counts dual years as Gregorian, but the people who wrote them mostly kept the Julian
 // calendar. So unless it's marked Julian, such a date may be in either.
-fn WrittenDate.calendars(self) -> List<Calendar> {
+fn WrittenDate.calendars(self, is_old_style: Bool) -> List<Calendar> {
   if @calendar == :julian { return [:julian] }
-  if @is_dual { [:gregorian, :julian] } else { [:gregorian] }
+  if @is_dual or is_old_style { [:gregorian, :julian] } else { [:gregorian] }
 }
 
 // Whether this falls between 1 January and a new year's day of 25 March.
@@ -108,10 +108,10 @@ fn shifted_day(calendar: Calendar, date: Date, shift: Int) -> Int {
   calendar.day_number(Date { year, month, day: min(date.day, calendar.days_in_month(year, month)) })
 }
 
-// Returns none if the day doesn't exist in that calendar and year.
-fn WrittenDate.span_in(self, calendar: Calendar, year: Int, slack: Slack) -> Span? {
-  first = Date { year, month: @month else 1, day: @day else 1 }
-  last = Date { year, month: @month else 12, day: @day else 31 }
+// Returns none if the day doesn't exist in that calendar.
+fn WrittenDate.span_in(self, calendar: Calendar, slack: Slack) -> Span? {
+  first = Date { year: @year, month: @month else 1, day: @day else 1 }
+  last = Date { year: @year, month: @month else 12, day: @day else 31 }
   if not calendar.has(first) { return none }
 
   Span {
@@ -120,12 +120,28 @@ fn WrittenDate.span_in(self, calendar: Calendar, year: Int, slack: Slack) -> Spa
   }
 }
 
-// Returns the span that covers every way to read this date, with the slack on either side.
-pub fn WrittenDate.span(self, slack: Slack) -> Span {
+// If its year began in March, a date early in "1699" is in what's now called 1700, and that year
+// as a whole ends on 24 March 1700. Returns that reading, if this date has one.
+fn WrittenDate.in_march_year(self) -> WrittenDate? {
+  if @is_dual or @year > last_march_year { return none }
+  if @month is none {
+    return WrittenDate { ..self, year: @year + 1, month: 3, day: 24 }
+  }
+
+  if @is_before_march_new_year() { WrittenDate { ..self, year: @year + 1 } } else { none }
+}
+
+// Returns the span that covers every way to read this date, with the slack on either side. Up to
+// the year `old_style_until`, it may be in the Old Style unless it's marked Gregorian.
+pub fn WrittenDate.span(self, slack: Slack, old_style_until: Int? = none) -> Span {
+  is_old_style = old_style_until is some(until) and @year <= until and @calendar != :gregorian
+  var readings: List<WrittenDate> = @years().map(year => WrittenDate { ..self, year })
+  if is_old_style and @in_march_year() is some(later) { readings.push(later) }
+
   var covered: Span? = none
-  for calendar in @calendars() {
-    for year in @years() {
-      span = @span_in(calendar, year, slack) else continue
+  for calendar in @calendars(is_old_style) {
+    for reading in readings {
+      span = reading.span_in(calendar, slack) else continue
       covered = span.cover(covered else span)
     }
   }
