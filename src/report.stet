@@ -36,7 +36,7 @@ fn Report.summary(self) -> Text {
   line("Checked {people} and {families}: {conflicts}, {warnings}.")
 }
 
-// Greece was the last country to give up the Julian calendar.
+// Greece, the last country in Europe to give up the Julian calendar, did so in this year.
 const last_julian_year = 1923
 
 fn Report.old_style_span(self, at: Size) -> Span {
