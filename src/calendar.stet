@@ -89,6 +89,8 @@ const calendar_shift = 13
 
 // No one reaches this age in fewer days.
 pub fn fewest_days_at_age(age: Years) -> Int {
+  claim if age == 0 { result == 0 }
+
   max(365 * age + age / 4 - age / 100 + age / 400 - calendar_shift - 2, 0)
 }
 

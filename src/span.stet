@@ -5,6 +5,8 @@ pub data Span { earliest: Int? = none, latest: Int? = none }
   where if earliest is some(first) and latest is some(last) { first <= last } else { true }
 
 pub fn Span.has(self, day: Int) -> Bool {
+  claim result == ((@earliest else day) <= day <= (@latest else day))
+
   not (@earliest is some(first) and day < first) and not (@latest is some(last) and day > last)
 }
 
