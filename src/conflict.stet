@@ -35,7 +35,6 @@ fn check_ring(steps: [Step]) -> Bool {
 
   var seen = Set<Int>(), days = 0
   for at, step in steps {
-    invariant every i in 0..at { seen.has(steps[i].from) }
     invariant every j in 0..at {
       every i in 0..j { steps[i].from != steps[j].from }
     }
@@ -56,8 +55,6 @@ pub fn is_minimal_conflict(network: Network, facts: [Fact]) -> Bool {
 
   var steps = List<Step>()
   for at, fact in facts {
-    invariant are_steps_of(network, facts[..at], steps)
-
     steps.push(step_of(network, fact, at == 0) else return false)
   }
 

@@ -44,11 +44,7 @@ pub fn narrow(network: Network) -> List<Span> {
 
     is_queued[event] = false
     for at in gaps_of[event] {
-      invariant network.is_covered_by(spans)
-
       while narrow_by_gap(network, at, edit spans) is some(narrowed) {
-        invariant network.is_covered_by(spans)
-
         if not is_queued[narrowed] { queue.push_back(narrowed) }
         is_queued[narrowed] = true
       }

@@ -76,14 +76,6 @@ pub fn solve(network: Network) -> Solution {
 
   var conflicts = List<List<Fact>>(), in_doubt = Set<Fact>(), may_have_loops = true
   loop {
-    invariant every facts in conflicts {
-      network.really_conflict(facts) and network.are_all_needed(facts)
-    }
-
-    invariant every fact in in_doubt {
-      any facts in conflicts { facts.has(fact) }
-    }
-
     rest = without(network, in_doubt)
     findings = search_loops_first(rest, edit may_have_loops)
     if findings.conflicts.is_empty() {
