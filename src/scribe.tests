@@ -1,0 +1,90 @@
+// Writes a day as a register or a genealogist might, vaguely and in either calendar. The dates and
+// ages come from the standard library, and use nothing of the program's. Days count from 1970.
+import random { Rng }
+import time
+
+// A country's first Gregorian day, and whether its earlier dates may have been copied unmarked.
+pub data Scribe { changeover: Int, copies_old_style: Bool }
+
+type Manner = exact | month | year | about | before | after | between
+type Style = gregorian | marked_gregorian | julian | dual_year | unmarked_julian | march_year
+
+// An "about" is never further than this from the truth.
+pub const slack_years = 1
+
+pub fn one_of<T: Copy>(edit rng: Rng, choices: [T]) -> T { choices[rng.below(choices.size)] }
+
+fn gregorian_of(day: Int) -> (Int, Int, Int) {
+  date = time.Date.from_day_number(day)
+  (date.year, date.month, date.day)
+}
+
+// This is Richards's formula for the Julian calendar.
+fn julian_of(day: Int) -> (Int, Int, Int) {
+  e = 4 * (day + 2_440_588 + 1401) + 3
+  h = 5 * (e % 1461 / 4) + 2
+  month = (h / 153 + 2) % 12 + 1
+  (e / 1461 - 4716 + (14 - month) / 12, month, h % 153 / 5 + 1)
+}
+
+expect julian_of(0) == (1969, 12, 19)
+
+fn Scribe.local_date(self, day: Int) -> (Int, Int, Int) {
+  if day < @changeover { julian_of(day) } else { gregorian_of(day) }
+}
+
+// People count their age by the calendar that's in use, even if it has changed since their birth.
+pub fn Scribe.age(self, born: Int, day: Int) -> Int {
+  (from, to) = (@local_date(born), @local_date(day))
+  to.0 - from.0 - if (to.1, to.2) < (from.1, from.2) { 1 } else { 0 }
+}
+
+// The year that `--old-style-until` needs, to read what this scribe writes.
+pub fn Scribe.old_style_until(self) -> Int? {
+  if @copies_old_style { julian_of(@changeover - 1).0 } else { none }
+}
+
+pub fn month_word(month: Int) -> Text { time.month_names[month - 1][..3].upper_ascii() }
+
+// Writes the last `parts` of the day, the month and the year.
+fn words_for(day: Int, style: Style, parts: Int) -> Text {
+  is_gregorian = style is :gregorian | :marked_gregorian
+  (year, month, day_of_month) = if is_gregorian { gregorian_of(day) } else { julian_of(day) }
+  is_early = (month, day_of_month) < (3, 25)
+  (mark, written_year) = match style {
+    :marked_gregorian => ("@#DGREGORIAN@ ", "{year}")
+    :dual_year if is_early => ("", "{year - 1}/{(year % 100).zero_pad(2)}")
+    :julian | :dual_year => ("@#DJULIAN@ ", "{year}")
+    :march_year if is_early and year <= 1752 => ("", "{year - 1}")
+    :gregorian | :unmarked_julian | :march_year => ("", "{year}")
+  }
+
+  words: List<Text> = ["{day_of_month}", month_word(month), written_year]
+  mark + words.last_items(parts).join(" ")
+}
+
+fn Scribe.words(self, edit rng: Rng, day: Int, parts: Int) -> Text {
+  var styles: List<Style> = [:gregorian, :marked_gregorian, :julian, :dual_year]
+  if @copies_old_style and day < @changeover {
+    styles.extend([:unmarked_julian, :unmarked_julian, :march_year, :march_year])
+  }
+
+  style = one_of(edit rng, styles)
+  words_for(day, style, parts)
+}
+
+// Returns a value for a DATE line that's true of this day.
+pub fn Scribe.write(self, edit rng: Rng, day: Int) -> Text {
+  wobble = one_of(edit rng, [0, 365 * slack_years, rng.below(365 * slack_years)])
+  parts = one_of(edit rng, [3, 3, 2, 1])
+  (earlier, later) = (@words(edit rng, day - wobble, parts), @words(edit rng, day + wobble, parts))
+  match if rng.chance(0.3) { Manner.exact } else { one_of(edit rng, Manner.all) } {
+    :exact => @words(edit rng, day, 3)
+    :month => @words(edit rng, day, 2)
+    :year => @words(edit rng, day, 1)
+    :about => "{one_of(edit rng, ["ABT", "CAL", "EST"])} {one_of(edit rng, [earlier, later])}"
+    :before => "{one_of(edit rng, ["BEF", "TO"])} {later}"
+    :after => "{one_of(edit rng, ["AFT", "FROM"])} {earlier}"
+    :between => one_of(edit rng, ["BET {earlier} AND {later}", "FROM {earlier} TO {later}"])
+  }
+}
