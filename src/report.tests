@@ -2,15 +2,13 @@
 import random
 import ./history { History }
 import ./model { expect_minimal_conflict }
+import ./printed { Printed, Row }
 import ./scribe { slack_years }
 import ./slack { Slack }
-import ./transcript { Transcript }
+import ./transcript { Entry, Transcript, noun_of }
 import ./tree { Kind }
 
 type FamilyCount = Int where 1 <= it <= 6
-
-// Days count from 1970 in a history, and from the year 1 in the program.
-const days_to_1970 = 719_163
 
 fn true_transcript(seed: u64, families: FamilyCount) -> Transcript {
   var rng = random.new(seed)
@@ -27,33 +25,37 @@ fn report_of(transcript: Transcript, limits: Limits) -> Report {
   )
 }
 
+fn print(report: Report) -> Printed {
+  var bytes = List<u8>()
+  report.write(piece => bytes.extend(piece))
+  Printed.read(bytes.utf8() else panic("the report is text"))
+}
+
+// Events of one kind are listed in the file's order.
+fn row_of(printed: Printed, transcript: Transcript, entry: Entry) -> Row {
+  rows = printed.rows.filter(
+    row => row.heading.ends_with(entry.owner) and row.noun == noun_of(entry.tag)
+  )
+  rows[transcript.alike(entry).find(entry) else panic("an entry is like itself")]
+}
+
 test "a true history is never impossible, and no true day is narrowed away" (
   seed: u64,
   families: FamilyCount,
 ) {
   transcript = true_transcript(seed, families)
-  checked = report_of(transcript, transcript.history.limits())
-  expect checked.solution.conflicts == []
-  expect checked.tree.warnings.size == transcript.warnings.size
+  printed = print(report_of(transcript, transcript.history.limits()))
+  expect printed.contradictions == []
+  expect printed.warnings.size == transcript.warnings.size
   for at, (line, words) in transcript.warnings {
-    expect checked.tree.warnings[at].line == line
-      and checked.tree.warnings[at].message.contains(words)
+    expect printed.warnings[at].line == line and printed.warnings[at].text.contains(words)
   }
 
-  expect checked.solution.spans.size == transcript.entries.size
+  expect printed.rows.size == transcript.entries.size
   for entry in transcript.entries {
-    at = checked.tree.events.find_where(event => {
-      label = match event.owner {
-        :person(person) => checked.tree.people[person].label
-        :family(family) => checked.tree.families[family].label
-      }
-
-      label == entry.owner
-        and event.kind.tag == entry.tag
-        and (entry.tag is "BIRT" | "DEAT" or event.line == entry.line)
-    }) else panic("each event is read")
-
-    expect checked.solution.spans[at].has(entry.day + days_to_1970)
+    row = row_of(printed, transcript, entry)
+    expect row.written == if entry.date_lines.is_empty() { "-" } else { transcript.written(entry) }
+    expect row.span.has(entry.day)
   }
 }
 

@@ -14,6 +14,25 @@ pub data Transcript {
   warnings: List<(Size, Text)> = [],
 }
 
+pub table noun_of(tag: Str) -> Str {
+  "BIRT" => "birth"
+  "CHR"  => "christening"
+  "BAPM" => "baptism"
+  "CONF" => "confirmation"
+  "CENS" => "census entry"
+  "EMIG" => "emigration"
+  "IMMI" => "immigration"
+  "NATU" => "naturalization"
+  "RETI" => "retirement"
+  "DEAT" => "death"
+  "BURI" => "burial"
+  "CREM" => "cremation"
+  "PROB" => "probate"
+  "MARR" => "marriage"
+  "DIV"  => "divorce"
+  else   => panic("a history has no other events")
+}
+
 pub fn person_id(person: Size) -> Text { "@I{person}@" }
 pub fn family_id(family: Size) -> Text { "@F{family}@" }
 
@@ -120,3 +139,13 @@ pub fn Transcript.of(edit rng: Rng, history: History) -> Transcript {
 }
 
 pub fn Transcript.file(self) -> Text { @lines.join("\n") + "\n" }
+
+// An entry's DATE values, as a report quotes them.
+pub fn Transcript.written(self, entry: Entry) -> Text {
+  entry.date_lines.map(line => @lines[line - 1].trim_prefix("2 DATE ")).join(" or ")
+}
+
+// The entries of the same kind and owner as this one, which is among them.
+pub fn Transcript.alike(self, entry: Entry) -> List<Entry> {
+  @entries.filter(other => other.owner == entry.owner and other.tag == entry.tag)
+}
