@@ -27,7 +27,7 @@ Dates
 - Case doesn't matter, and months, ABOUT, BEFORE, AFTER and BETWEEN may be spelled out.
 - Several dates for one birth or death are rival opinions, and not a contradiction. Any day from the
   earliest to the latest is allowed, with a warning, or any day at all if one is unreadable. Other
-  events that are recorded twice happened twice.
+  events that are recorded twice happened twice, and an explanation tells them apart by their lines.
 
 Ages and events
 - Ages are whole years, so "at most 60" lasts until the 61st birthday. Each limit is loose by about

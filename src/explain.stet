@@ -8,8 +8,13 @@ pub data Citation { line: Size, sentence: Text }
 
 pub fn written_dates(event: Event) -> Text { event.dates.map(date => date.text).join(" or ") }
 
-fn event_name(tree: Tree, event: Size) -> Text {
-  "{tree.events[event].kind.noun} of {tree.name(tree.events[event].owner)}"
+// If its owner has several of its kind, an event is told apart by its line. Otherwise the dates of
+// two marriages would seem to conflict by themselves, and the other cited facts to be needless.
+fn event_name(tree: Tree, at: Size) -> Text {
+  event = tree.events[at]
+  alike = tree.events_of(event.owner).count(other => tree.events[other].kind == event.kind)
+  which = if alike > 1 { " (line {event.line})" } else { "" }
+  "{event.kind.noun}{which} of {tree.name(event.owner)}"
 }
 
 fn cite_date(tree: Tree, at: Size) -> Citation {

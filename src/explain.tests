@@ -6,8 +6,8 @@ const family: [Str] = [
   "0 @H@ INDI|0 @W@ INDI|0 @C@ INDI|1 BIRT|2 DATE 3 MAY 1850",
 ]
 
-fn citations(limits: Limits) -> List<Text> {
-  tree = tree_of(family)
+fn citations(limits: Limits, records: [Str] = family) -> List<Text> {
+  tree = tree_of(records)
   built = apply_rules(tree, limits)
   dated = List.filled_by(tree.events.size, at => at).filter(at => tree.events[at].dates.size > 0)
   facts = dated.map(at => Fact.date(at)) + List.filled_by(built.reasons.size, at => Fact.gap(at))
@@ -43,4 +43,16 @@ test "every kind of fact has its sentence and its line" {
 test "with no youngest age, a parent is still born first" {
   expect citations(Limits { min_parent_age: 0 })
     .has("4: @W@ is the mother of @C@, so was born first.")
+}
+
+test "two marriages of one family are told apart by their lines" {
+  cited =
+    citations(Limits {}, ["0 @F@ FAM|1 WIFE @W@|1 MARR|2 DATE 1 MAY 1800|1 MARR Y|0 @W@ INDI"])
+  expect cited.filter(citation => citation.contains("marriage")) == [
+    "4: The marriage (line 3) of @W@ in @F@ is dated 1 MAY 1800.",
+    "2: @W@ was at least 12 at the marriage (line 3) of @W@ in @F@ (--min-marriage-age).",
+    "2: The death of @W@ isn't before the marriage (line 3) of @W@ in @F@.",
+    "2: @W@ was at least 12 at the marriage (line 5) of @W@ in @F@ (--min-marriage-age).",
+    "2: The death of @W@ isn't before the marriage (line 5) of @W@ in @F@.",
+  ]
 }

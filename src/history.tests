@@ -94,6 +94,28 @@ pub fn History.draw(edit rng: Rng, families: Size) -> History {
   history
 }
 
+// Mostly nothing, or else an error of days, of a year or so, or of decades.
+fn slip(edit rng: Rng) -> Int {
+  size = if rng.chance(0.8) { 0 } else { one_of(edit rng, [15, 450, 60_000]) }
+  rng.between(-size, size)
+}
+
+// Puts in the mistakes that a genealogist might make: wrong days, and sometimes wrong parents.
+pub fn History.garble(edit self, edit rng: Rng) {
+  for edit person in @people {
+    person.born += slip(edit rng)
+    person.died += slip(edit rng)
+    for edit happening in person.others { happening.day += slip(edit rng) }
+    if person.adopted_into is none and rng.chance(0.05) {
+      person.born_into = rng.below(@families.size)
+    }
+  }
+
+  for edit family in @families {
+    for edit happening in family.happenings { happening.day += slip(edit rng) }
+  }
+}
+
 // The tightest limits that the history meets.
 pub fn History.limits(self) -> Limits {
   var limits = Limits {

@@ -5,6 +5,7 @@ import ./model { expect_minimal_conflict }
 import ./printed { Printed, Row }
 import ./scribe { slack_years }
 import ./slack { Slack }
+import ./statements { read_back, statements_of }
 import ./transcript { Entry, Transcript, noun_of }
 import ./tree { Kind }
 
@@ -14,6 +15,15 @@ fn true_transcript(seed: u64, families: FamilyCount) -> Transcript {
   var rng = random.new(seed)
   history = History.draw(edit rng, families)
   Transcript.of(edit rng, history)
+}
+
+// The limits are the tightest that the history met before its mistakes were put in.
+fn mistaken_transcript(seed: u64, families: FamilyCount) -> (Transcript, Limits) {
+  var rng = random.new(seed)
+  var history = History.draw(edit rng, families)
+  limits = history.limits()
+  history.garble(edit rng)
+  (Transcript.of(edit rng, history), limits)
 }
 
 fn report_of(transcript: Transcript, limits: Limits) -> Report {
@@ -65,6 +75,33 @@ test "under limits that a history may break, each explanation is a minimal confl
 ) {
   checked = report_of(true_transcript(seed, min(families, 3)), Limits { max_age: 70 })
   for facts in checked.solution.conflicts { expect_minimal_conflict(checked.built.network, facts) }
+}
+
+test "an explanation's sentences, read back with their lines, are a minimal conflict" (
+  seed: u64,
+  families: FamilyCount,
+) {
+  (transcript, limits) = mistaken_transcript(seed, min(families, 3))
+  statements = statements_of(transcript, limits)
+  for contradiction in print(report_of(transcript, limits)).contradictions {
+    (network, facts) = read_back(transcript, statements, contradiction.facts)
+    expect_minimal_conflict(network, facts)
+  }
+}
+
+test "every rule that applies is a fact, with its own sentence and line, and there are no others" (
+  seed: u64,
+  families: FamilyCount,
+) {
+  (transcript, limits) = mistaken_transcript(seed, families)
+  checked = report_of(transcript, limits)
+  cited = List.filled_by(checked.built.network.gaps.size, at => {
+    citation = cite(checked.tree, limits, checked.built, :gap(at))
+    "{citation.line}: {citation.sentence}"
+  })
+
+  due = statements_of(transcript, limits).map(due => "{due.remark.line}: {due.remark.text}")
+  expect cited.sorted() == due.sorted()
 }
 
 // This keeps a change to the generator from quietly leaving a kind of history out.

@@ -149,3 +149,23 @@ pub fn Transcript.written(self, entry: Entry) -> Text {
 pub fn Transcript.alike(self, entry: Entry) -> List<Entry> {
   @entries.filter(other => other.owner == entry.owner and other.tag == entry.tag)
 }
+
+pub fn Transcript.line_of(self, line: Str) -> Size {
+  1 + (@lines.find(line) else panic("the file has the line"))
+}
+
+// The line that puts a child in its birth family, which is in the child's own record if it can be.
+pub fn Transcript.birth_link_line(self, child: Size) -> Size {
+  family = family_id(@history.people[child].born_into else panic("the child has parents"))
+  for (record, link) in [
+    ("0 {person_id(child)} INDI", "1 FAMC {family}"),
+    ("0 {family} FAM", "1 CHIL {person_id(child)}"),
+  ] {
+    for at in @line_of(record)..@lines.size {
+      if @lines[at].starts_with("0 ") { break }
+      if @lines[at] == link { return at + 1 }
+    }
+  }
+
+  panic("the file has the link")
+}

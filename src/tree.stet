@@ -78,6 +78,13 @@ pub fn Tree.warn(edit self, line: Size, take message: Text) {
   @warnings.push(Warning { line, message })
 }
 
+pub fn Tree.events_of(self, owner: Owner) -> [Size] {
+  match owner {
+    :person(person) => @people[person].events
+    :family(family) => @families[family].events
+  }
+}
+
 // Names a person, or a family by its partners.
 pub fn Tree.name(self, owner: Owner) -> Text {
   match owner {
