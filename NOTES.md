@@ -4,8 +4,9 @@
 - **Is a date with no calendar mark Gregorian?** GEDCOM says so, and by default it's read that way.
   But many people copy Julian dates from old registers without marking them, or copy a year
   that began in March without making it dual. Allowing for that always would blur every exact date
-  before 1923 and hide real mistakes, so it takes `--old-style-until YEAR`. A contradiction that it
-  would remove says so.
+  before 1923 and hide real mistakes, so it takes `--old-style-until YEAR`. A contradiction that
+  `--old-style-until 1923` would remove says so. That's about the facts that it cites, and its dates
+  may still conflict by way of others.
 
 ## Rules that must always hold
 1. A tree that could be true is never called impossible because of a vague date or a change of

@@ -40,7 +40,9 @@ fn Report.summary(self) -> Text {
 const last_julian_year = 1923
 
 fn Report.old_style_span(self, at: Size) -> Span {
-  style = DateStyle { ..@style, old_style_until: last_julian_year }
+  // An earlier year than the user's could make a cited date unreadable, and so seem to fit.
+  until = max(@style.old_style_until else last_julian_year, last_julian_year)
+  style = DateStyle { ..@style, old_style_until: until }
   event = @tree.events[at]
   Event {
     ..event,

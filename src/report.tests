@@ -1,10 +1,11 @@
 // These check made-up histories from end to end. A seed draws a history and how it's written down.
 import random
 import ./history { History }
-import ./model { expect_minimal_conflict }
+import ./model { exact_spans, expect_minimal_conflict }
 import ./printed { Printed, Row }
+import ./samples { file_of }
 import ./scribe { slack_years }
-import ./slack { Slack }
+import ./slack { Slack, no_slack }
 import ./statements { read_back, statements_of }
 import ./transcript { Entry, Transcript, noun_of }
 import ./tree { Kind }
@@ -27,7 +28,10 @@ fn mistaken_transcript(seed: u64, families: FamilyCount) -> (Transcript, Limits)
 }
 
 fn report_of(transcript: Transcript, limits: Limits) -> Report {
-  old_style_until = transcript.history.scribe.old_style_until()
+  report_until(transcript, limits, transcript.history.scribe.old_style_until())
+}
+
+fn report_until(transcript: Transcript, limits: Limits, old_style_until: Int?) -> Report {
   Report.of(
     transcript.file(),
     DateStyle { about: Slack.of_years(slack_years), old_style_until },
@@ -104,6 +108,40 @@ test "every rule that applies is a fact, with its own sentence and line, and the
   expect cited.sorted() == due.sorted()
 }
 
+type YearOfChange = Int where 1500 <= it <= 2100
+
+test "the Old Style hint appears just when the option would remove the contradiction" (
+  seed: u64,
+  families: FamilyCount,
+  until: YearOfChange?,
+) {
+  (transcript, limits) = mistaken_transcript(seed, families)
+  checked = report_until(transcript, limits, until.map(year => Int(year)))
+  again = report_until(transcript, limits, max(until else 0, 1923))
+  for at, contradiction in print(checked).contradictions {
+    // The option changes only the spans, so both runs number their facts alike.
+    is_removed = exact_spans(again.built.network, checked.solution.conflicts[at]) is not none
+    expect contradiction.has_hint == is_removed
+  }
+}
+
+fn hints(born: Str, christened: Str, old_style_until: Int? = none) -> List<Bool> {
+  file = file_of(["0 @A@ INDI|1 BIRT|2 DATE {born}|1 CHR|2 DATE {christened}"])
+  checked = Report.of(file, DateStyle { about: no_slack, old_style_until }, Limits {})
+  print(checked).contradictions.map(contradiction => contradiction.has_hint)
+}
+
+test "the hint goes as far as the calendars differ, and up to 1923" {
+  expect hints("20 MAY 1923", "7 MAY 1923") == [true]
+  expect hints("20 MAY 1923", "6 MAY 1923") == [false]
+  expect hints("20 MAY 1924", "7 MAY 1924") == [false]
+}
+
+test "there's no hint for a date that's already read in the Old Style" {
+  expect hints("1 JUN 1930", "BET 10 JAN 1930 AND 5 JAN 1930", 1950) == [false]
+  expect hints("1 JUN 2100", "29 FEB 2100", 2100) == [false]
+}
+
 // This keeps a change to the generator from quietly leaving a kind of history out.
 test "the histories have every kind of event, link and date" {
   transcripts = List.filled_by(40, seed => true_transcript(u64(seed), 4))
@@ -127,4 +165,15 @@ test "the histories have every kind of event, link and date" {
     style = DateStyle { about: Slack.of_years(slack_years) }
     Report.of(transcript.file(), style, transcript.history.limits()).solution.conflicts != []
   })
+}
+
+test "the mistakes make contradictions with and without the hint, and loops" {
+  found = List.filled_by(60, seed => u64(seed)).flat_map(seed => {
+    (transcript, limits) = mistaken_transcript(seed, 6)
+    print(report_until(transcript, limits, none)).contradictions
+  })
+
+  expect found.count(each => each.has_hint) >= 10 and found.count(each => not each.has_hint) >= 10
+  expect found.any(each => not each.facts[0].text.contains(" is dated "))
+  expect found.any(each => each.facts.size >= 5)
 }
