@@ -30,15 +30,13 @@ pub fn read_span(text: Str) -> Span {
   Span { earliest: read_day(first), latest: read_day(last else first) }
 }
 
+// An empty DATE line leaves its cell blank, so the cells after that one are found from the end.
 fn read_row(heading: Str, line: Str) -> Row {
-  cells = line.split_text("  ").map(cell => cell.trim()).filter(cell => not cell.is_empty())
-  Row {
-    heading,
-    noun: cells[0],
-    written: cells[1],
-    span: read_span(cells[2]),
-    remark: cells.get(3) else "",
-  }
+  var cells = line.split_text("  ").map(cell => cell.trim()).filter(cell => not cell.is_empty())
+  has_remark = cells.last() is some("in doubt" | "unreadable" | "inferred" | "narrowed")
+  remark: Text = if has_remark { cells.remove(cells.size - 1) } else { "" }
+  span = read_span(cells.remove(cells.size - 1))
+  Row { heading, noun: cells[0], written: cells[1..].join("  "), span, remark }
 }
 
 fn read_remark(line: Str) -> Remark? {

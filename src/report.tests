@@ -6,6 +6,7 @@ import ./printed { Printed, Row }
 import ./samples { file_of }
 import ./scribe { slack_years }
 import ./slack { Slack, no_slack }
+import ./spoiled { Spoiled }
 import ./statements { read_back, statements_of }
 import ./transcript { Entry, Transcript, noun_of }
 import ./tree { Kind }
@@ -106,6 +107,29 @@ test "every rule that applies is a fact, with its own sentence and line, and the
 
   due = statements_of(transcript, limits).map(due => "{due.remark.line}: {due.remark.text}")
   expect cited.sorted() == due.sorted()
+}
+
+test "each date that can't be read is reported at its line, and limits nothing" (
+  seed: u64,
+  families: FamilyCount,
+) {
+  (transcript, limits) = mistaken_transcript(seed, families)
+  var rng = random.stream(seed, 1)
+  spoiled = Spoiled.of(edit rng, transcript)
+  printed = print(report_of(Transcript { ..transcript, lines: spoiled.lines }, limits))
+  reported = printed.warnings.filter_map(warning => {
+    (start, reason) = warning.text.cut_text(" can't be read: ")
+    if reason is none { none } else { "{warning.line}: {start}" }
+  })
+
+  expect reported == spoiled.unreadable.map(((line, value)) => "{line}: the date \"{value}\"")
+  for entry in transcript.entries {
+    expect (row_of(printed, transcript, entry).remark == "unreadable") == spoiled.entries.has(entry)
+  }
+
+  undated = print(report_of(Transcript { ..transcript, lines: spoiled.undated_lines }, limits))
+  expect printed.contradictions == undated.contradictions
+  expect printed.rows.map(row => row.span) == undated.rows.map(row => row.span)
 }
 
 type YearOfChange = Int where 1500 <= it <= 2100
