@@ -61,6 +61,23 @@ pub proof fn days_are_consecutive(calendar: Calendar, date: Date, next: Date) {
   claim calendar.day_number(next) == calendar.day_number(date) + 1
 }
 
+// A day of this calendar. The years go well past any that GEDCOM can write, with any slack.
+pub spec fn Calendar.is_real(self, date: Date) -> Bool {
+  -30_000 <= date.year <= 30_000 and @has(date)
+}
+
+// Whether `date` is no later than the same day of the month, so many months after `start`.
+pub spec fn is_at_most_months_after(date: Date, months: Int, start: Date) -> Bool {
+  elapsed = 12 * (date.year - start.year) + date.month - start.month
+  elapsed < months or (elapsed == months and date.day <= start.day)
+}
+
+pub proof fn days_are_in_order(calendar: Calendar, first: Date, second: Date) {
+  require calendar.is_real(first), calendar.is_real(second)
+  claim is_at_most_months_after(first, 0, second)
+    == (calendar.day_number(first) <= calendar.day_number(second))
+}
+
 pub fn gregorian_date(day: Int) -> Date {
   claim Calendar.gregorian.has(result) and Calendar.gregorian.day_number(result) == day
 

@@ -1,7 +1,9 @@
 // One date as a record gives it, such as "@#DJULIAN@ FEB 1699/00", and the days that it may mean.
-import ./calendar { Calendar, Date, DayOfMonth, Month, month_names }
+import ./calendar { Calendar, Date, DayOfMonth, Month, is_at_most_months_after, month_names }
 import ./slack { Slack }
 import ./span { Span }
+
+part written_date_meaning, written_date_proof
 
 pub table Unreadable | message: Str {
   not_a_date         | "it isn't in a form that GEDCOM gives for dates"
@@ -13,13 +15,16 @@ pub table Unreadable | message: Str {
   no_such_day        | "its calendar has no such day"
 }
 
+// These run from 9999 BCE to the second half of 9999/00.
+type Year = Int where -9998 <= it <= 10_000
+
 pub type WrittenDate {
   calendar: Calendar?,  // This is none if the date has no calendar mark.
-  year: Int,            // Of a dual year, this is the first.
+  year: Year,           // Of a dual year, this is the first.
   is_dual: Bool,
   month: Month?,
   day: DayOfMonth?,
-}
+} where day is none or month is not none
 
 // The last year that began on 25 March in Britain and its colonies.
 const last_march_year = 1751
@@ -110,6 +115,11 @@ fn shifted_day(calendar: Calendar, date: Date, shift: Int) -> Int {
 
 // Returns none if the day doesn't exist in that calendar.
 fn WrittenDate.span_in(self, calendar: Calendar, slack: Slack) -> Span? {
+  claim @is_covered(calendar, slack, result)
+  claim if result is some(span) {
+    @opens(calendar, slack, span) and @closes(calendar, slack, span)
+  }
+
   first = Date { year: @year, month: @month else 1, day: @day else 1 }
   last = Date { year: @year, month: @month else 12, day: @day else 31 }
   if not calendar.has(first) { return none }
@@ -131,20 +141,56 @@ fn WrittenDate.in_march_year(self) -> WrittenDate? {
   if @is_before_march_new_year() { WrittenDate { ..self, year: @year + 1 } } else { none }
 }
 
-// Returns the span that covers every way to read this date, with the slack on either side. Up to
-// the year `old_style_until`, it may be in the Old Style unless it's marked Gregorian.
-pub fn WrittenDate.span(self, slack: Slack, old_style_until: Int? = none) -> Span {
+// The ways to read this date: the calendars that it may be in, and what it says if years begin in
+// January.
+fn WrittenDate.readings(self, old_style_until: Int?) -> (List<Calendar>, List<WrittenDate>) {
+  claim @is_spanned_by(result.0, result.1, old_style_until)
+  claim @could_name_ends_of(result.0, result.1, old_style_until)
+
   is_old_style = old_style_until is some(until) and @year <= until and @calendar != :gregorian
   var readings: List<WrittenDate> = @years().map(year => WrittenDate { ..self, year })
   if is_old_style and @in_march_year() is some(later) { readings.push(later) }
+  (@calendars(is_old_style), readings)
+}
+
+// Returns none if no reading exists in any of the calendars.
+fn cover_readings(calendars: [Calendar], readings: [WrittenDate], slack: Slack) -> Span? {
+  claim are_covered(calendars, readings, slack, result)
+  claim if result is some(span) { has_ends_of(calendars, readings, slack, span) }
 
   var covered: Span? = none
-  for calendar in @calendars(is_old_style) {
-    for reading in readings {
+  for done, calendar in calendars {
+    invariant if covered is some(span) { has_ends_of(calendars, readings, slack, span) }
+    invariant are_covered(calendars[..done], readings, slack, covered)
+
+    for at, reading in readings {
+      invariant if covered is some(span) { has_ends_of(calendars, readings, slack, span) }
+      invariant are_covered(calendars[..done], readings, slack, covered)
+      invariant every other in readings[..at] { other.is_covered(calendar, slack, covered) }
+
       span = reading.span_in(calendar, slack) else continue
       covered = span.cover(covered else span)
     }
   }
 
-  covered else fail Unreadable.no_such_day
+  covered
+}
+
+// Returns the span that covers every way to read this date, with the slack on either side. Up to
+// the year `old_style_until`, it may be in the Old Style unless it's marked Gregorian.
+pub fn WrittenDate.span(self, slack: Slack, old_style_until: Int? = none) -> Span {
+  claim every day: Int {
+    if @could_be(day, slack, old_style_until) { succeeds and result.has(day) }
+  }
+
+  // A day that doesn't exist isn't read as another, and a span without slack has no days to spare.
+  claim if succeeds { @names_a_day(old_style_until) }
+  claim if succeeds and slack.is_zero() { @could_be_either_end(result, slack, old_style_until) }
+
+  (calendars, readings) = @readings(old_style_until)
+  covered = cover_readings(calendars, readings, slack)
+  proof no_day_is_lost(self, calendars, readings, slack, old_style_until, covered)
+  span = covered else fail Unreadable.no_such_day
+  proof no_day_is_added(self, calendars, readings, slack, old_style_until, span)
+  span
 }
