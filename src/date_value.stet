@@ -3,23 +3,21 @@ import ./slack { Slack, no_slack }
 import ./span { Span }
 import ./written_date { Unreadable, WrittenDate }
 
+pub type DateValue =
+  | exact(WrittenDate)
+  | about(WrittenDate)
+  | before(WrittenDate)
+  | after(WrittenDate)
+  | between(WrittenDate, WrittenDate)
+
 // What the user has said about how to read dates.
 pub data DateStyle { about: Slack, old_style_until: Int? = none }
 
-fn DateStyle.span(self, words: [Str], slack: Slack = no_slack) -> Span {
-  WrittenDate.parse(words).span(slack, @old_style_until)
+fn parse_range(from: [Str], to: [Str]) -> DateValue {
+  :between(WrittenDate.parse(from), WrittenDate.parse(to))
 }
 
-fn DateStyle.range(self, from: [Str], to: [Str]) -> Span {
-  earliest = @span(from).earliest
-  latest = @span(to).latest
-  if earliest is some(first) and latest is some(last) and first > last { fail Unreadable.backward }
-  Span { earliest, latest }
-}
-
-// "Before" and "after" include their own date, as GEDCOM 7 says. Someone who's known to be dead by
-// a census in 1850 is often written as dying "BEF 1850".
-pub fn DateStyle.read(self, value: Str) -> Span {
+pub fn DateValue.parse(value: Str) -> DateValue {
   text = value.trim().upper_ascii()
   if text.starts_with("(") { fail Unreadable.only_words }
 
@@ -29,17 +27,86 @@ pub fn DateStyle.read(self, value: Str) -> Span {
   keyword = words.first() else fail Unreadable.not_a_date
   rest = words[1..]
   match keyword {
-    "ABT" | "ABOUT" | "CAL" | "EST" | "INT" => @span(rest, @about)
-    "BEF" | "BEFORE" | "TO" => Span { latest: @span(rest).latest }
-    "AFT" | "AFTER" => Span { earliest: @span(rest).earliest }
+    "ABT" | "ABOUT" | "CAL" | "EST" | "INT" => :about(WrittenDate.parse(rest))
+    "BEF" | "BEFORE" | "TO" => :before(WrittenDate.parse(rest))
+    "AFT" | "AFTER" => :after(WrittenDate.parse(rest))
     "BET" | "BETWEEN" => {
       at = rest.find("AND") else fail Unreadable.not_a_date
-      @range(rest[..at], rest[at + 1..])
+      parse_range(rest[..at], rest[at + 1..])
     }
     "FROM" => {
-      at = rest.find("TO") else return Span { earliest: @span(rest).earliest }
-      @range(rest[..at], rest[at + 1..])
+      at = rest.find("TO") else return :after(WrittenDate.parse(rest))
+      parse_range(rest[..at], rest[at + 1..])
     }
-    else => @span(words)
+    else => :exact(WrittenDate.parse(words))
   }
+}
+
+// "Before" and "after" include their own date, as GEDCOM 7 says. Someone who's known to be dead by
+// a census in 1850 is often written as dying "BEF 1850".
+pub spec fn DateStyle.could_be_before(self, date: WrittenDate, day: Int) -> Bool {
+  any limit: Int {
+    date.could_be(limit, no_slack, @old_style_until) and day <= limit
+  }
+}
+
+pub spec fn DateStyle.could_be_after(self, date: WrittenDate, day: Int) -> Bool {
+  any limit: Int {
+    date.could_be(limit, no_slack, @old_style_until) and day >= limit
+  }
+}
+
+// Whether this value could be true of something that happened on this day.
+pub spec fn DateStyle.could_be(self, value: DateValue, day: Int) -> Bool {
+  match value {
+    :exact(date) => date.could_be(day, no_slack, @old_style_until)
+    :about(date) => date.could_be(day, @about, @old_style_until)
+    :before(date) => @could_be_before(date, day)
+    :after(date) => @could_be_after(date, day)
+    :between(from, to) => @could_be_after(from, day) and @could_be_before(to, day)
+  }
+}
+
+fn DateStyle.span(self, value: DateValue) -> Span {
+  claim every day: Int {
+    if @could_be(value, day) { succeeds and result.has(day) }
+  }
+
+  // Only "before" and "after" leave an end open, and only "about" may have days to spare.
+  claim if succeeds {
+    (result.earliest is none) == (value is :before(_))
+      and (result.latest is none) == (value is :after(_))
+  }
+
+  claim if succeeds and value is not :about(_) {
+    (if result.earliest is some(first) { @could_be(value, first) } else { true })
+      and (if result.latest is some(last) { @could_be(value, last) } else { true })
+  }
+
+  until = @old_style_until
+  match value {
+    :exact(date) => date.span(no_slack, until)
+    :about(date) => date.span(@about, until)
+    :before(date) => Span { latest: date.span(no_slack, until).latest }
+    :after(date) => Span { earliest: date.span(no_slack, until).earliest }
+    :between(from, to) => {
+      earliest = from.span(no_slack, until).earliest
+      latest = to.span(no_slack, until).latest
+      if earliest is some(first) and latest is some(last) and first > last {
+        fail Unreadable.backward
+      }
+
+      Span { earliest, latest }
+    }
+  }
+}
+
+pub fn DateStyle.read(self, text: Str) -> Span {
+  claim if DateValue.parse(text) returns value {
+    every day: Int {
+      if @could_be(value, day) { succeeds and result.has(day) }
+    }
+  }
+
+  @span(DateValue.parse(text))
 }

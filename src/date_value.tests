@@ -107,3 +107,48 @@ test "the Old Style leaves alone dates that are later, dual or marked Gregorian"
   value = each("1 FEB 1753", "1 FEB 1690/91", "@#DGREGORIAN@ 1 FEB 1690")
   expect old_style(value) == days(value)
 }
+
+const vocabulary: [Str] = [
+  "ABT", "BEF", "AFT", "BET", "AND", "FROM", "TO", "OR", "JULIAN", "12", "FEB", "1700", "1699/00",
+]
+
+// Every value that GEDCOM's grammar can make from those words.
+const grammatical: List<Text> = all_values()
+
+fn all_values() -> List<Text> {
+  dates: List<Text> = ["", "JULIAN "].flat_map(mark => ["", "FEB ", "12 FEB "].flat_map(start => {
+    ["1700", "1699/00"].map(year => "{mark}{start}{year}")
+  }))
+
+  var values = List<Text>()
+  for first in dates {
+    for keyword in ["", "ABT ", "BEF ", "AFT ", "FROM ", "TO "] { values.push("{keyword}{first}") }
+    for last in dates {
+      values.extend(["BET {first} AND {last}", "FROM {first} TO {last}"])
+    }
+  }
+
+  values
+}
+
+type Slip = add(u8, u8) | drop(u8) | change(u8, u8)
+
+test "a value with a word added, dropped or changed is read only if it's still GEDCOM" (
+  start: u16,
+  slips: [Slip?; 2],
+) {
+  var words = grammatical[Int(start) % grammatical.size].words().list()
+  for slip in slips {
+    if words.is_empty() { break }
+    match slip else continue {
+      :add(at, word) =>
+        words.insert(Int(at) % (words.size + 1), vocabulary[Int(word) % vocabulary.size])
+      :drop(at) => _ = words.remove(Int(at) % words.size)
+      :change(at, word) => words[Int(at) % words.size] = vocabulary[Int(word) % vocabulary.size]
+    }
+  }
+
+  text = words.join(" ")
+  parsed: DateValue? = some(DateValue.parse(text)) catch _ { none }
+  expect (parsed is not none) == grammatical.has(text)
+}

@@ -185,6 +185,7 @@ pub fn WrittenDate.span(self, slack: Slack, old_style_until: Int? = none) -> Spa
 
   // A day that doesn't exist isn't read as another, and a span without slack has no days to spare.
   claim if succeeds { @names_a_day(old_style_until) }
+  claim if succeeds { result.earliest is not none and result.latest is not none }
   claim if succeeds and slack.is_zero() { @could_be_either_end(result, slack, old_style_until) }
 
   (calendars, readings) = @readings(old_style_until)

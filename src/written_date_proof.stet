@@ -64,11 +64,13 @@ spec fn are_covered(
 
 spec fn WrittenDate.opens(self, calendar: Calendar, slack: Slack, span: Span) -> Bool {
   calendar.has(@first_date())
+    and span.earliest is not none
     and (not slack.is_zero() or span.earliest == calendar.day_number(@first_date()))
 }
 
 spec fn WrittenDate.closes(self, calendar: Calendar, slack: Slack, span: Span) -> Bool {
   calendar.has(@first_date())
+    and span.latest is not none
     and (not slack.is_zero() or span.latest == calendar.day_number(@last_real_date(calendar)))
 }
 
