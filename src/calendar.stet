@@ -107,18 +107,61 @@ const calendar_shift = 13
 // No one reaches this age in fewer days.
 pub fn fewest_days_at_age(age: Years) -> Int {
   claim if age == 0 { result == 0 }
+  claim every born: Int {
+    every day: Int {
+      if could_be_at_least(age, born, day) { day - born >= result }
+    }
+  }
+
+  claim 400 * result >= 146_097 * age - 400 * 17  // It's at most 17 days short of average years.
 
   max(365 * age + age / 4 - age / 100 + age / 400 - calendar_shift - 2, 0)
 }
 
 // No one who has lived more days is still this age.
-pub fn most_days_at_age(age: Years) -> Int { 365 * (age + 1) + age / 4 + 1 + calendar_shift }
+pub fn most_days_at_age(age: Years) -> Int {
+  claim every born: Int {
+    every day: Int {
+      if could_be_at_most(age, born, day) { day - born <= result }
+    }
+  }
+
+  claim 4 * result <= 1461 * (age + 1) + 4 * 14  // It's at most 14 days past the next birthday.
+
+  365 * (age + 1) + age / 4 + 1 + calendar_shift
+}
 
 // The age that someone would give, by comparing the two dates as they're written.
 spec fn age_on(born: Date, today: Date) -> Int {
   is_before_birthday =
     today.month < born.month or (today.month == born.month and today.day < born.day)
   today.year - born.year - if is_before_birthday { 1 } else { 0 }
+}
+
+// The dates by which someone counts their age, each in the calendar that was then in use.
+spec data Reckoning { first: Calendar, born: Date, second: Calendar, today: Date }
+
+spec fn Reckoning.is_of(self, born: Int, day: Int) -> Bool {
+  @first.is_real(@born)
+    and @second.is_real(@today)
+    and @first.day_number(@born) == born
+    and @second.day_number(@today) == day
+    and (@first == @second or (1 <= @born.year < 2100 and 1 <= @today.year < 2100))
+}
+
+// Whether someone who was born on one day could say on another that they were at least this old.
+pub spec fn could_be_at_least(age: Int, born: Int, day: Int) -> Bool {
+  opaque
+  born <= day and any dates: Reckoning {
+    dates.is_of(born, day) and age_on(dates.born, dates.today) >= age
+  }
+}
+
+pub spec fn could_be_at_most(age: Int, born: Int, day: Int) -> Bool {
+  opaque
+  any dates: Reckoning {
+    dates.is_of(born, day) and age_on(dates.born, dates.today) <= age
+  }
 }
 
 // An age limit never rules out someone who meets it, even if the calendar changed in their life.

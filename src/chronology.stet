@@ -1,7 +1,12 @@
 // The rules of chronology, which turn a tree into a network of dates and gaps.
-import ./calendar { Years, fewest_days_at_age, most_days_at_age }
-import ./network { Gap, Network }
-import ./tree { Child, Family, Partner, Person, Role, Tree }
+import ./calendar {
+  Years, could_be_at_least, could_be_at_most, fewest_days_at_age, most_days_at_age,
+}
+import ./network { Day, Gap, Network, Timeline, are_within, is_within }
+import ./span { Span }
+import ./tree { Child, Family, Partner, Person, Role, Timing, Tree }
+
+part chronology_meaning
 
 // These are whole years of age, so a mother who's "at most 60" may be 60 and 11 months.
 pub data Limits {
@@ -39,9 +44,24 @@ pub data Reason { rule: Rule, line: Size }
 // The network's events are the tree's, and each gap has the reason at its position.
 pub data Chronology { network: Network, reasons: List<Reason> }
 
+spec fn all_fit(gaps: [Gap], days: [Int]) -> Bool {
+  opaque
+  every gap in gaps { day_of(gap.to, days) - day_of(gap.from, days) >= gap.days }
+}
+
 type Builder { tree: read Tree, limits: Limits, gaps: List<Gap> = [], reasons: List<Reason> = [] }
 
+spec fn Builder.judge(self, timeline: Timeline) -> Judge {
+  Judge { tree: @tree, limits: @limits, ages: :in_days, days: timeline.days }
+}
+
 fn Builder.at_least(edit self, days: Int, first: Size, second: Size, rule: Rule, line: Size) {
+  claim every timeline: Timeline {
+    all_fit(@gaps, timeline.days)
+      == (all_fit(old @gaps, timeline.days)
+        and day_of(second, timeline.days) - day_of(first, timeline.days) >= days)
+  }
+
   @gaps.push(Gap { from: first, to: second, days })
   @reasons.push(Reason { rule, line })
 }
@@ -56,10 +76,22 @@ fn Builder.in_order(edit self, first: Size, second: Size, line: Size) {
 }
 
 fn Builder.add_person(edit self, person: Person) {
+  claim every timeline: Timeline {
+    all_fit(@gaps, timeline.days)
+      == (all_fit(old @gaps, timeline.days) and @judge(timeline).allows_life(person))
+  }
+
   record_line = @tree.events[person.birth].line
   @in_order(person.birth, person.death, record_line)
   @at_most(most_days_at_age(@limits.max_age), person.birth, person.death, :lifespan, record_line)
-  for event in person.events {
+  spec before = @gaps
+  for at, event in person.events {
+    invariant every timeline: Timeline {
+      all_fit(@gaps, timeline.days)
+        == (all_fit(before, timeline.days)
+          and every done in person.events[..at] { @judge(timeline).allows_event(person, done) })
+    }
+
     line = @tree.events[event].line
     match @tree.events[event].kind.timing {
       :in_life => {
@@ -73,6 +105,11 @@ fn Builder.add_person(edit self, person: Person) {
 }
 
 fn Builder.add_parent(edit self, partner: Partner, child: Child) {
+  claim every timeline: Timeline {
+    all_fit(@gaps, timeline.days)
+      == (all_fit(old @gaps, timeline.days) and @judge(timeline).allows_parent(partner, child))
+  }
+
   parent = @tree.people[partner.person]
   (born, role, line) = (@tree.people[child.person].birth, partner.role, child.line)
 
@@ -84,31 +121,137 @@ fn Builder.add_parent(edit self, partner: Partner, child: Child) {
   @at_most(posthumous_days(role), parent.death, born, :living_parent(role), line)
 }
 
-fn Builder.add_family(edit self, family: Family) {
-  for partner in family.partners {
-    person = @tree.people[partner.person]
-    for event in family.events {
-      youngest = fewest_days_at_age(@limits.min_marriage_age)
-      @at_least(youngest, person.birth, event, :old_enough_to_marry, partner.line)
-      @in_order(event, person.death, partner.line)
-    }
-
-    for child in family.children { @add_parent(partner, child) }
+fn Builder.add_partner(edit self, partner: Partner, family: Family) {
+  claim every timeline: Timeline {
+    all_fit(@gaps, timeline.days)
+      == (all_fit(old @gaps, timeline.days) and @judge(timeline).allows_partner(partner, family))
   }
 
-  // If a couple married more than once, a divorce may come before any but the first.
+  person = @tree.people[partner.person]
+  for at, event in family.events {
+    invariant every timeline: Timeline {
+      all_fit(@gaps, timeline.days)
+        == (all_fit(old @gaps, timeline.days)
+          and every done in family.events[..at] { @judge(timeline).allows_spouse(partner, done) })
+    }
+
+    youngest = fewest_days_at_age(@limits.min_marriage_age)
+    @at_least(youngest, person.birth, event, :old_enough_to_marry, partner.line)
+    @in_order(event, person.death, partner.line)
+  }
+
+  spec before = @gaps
+  for at, child in family.children {
+    invariant every timeline: Timeline {
+      all_fit(@gaps, timeline.days)
+        == (all_fit(before, timeline.days)
+          and every done in family.children[..at] { @judge(timeline).allows_parent(partner, done) })
+    }
+
+    @add_parent(partner, child)
+  }
+}
+
+// If a couple married more than once, a divorce may come before any but the first.
+fn Builder.add_divorces(edit self, family: Family) {
+  claim every timeline: Timeline {
+    all_fit(@gaps, timeline.days)
+      == (all_fit(old @gaps, timeline.days) and @judge(timeline).allows_divorces(family))
+  }
+
   [marriage] = family.events.filter(event => @tree.events[event].kind is :marriage) else return
-  for event in family.events {
+  for at, event in family.events {
+    invariant every timeline: Timeline {
+      all_fit(@gaps, timeline.days)
+        == (all_fit(old @gaps, timeline.days) and every done in family.events[..at] {
+          @judge(timeline).day(marriage) <= @judge(timeline).day(done)
+        })
+    }
+
     if event != marriage { @in_order(marriage, event, @tree.events[event].line) }
   }
 }
 
+fn Builder.add_family(edit self, family: Family) {
+  claim every timeline: Timeline {
+    all_fit(@gaps, timeline.days)
+      == (all_fit(old @gaps, timeline.days) and @judge(timeline).allows_family(family))
+  }
+
+  for at, partner in family.partners {
+    invariant every timeline: Timeline {
+      all_fit(@gaps, timeline.days)
+        == (all_fit(old @gaps, timeline.days)
+          and every done in family.partners[..at] { @judge(timeline).allows_partner(done, family) })
+    }
+
+    @add_partner(partner, family)
+  }
+
+  @add_divorces(family)
+}
+
+fn Builder.add_tree(edit self) {
+  claim every timeline: Timeline {
+    all_fit(@gaps, timeline.days)
+      == (all_fit(old @gaps, timeline.days) and @judge(timeline).allows_all())
+  }
+
+  for at, person in @tree.people {
+    invariant every timeline: Timeline {
+      all_fit(@gaps, timeline.days)
+        == (all_fit(old @gaps, timeline.days)
+          and every done in @tree.people[..at] { @judge(timeline).allows_life(done) })
+    }
+
+    @add_person(person)
+  }
+
+  spec before = @gaps
+  for at, family in @tree.families {
+    invariant every timeline: Timeline {
+      all_fit(@gaps, timeline.days)
+        == (all_fit(before, timeline.days)
+          and every done in @tree.families[..at] { @judge(timeline).allows_family(done) })
+    }
+
+    @add_family(family)
+  }
+}
+
+fn spans_of(tree: Tree) -> List<Span> {
+  claim every timeline: Timeline {
+    are_within(result, timeline.days) == tree.allows_dates(timeline.days)
+  }
+
+  spans = tree.events.map(event => event.span())
+  prove every at in 0..spans.size {
+    every day: Day {
+      is_within(spans[at], day.number) == tree.events[at].allows(day.number)
+    }
+  }
+
+  prove every timeline: Timeline {
+    every at in 0..min(spans.size, timeline.days.size) {
+      day = Day { number: timeline.days[at] }
+      is_within(spans[at], day.number) == tree.events[at].allows(day.number)
+    }
+  }
+
+  spans
+}
+
 pub fn apply_rules(tree: Tree, limits: Limits) -> Chronology {
+  claim every timeline: Timeline {
+    result.network.allows(timeline)
+      == (tree.allows_dates(timeline.days)
+        and Judge { tree, limits, ages: :in_days, days: timeline.days }.allows_all())
+  }
+
   var builder = Builder { tree, limits }
-  for person in tree.people { builder.add_person(person) }
-  for family in tree.families { builder.add_family(family) }
+  builder.add_tree()
   Chronology {
-    network: Network { dates: tree.events.map(event => event.span()), gaps: take builder.gaps },
+    network: Network { dates: spans_of(tree), gaps: take builder.gaps },
     reasons: take builder.reasons,
   }
 }

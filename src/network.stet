@@ -15,6 +15,9 @@ pub type Fact = date(Size) | gap(Size)
 // One way that things could have gone, with a day for each event.
 pub spec data Timeline { days: List<Int> }
 
+// Any day that a timeline could have. These have no limit, as an Int in a claim does.
+pub spec data Day { number: Int }
+
 pub spec fn is_within(span: Span, day: Int) -> Bool {
   (span.earliest else day) <= day <= (span.latest else day)
 }

@@ -1,4 +1,5 @@
 // What a GEDCOM file says about people, families and events. They're named by their positions.
+import ./network { Day, is_within }
 import ./span { Span }
 
 pub type Timing = birth | death | in_life | after_death | marriage | divorce
@@ -30,6 +31,20 @@ pub type Owner = person(Size) | family(Size)
 // of the person's record.
 pub data Event { kind: Kind, owner: Owner, line: Size, dates: List<DateLine> }
 
+spec fn any_starts_by(dates: [DateLine], day: Int) -> Bool {
+  any date in dates { (date.span?.earliest else day) <= day }
+}
+
+spec fn any_lasts_until(dates: [DateLine], day: Int) -> Bool {
+  any date in dates { day <= (date.span?.latest else day) }
+}
+
+// Whether a day is one that some opinion gives, or is between two such days.
+pub spec fn Event.allows(self, day: Int) -> Bool {
+  opaque
+  @dates.is_empty() or (any_starts_by(@dates, day) and any_lasts_until(@dates, day))
+}
+
 // Several dates for one event are rival opinions, and any of them may be the right one. That
 // includes one that can't be read, which could be any day at all.
 pub fn Event.span(self) -> Span {
@@ -40,9 +55,19 @@ pub fn Event.span(self) -> Span {
   }
 
   claim if @dates.is_empty() { result == Span {} }
+  claim every day: Day { is_within(result, day.number) == @allows(day.number) }
 
-  var covered = @dates.first()?.span else Span {}
-  for date in @dates { covered = covered.cover(date.span else Span {}) }
+  var covered = (@dates.first() else return Span {}).span else Span {}
+  for at, date in @dates {
+    invariant every day: Day {
+      (done, n) = (@dates[..max(at, 1)], day.number)
+      ((covered.earliest else n) <= n) == any_starts_by(done, n)
+        and (n <= (covered.latest else n)) == any_lasts_until(done, n)
+    }
+
+    covered = covered.cover(date.span else Span {})
+  }
+
   covered
 }
 
@@ -72,6 +97,10 @@ pub data Tree {
   families: List<Family> = [],
   events: List<Event> = [],
   warnings: List<Warning> = [],
+}
+
+pub spec fn Tree.allows_dates(self, days: [Int]) -> Bool {
+  days.size == @events.size and every at, event in @events { event.allows(days[at]) }
 }
 
 pub fn Tree.warn(edit self, line: Size, take message: Text) {

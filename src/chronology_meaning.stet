@@ -1,0 +1,83 @@
+// The rules as README.md gives them, said of a day for each event and not of gaps.
+part of chronology
+
+// People count an age by their birthdays. The program turns it into days, with two weeks to spare.
+pub type Ages = by_birthdays | in_days
+
+// Asks whether a tree's events could have happened on these days.
+pub spec data Judge { tree: Tree, limits: Limits, ages: Ages, days: List<Int> }
+
+spec fn day_of(event: Size, days: [Int]) -> Int { days.get(event) else 0 }
+
+spec fn Judge.day(self, event: Size) -> Int { day_of(event, @days) }
+spec fn Judge.born(self, person: Size) -> Int { @day(@tree.people.get(person)?.birth else 0) }
+spec fn Judge.died(self, person: Size) -> Int { @day(@tree.people.get(person)?.death else 0) }
+spec fn Judge.timing(self, event: Size) -> Timing? { @tree.events.get(event)?.kind.timing }
+
+spec fn Judge.is_at_least(self, age: Years, born: Int, day: Int) -> Bool {
+  match @ages {
+    :by_birthdays => could_be_at_least(age, born, day)
+    :in_days => day - born >= fewest_days_at_age(age)
+  }
+}
+
+spec fn Judge.is_at_most(self, age: Years, born: Int, day: Int) -> Bool {
+  match @ages {
+    :by_birthdays => could_be_at_most(age, born, day)
+    :in_days => day - born <= most_days_at_age(age)
+  }
+}
+
+spec fn Judge.allows_event(self, person: Person, event: Size) -> Bool {
+  match @timing(event) {
+    some(:in_life) => @day(person.birth) <= @day(event) <= @day(person.death)
+    some(:after_death) => @day(person.death) <= @day(event)
+    else => true
+  }
+}
+
+spec fn Judge.allows_life(self, person: Person) -> Bool {
+  opaque
+  @day(person.birth) <= @day(person.death)
+    and @is_at_most(@limits.max_age, @day(person.birth), @day(person.death))
+    and every event in person.events { @allows_event(person, event) }
+}
+
+spec fn Judge.allows_parent(self, parent: Partner, child: Child) -> Bool {
+  opaque
+  (born, died, birth) = (@born(parent.person), @died(parent.person), @born(child.person))
+  born < birth and @is_at_least(@limits.min_parent_age, born, birth) and match parent.role {
+    :mother => @is_at_most(@limits.max_mother_age, born, birth) and birth <= died
+    :father => @is_at_most(@limits.max_father_age, born, birth) and birth <= died + 300
+  }
+}
+
+// The event is a marriage or a divorce.
+spec fn Judge.allows_spouse(self, partner: Partner, event: Size) -> Bool {
+  @is_at_least(@limits.min_marriage_age, @born(partner.person), @day(event))
+    and @day(event) <= @died(partner.person)
+}
+
+spec fn Judge.allows_partner(self, partner: Partner, family: Family) -> Bool {
+  opaque
+  (every event in family.events { @allows_spouse(partner, event) })
+    and every child in family.children { @allows_parent(partner, child) }
+}
+
+spec fn Judge.allows_divorces(self, family: Family) -> Bool {
+  opaque
+  marriages = family.events.filter(event => @timing(event) == :marriage)
+  marriages.size != 1 or every event in family.events { @day(marriages[0]) <= @day(event) }
+}
+
+spec fn Judge.allows_family(self, family: Family) -> Bool {
+  opaque
+  (every partner in family.partners { @allows_partner(partner, family) })
+    and @allows_divorces(family)
+}
+
+pub spec fn Judge.allows_all(self) -> Bool {
+  opaque
+  (every person in @tree.people { @allows_life(person) })
+    and every family in @tree.families { @allows_family(family) }
+}
