@@ -6,7 +6,7 @@ import ./network { Day, Gap, Network, Timeline, are_within, is_within }
 import ./span { Span }
 import ./tree { Child, Family, Partner, Person, Role, Timing, Tree }
 
-part chronology_meaning
+part chronology_meaning, chronology_proof
 
 // These are whole years of age, so a mother who's "at most 60" may be 60 and 11 months.
 pub data Limits {
@@ -44,16 +44,7 @@ pub data Reason { rule: Rule, line: Size }
 // The network's events are the tree's, and each gap has the reason at its position.
 pub data Chronology { network: Network, reasons: List<Reason> }
 
-spec fn all_fit(gaps: [Gap], days: [Int]) -> Bool {
-  opaque
-  every gap in gaps { day_of(gap.to, days) - day_of(gap.from, days) >= gap.days }
-}
-
 type Builder { tree: read Tree, limits: Limits, gaps: List<Gap> = [], reasons: List<Reason> = [] }
-
-spec fn Builder.judge(self, timeline: Timeline) -> Judge {
-  Judge { tree: @tree, limits: @limits, ages: :in_days, days: timeline.days }
-}
 
 fn Builder.at_least(edit self, days: Int, first: Size, second: Size, rule: Rule, line: Size) {
   claim every timeline: Timeline {
@@ -243,9 +234,7 @@ fn spans_of(tree: Tree) -> List<Span> {
 
 pub fn apply_rules(tree: Tree, limits: Limits) -> Chronology {
   claim every timeline: Timeline {
-    result.network.allows(timeline)
-      == (tree.allows_dates(timeline.days)
-        and Judge { tree, limits, ages: :in_days, days: timeline.days }.allows_all())
+    result.network.allows(timeline) == is_plausible(tree, limits, :in_days, timeline)
   }
 
   var builder = Builder { tree, limits }

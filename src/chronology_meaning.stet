@@ -5,7 +5,7 @@ part of chronology
 pub type Ages = by_birthdays | in_days
 
 // Asks whether a tree's events could have happened on these days.
-pub spec data Judge { tree: Tree, limits: Limits, ages: Ages, days: List<Int> }
+spec data Judge { tree: Tree, limits: Limits, ages: Ages, days: List<Int> }
 
 spec fn day_of(event: Size, days: [Int]) -> Int { days.get(event) else 0 }
 
@@ -76,8 +76,15 @@ spec fn Judge.allows_family(self, family: Family) -> Bool {
     and @allows_divorces(family)
 }
 
-pub spec fn Judge.allows_all(self) -> Bool {
+spec fn Judge.allows_all(self) -> Bool {
   opaque
   (every person in @tree.people { @allows_life(person) })
     and every family in @tree.families { @allows_family(family) }
+}
+
+// The events are on days that their dates allow, and every rule is met.
+pub spec fn is_plausible(tree: Tree, limits: Limits, ages: Ages, timeline: Timeline) -> Bool {
+  opaque
+  tree.allows_dates(timeline.days)
+    and Judge { tree, limits, ages, days: timeline.days }.allows_all()
 }

@@ -1,10 +1,10 @@
 // Checks a tree, and writes what was found.
 import printf
 import unicode
-import ./chronology { Chronology, Limits, apply_rules }
+import ./chronology { Chronology, Limits, apply_rules, days_allow_for_birthdays, is_plausible }
 import ./date_value { DateStyle }
 import ./explain { cite, written_dates }
-import ./network { Fact }
+import ./network { Fact, Timeline, are_within }
 import ./reader
 import ./solver { Solution, solve }
 import ./span { Span }
@@ -19,9 +19,29 @@ pub type Report {
 }
 
 pub fn Report.of(file: [u8], style: DateStyle, limits: Limits) -> Report {
+  // A tree that could be true isn't called impossible, and loses none of its days by narrowing.
+  claim if succeeds {
+    every timeline: Timeline {
+      if is_plausible(result.tree, limits, :by_birthdays, timeline) {
+        result.solution.conflicts.is_empty() and are_within(result.solution.spans, timeline.days)
+      }
+    }
+  }
+
+  // If there's no contradiction, then some days meet every date and every rule.
+  claim if succeeds and result.solution.conflicts.is_empty() {
+    any timeline: Timeline { is_plausible(result.tree, limits, :in_days, timeline) }
+  }
+
   tree = reader.read(file, style)
   built = apply_rules(tree, limits)
   solution = solve(built.network)
+  prove every timeline: Timeline {
+    if is_plausible(tree, limits, :by_birthdays, timeline) { built.network.allows(timeline) }
+  } by {
+    days_allow_for_birthdays(tree, limits, timeline)
+  }
+
   Report { tree, style, limits, built, solution }
 }
 
