@@ -45,8 +45,14 @@ pub data Reason { rule: Rule, line: Size }
 pub data Chronology { network: Network, reasons: List<Reason> }
 
 type Builder { tree: read Tree, limits: Limits, gaps: List<Gap> = [], reasons: List<Reason> = [] }
+  claim each_explains(@reasons, @gaps, @tree, @limits)
 
 fn Builder.at_least(edit self, days: Int, first: Size, second: Size, rule: Rule, line: Size) {
+  proved require Reason { rule, line }.explains(
+    Gap { from: first, to: second, days },
+    @tree,
+    @limits,
+  )
   claim every timeline: Timeline {
     all_fit(@gaps, timeline.days)
       == (all_fit(old @gaps, timeline.days)
@@ -58,6 +64,12 @@ fn Builder.at_least(edit self, days: Int, first: Size, second: Size, rule: Rule,
 }
 
 fn Builder.at_most(edit self, days: Int, first: Size, second: Size, rule: Rule, line: Size) {
+  proved require Reason { rule, line }.explains(
+    Gap { from: second, to: first, days: -days },
+    @tree,
+    @limits,
+  )
+
   @at_least(-days, second, first, rule, line)
 }
 
@@ -67,6 +79,7 @@ fn Builder.in_order(edit self, first: Size, second: Size, line: Size) {
 }
 
 fn Builder.add_person(edit self, person: Person) {
+  proved require @tree.people.has(person)
   claim every timeline: Timeline {
     all_fit(@gaps, timeline.days)
       == (all_fit(old @gaps, timeline.days) and @judge(timeline).allows_life(person))
@@ -96,6 +109,10 @@ fn Builder.add_person(edit self, person: Person) {
 }
 
 fn Builder.add_parent(edit self, partner: Partner, child: Child) {
+  proved require any family in @tree.families {
+    family.partners.has(partner) and family.children.has(child)
+  }
+
   claim every timeline: Timeline {
     all_fit(@gaps, timeline.days)
       == (all_fit(old @gaps, timeline.days) and @judge(timeline).allows_parent(partner, child))
@@ -113,6 +130,7 @@ fn Builder.add_parent(edit self, partner: Partner, child: Child) {
 }
 
 fn Builder.add_partner(edit self, partner: Partner, family: Family) {
+  proved require @tree.families.has(family) and family.partners.has(partner)
   claim every timeline: Timeline {
     all_fit(@gaps, timeline.days)
       == (all_fit(old @gaps, timeline.days) and @judge(timeline).allows_partner(partner, family))
@@ -164,6 +182,7 @@ fn Builder.add_divorces(edit self, family: Family) {
 }
 
 fn Builder.add_family(edit self, family: Family) {
+  proved require @tree.families.has(family)
   claim every timeline: Timeline {
     all_fit(@gaps, timeline.days)
       == (all_fit(old @gaps, timeline.days) and @judge(timeline).allows_family(family))
@@ -236,6 +255,8 @@ pub fn apply_rules(tree: Tree, limits: Limits) -> Chronology {
   claim every timeline: Timeline {
     result.network.allows(timeline) == is_plausible(tree, limits, :in_days, timeline)
   }
+
+  claim each_explains(result.reasons, result.network.gaps, tree, limits)
 
   var builder = Builder { tree, limits }
   builder.add_tree()

@@ -88,3 +88,65 @@ pub spec fn is_plausible(tree: Tree, limits: Limits, ages: Ages, timeline: Timel
   tree.allows_dates(timeline.days)
     and Judge { tree, limits, ages, days: timeline.days }.allows_all()
 }
+
+spec fn is_birth_of(tree: Tree, person: Size, event: Size) -> Bool {
+  tree.people.get(person)?.birth == event
+}
+
+spec fn is_death_of(tree: Tree, person: Size, event: Size) -> Bool {
+  tree.people.get(person)?.death == event
+}
+
+// Whether a gap is just what a reason's sentence says about this parent and child.
+spec fn Reason.is_about(
+  self,
+  gap: Gap,
+  tree: Tree,
+  limits: Limits,
+  parent: Partner,
+  child: Child,
+) -> Bool {
+  @line == child.line and match @rule {
+    :old_enough_parent(role) => role == parent.role
+      and is_birth_of(tree, parent.person, gap.from)
+      and is_birth_of(tree, child.person, gap.to)
+      and gap.days == max(fewest_days_at_age(limits.min_parent_age), 1)
+    :young_enough_parent(role) => role == parent.role
+      and is_birth_of(tree, child.person, gap.from)
+      and is_birth_of(tree, parent.person, gap.to)
+      and gap.days == -most_days_at_age(limits.max_parent_age(role))
+    :living_parent(role) => role == parent.role
+      and is_birth_of(tree, child.person, gap.from)
+      and is_death_of(tree, parent.person, gap.to)
+      and gap.days == -posthumous_days(role)
+    :in_order | :lifespan | :old_enough_to_marry => false
+  }
+}
+
+// Whether a gap has the length that its reason gives, between the events that its sentence is
+// about.
+spec fn Reason.explains(self, gap: Gap, tree: Tree, limits: Limits) -> Bool {
+  opaque
+  match @rule {
+    :in_order => gap.days == 0
+    :lifespan => gap.days == -most_days_at_age(limits.max_age)
+      and any person in tree.people { gap.from == person.death and gap.to == person.birth }
+    :old_enough_to_marry => gap.days == fewest_days_at_age(limits.min_marriage_age)
+      and any family in tree.families {
+        family.events.has(gap.to) and any partner in family.partners {
+          @line == partner.line and is_birth_of(tree, partner.person, gap.from)
+        }
+      }
+    :old_enough_parent(_)
+      | :young_enough_parent(_)
+      | :living_parent(_) => any family in tree.families {
+        any parent in family.partners {
+          any child in family.children { @is_about(gap, tree, limits, parent, child) }
+        }
+      }
+  }
+}
+
+pub spec fn each_explains(reasons: [Reason], gaps: [Gap], tree: Tree, limits: Limits) -> Bool {
+  reasons.size == gaps.size and every at, gap in gaps { reasons[at].explains(gap, tree, limits) }
+}
