@@ -2,9 +2,12 @@
 import ./calendar {
   Years, could_be_at_least, could_be_at_most, fewest_days_at_age, most_days_at_age,
 }
+import ./date_value { DateStyle }
 import ./network { Day, Gap, Network, Timeline, are_within, is_within }
 import ./span { Span }
-import ./tree { Child, Family, Partner, Person, Role, Timing, Tree }
+import ./tree {
+  Child, Family, Partner, Person, Role, Timing, Tree, keep_every_day, true_days_are_allowed,
+}
 
 part chronology_meaning, chronology_proof
 
@@ -253,7 +256,7 @@ fn spans_of(tree: Tree) -> List<Span> {
 
 pub fn apply_rules(tree: Tree, limits: Limits) -> Chronology {
   claim every timeline: Timeline {
-    result.network.allows(timeline) == is_plausible(tree, limits, :in_days, timeline)
+    result.network.allows(timeline) == is_plausible(tree, limits, timeline)
   }
 
   claim each_explains(result.reasons, result.network.gaps, tree, limits)

@@ -2,7 +2,7 @@
 part of chronology
 
 // People count an age by their birthdays. The program turns it into days, with two weeks to spare.
-pub type Ages = by_birthdays | in_days
+type Ages = by_birthdays | in_days
 
 // Asks whether a tree's events could have happened on these days.
 spec data Judge { tree: Tree, limits: Limits, ages: Ages, days: List<Int> }
@@ -82,11 +82,23 @@ spec fn Judge.allows_all(self) -> Bool {
     and every family in @tree.families { @allows_family(family) }
 }
 
-// The events are on days that their dates allow, and every rule is met.
-pub spec fn is_plausible(tree: Tree, limits: Limits, ages: Ages, timeline: Timeline) -> Bool {
+// The events are within the spans of their dates, and every rule is met with ages in days.
+pub spec fn is_plausible(tree: Tree, limits: Limits, timeline: Timeline) -> Bool {
   opaque
   tree.allows_dates(timeline.days)
-    and Judge { tree, limits, ages, days: timeline.days }.allows_all()
+    and Judge { tree, limits, ages: :in_days, days: timeline.days }.allows_all()
+}
+
+// What could really have happened: each date means what it says, and ages go by birthdays.
+pub spec fn could_be_true(
+  tree: Tree,
+  style: DateStyle,
+  limits: Limits,
+  timeline: Timeline,
+) -> Bool {
+  opaque
+  tree.is_true_of(timeline.days, style)
+    and Judge { tree, limits, ages: :by_birthdays, days: timeline.days }.allows_all()
 }
 
 spec fn is_birth_of(tree: Tree, person: Size, event: Size) -> Bool {

@@ -10,11 +10,16 @@ spec fn Builder.judge(self, timeline: Timeline) -> Judge {
   Judge { tree: @tree, limits: @limits, ages: :in_days, days: timeline.days }
 }
 
-// Whatever meets the limits by birthdays also meets them in days.
-pub proof fn days_allow_for_birthdays(tree: Tree, limits: Limits, timeline: Timeline) {
-  require is_plausible(tree, limits, :by_birthdays, timeline)
-  claim is_plausible(tree, limits, :in_days, timeline)
+pub proof fn what_could_be_true_is_plausible(
+  tree: Tree,
+  style: DateStyle,
+  limits: Limits,
+  timeline: Timeline,
+) {
+  require keep_every_day(tree.events, style), could_be_true(tree, style, limits, timeline)
+  claim is_plausible(tree, limits, timeline)
 
+  true_days_are_allowed(tree, timeline.days, style)
   strict = Judge { tree, limits, ages: :by_birthdays, days: timeline.days }
   loose = Judge { ..strict, ages: :in_days }
   prove every person in tree.people { loose.allows_life(person) }

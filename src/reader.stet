@@ -3,7 +3,7 @@ import ./date_value { DateStyle }
 import ./gedcom { Node }
 import ./links { Links }
 import ./span { Span }
-import ./tree { DateLine, Event, Family, Kind, Owner, Person, Tree }
+import ./tree { DateLine, Event, Family, Kind, Owner, Person, Tree, keep_every_day }
 
 // Warns of dates anywhere in the record, including those that no rule uses.
 fn warn_of_unreadable_dates(edit tree: Tree, record: Node, style: DateStyle) {
@@ -16,11 +16,16 @@ fn warn_of_unreadable_dates(edit tree: Tree, record: Node, style: DateStyle) {
 }
 
 pub fn date_line(line: Size, text: Str, style: DateStyle) -> DateLine {
+  claim result.line == line and result.text == text and result.keeps_every_day(style)
+  claim (result.span is none) == (style.read(text) fails)
+
   span: Span? = some(style.read(text)) catch _ { none }  // It has had its warning.
   DateLine { line, text, span }
 }
 
 fn read_dates(event: Node, style: DateStyle) -> List<DateLine> {
+  claim every date in result { date.keeps_every_day(style) }
+
   event.tagged("DATE").map(date => date_line(date.number(), date.value(), style))
 }
 
@@ -53,6 +58,8 @@ fn person_label(record: Node) -> Text {
 }
 
 fn add_person(edit tree: Tree, record: Node, style: DateStyle) {
+  claim if keep_every_day(old tree.events, style) { keep_every_day(tree.events, style) }
+
   owner = Owner.person(tree.people.size)
   birth = add_event(edit tree, Event { kind: :birth, owner, line: record.number(), dates: [] })
   death = add_event(edit tree, Event { kind: :death, owner, line: record.number(), dates: [] })
@@ -75,6 +82,8 @@ fn add_person(edit tree: Tree, record: Node, style: DateStyle) {
 }
 
 fn add_family(edit tree: Tree, record: Node, style: DateStyle) {
+  claim if keep_every_day(old tree.events, style) { keep_every_day(tree.events, style) }
+
   owner = Owner.family(tree.families.size)
   var events = List<Size>()
   for node in record.children() {
@@ -88,6 +97,8 @@ fn add_family(edit tree: Tree, record: Node, style: DateStyle) {
 }
 
 fn add_record(edit tree: Tree, edit links: Links, record: Node, style: DateStyle) {
+  claim if keep_every_day(old tree.events, style) { keep_every_day(tree.events, style) }
+
   warn_of_unreadable_dates(edit tree, record, style)
   if record.tag() == "INDI" {
     links.add_person(record)
@@ -99,6 +110,8 @@ fn add_record(edit tree: Tree, edit links: Links, record: Node, style: DateStyle
 }
 
 pub fn read(bytes: [u8], style: DateStyle) -> Tree {
+  claim if succeeds { keep_every_day(result.events, style) }
+
   var tree = Tree {}, links = Links.new(), last_line: Size = 0, has_trailer = false
   gedcom.each_record(gedcom.decode(bytes), record => {
     match record {

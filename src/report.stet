@@ -1,7 +1,10 @@
 // Checks a tree, and writes what was found.
 import printf
 import unicode
-import ./chronology { Chronology, Limits, apply_rules, days_allow_for_birthdays, is_plausible }
+import ./chronology {
+  Chronology, Limits, apply_rules, could_be_true, each_explains, is_plausible,
+  what_could_be_true_is_plausible,
+}
 import ./date_value { DateStyle }
 import ./explain { cite, written_dates }
 import ./network { Fact, Timeline, are_within }
@@ -22,7 +25,7 @@ pub fn Report.of(file: [u8], style: DateStyle, limits: Limits) -> Report {
   // A tree that could be true isn't called impossible, and loses none of its days by narrowing.
   claim if succeeds {
     every timeline: Timeline {
-      if is_plausible(result.tree, limits, :by_birthdays, timeline) {
+      if could_be_true(result.tree, style, limits, timeline) {
         result.solution.conflicts.is_empty() and are_within(result.solution.spans, timeline.days)
       }
     }
@@ -30,16 +33,25 @@ pub fn Report.of(file: [u8], style: DateStyle, limits: Limits) -> Report {
 
   // If there's no contradiction, then some days meet every date and every rule.
   claim if succeeds and result.solution.conflicts.is_empty() {
-    any timeline: Timeline { is_plausible(result.tree, limits, :in_days, timeline) }
+    any timeline: Timeline { is_plausible(result.tree, limits, timeline) }
+  }
+
+  // These are the facts that the explanations cite, and the reasons that they're worded from.
+  claim if succeeds {
+    network = result.built.network
+    each_explains(result.built.reasons, network.gaps, result.tree, result.limits)
+      and every facts in result.solution.conflicts {
+        network.really_conflict(facts) and network.are_all_needed(facts)
+      }
   }
 
   tree = reader.read(file, style)
   built = apply_rules(tree, limits)
   solution = solve(built.network)
   prove every timeline: Timeline {
-    if is_plausible(tree, limits, :by_birthdays, timeline) { built.network.allows(timeline) }
+    if could_be_true(tree, style, limits, timeline) { built.network.allows(timeline) }
   } by {
-    days_allow_for_birthdays(tree, limits, timeline)
+    what_could_be_true_is_plausible(tree, style, limits, timeline)
   }
 
   Report { tree, style, limits, built, solution }

@@ -1,4 +1,5 @@
 // What a GEDCOM file says about people, families and events. They're named by their positions.
+import ./date_value { DateStyle, DateValue }
 import ./network { Day, is_within }
 import ./span { Span }
 
@@ -24,6 +25,20 @@ pub table Kind   | tag: Str | noun: Str        | timing: Timing {
 
 // A DATE line. Its span is none if it can't be read.
 pub data DateLine { line: Size, text: Text, span: Span? }
+
+// Whether this line could be true of a day. One that can't be read could be true of any.
+spec fn DateLine.could_be(self, day: Int, style: DateStyle) -> Bool {
+  opaque
+  Int.min_value() <= day <= Int.max_value()
+    and (@span is none or (DateValue.parse(@text) returns value and style.could_be(value, day)))
+}
+
+pub spec fn DateLine.keeps_every_day(self, style: DateStyle) -> Bool {
+  opaque
+  every day: Int {
+    if @could_be(day, style) { is_within(@span else Span {}, day) }
+  }
+}
 
 pub type Owner = person(Size) | family(Size)
 
@@ -101,6 +116,24 @@ pub data Tree {
 
 pub spec fn Tree.allows_dates(self, days: [Int]) -> Bool {
   days.size == @events.size and every at, event in @events { event.allows(days[at]) }
+}
+
+// Each event that has dates is on a day that one of them, as it's written, could mean.
+pub spec fn Tree.is_true_of(self, days: [Int], style: DateStyle) -> Bool {
+  days.size == @events.size and every at, event in @events {
+    event.dates.is_empty() or any date in event.dates { date.could_be(days[at], style) }
+  }
+}
+
+pub spec fn keep_every_day(events: [Event], style: DateStyle) -> Bool {
+  every event in events {
+    every date in event.dates { date.keeps_every_day(style) }
+  }
+}
+
+pub proof fn true_days_are_allowed(tree: Tree, days: [Int], style: DateStyle) {
+  require keep_every_day(tree.events, style), tree.is_true_of(days, style)
+  claim tree.allows_dates(days)
 }
 
 pub fn Tree.warn(edit self, line: Size, take message: Text) {
