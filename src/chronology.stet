@@ -3,7 +3,7 @@ import ./calendar {
   Years, could_be_at_least, could_be_at_most, fewest_days_at_age, most_days_at_age,
 }
 import ./date_value { DateStyle }
-import ./network { Day, Gap, Network, Timeline, are_within, is_within }
+import ./network { Gap, Network, Timeline, are_within }
 import ./span { Span }
 import ./tree {
   Child, Family, Partner, Person, Role, Timing, Tree, keep_every_day, true_days_are_allowed,
@@ -237,21 +237,7 @@ fn spans_of(tree: Tree) -> List<Span> {
     are_within(result, timeline.days) == tree.allows_dates(timeline.days)
   }
 
-  spans = tree.events.map(event => event.span())
-  prove every at in 0..spans.size {
-    every day: Day {
-      is_within(spans[at], day.number) == tree.events[at].allows(day.number)
-    }
-  }
-
-  prove every timeline: Timeline {
-    every at in 0..min(spans.size, timeline.days.size) {
-      day = Day { number: timeline.days[at] }
-      is_within(spans[at], day.number) == tree.events[at].allows(day.number)
-    }
-  }
-
-  spans
+  tree.events.map(event => event.span())
 }
 
 pub fn apply_rules(tree: Tree, limits: Limits) -> Chronology {

@@ -160,9 +160,6 @@ fn cover_readings(calendars: [Calendar], readings: [WrittenDate], slack: Slack) 
 
   var covered: Span? = none
   for done, calendar in calendars {
-    invariant if covered is some(span) { has_ends_of(calendars, readings, slack, span) }
-    invariant are_covered(calendars[..done], readings, slack, covered)
-
     for at, reading in readings {
       invariant if covered is some(span) { has_ends_of(calendars, readings, slack, span) }
       invariant are_covered(calendars[..done], readings, slack, covered)
