@@ -47,19 +47,14 @@ pub data Reason { rule: Rule, line: Size }
 // The network's events are the tree's, and each gap has the reason at its position.
 pub data Chronology { network: Network, reasons: List<Reason> }
 
+// Each method claims that its new gaps ask of a timeline just what its part of the rules does.
 type Builder { tree: read Tree, limits: Limits, gaps: List<Gap> = [], reasons: List<Reason> = [] }
   claim each_explains(@reasons, @gaps, @tree, @limits)
 
 fn Builder.at_least(edit self, days: Int, first: Size, second: Size, rule: Rule, line: Size) {
-  proved require Reason { rule, line }.explains(
-    Gap { from: first, to: second, days },
-    @tree,
-    @limits,
-  )
+  proved require @may_add(Gap { from: first, to: second, days }, Reason { rule, line })
   claim every timeline: Timeline {
-    all_fit(@gaps, timeline.days)
-      == (all_fit(old @gaps, timeline.days)
-        and day_of(second, timeline.days) - day_of(first, timeline.days) >= days)
+    @fits(timeline) == (old @fits(timeline) and @judge(timeline).days_from(first, second) >= days)
   }
 
   @gaps.push(Gap { from: first, to: second, days })
@@ -67,11 +62,7 @@ fn Builder.at_least(edit self, days: Int, first: Size, second: Size, rule: Rule,
 }
 
 fn Builder.at_most(edit self, days: Int, first: Size, second: Size, rule: Rule, line: Size) {
-  proved require Reason { rule, line }.explains(
-    Gap { from: second, to: first, days: -days },
-    @tree,
-    @limits,
-  )
+  proved require @may_add(Gap { from: second, to: first, days: -days }, Reason { rule, line })
 
   @at_least(-days, second, first, rule, line)
 }
@@ -84,18 +75,17 @@ fn Builder.in_order(edit self, first: Size, second: Size, line: Size) {
 fn Builder.add_person(edit self, person: Person) {
   proved require @tree.people.has(person)
   claim every timeline: Timeline {
-    all_fit(@gaps, timeline.days)
-      == (all_fit(old @gaps, timeline.days) and @judge(timeline).allows_life(person))
+    @fits(timeline) == (old @fits(timeline) and @judge(timeline).allows_life(person))
   }
 
   record_line = @tree.events[person.birth].line
   @in_order(person.birth, person.death, record_line)
   @at_most(most_days_at_age(@limits.max_age), person.birth, person.death, :lifespan, record_line)
-  spec before = @gaps
+  spec before = self
   for at, event in person.events {
     invariant every timeline: Timeline {
-      all_fit(@gaps, timeline.days)
-        == (all_fit(before, timeline.days)
+      @fits(timeline)
+        == (before.fits(timeline)
           and every done in person.events[..at] { @judge(timeline).allows_event(person, done) })
     }
 
@@ -117,8 +107,7 @@ fn Builder.add_parent(edit self, partner: Partner, child: Child) {
   }
 
   claim every timeline: Timeline {
-    all_fit(@gaps, timeline.days)
-      == (all_fit(old @gaps, timeline.days) and @judge(timeline).allows_parent(partner, child))
+    @fits(timeline) == (old @fits(timeline) and @judge(timeline).allows_parent(partner, child))
   }
 
   parent = @tree.people[partner.person]
@@ -135,15 +124,14 @@ fn Builder.add_parent(edit self, partner: Partner, child: Child) {
 fn Builder.add_partner(edit self, partner: Partner, family: Family) {
   proved require @tree.families.has(family) and family.partners.has(partner)
   claim every timeline: Timeline {
-    all_fit(@gaps, timeline.days)
-      == (all_fit(old @gaps, timeline.days) and @judge(timeline).allows_partner(partner, family))
+    @fits(timeline) == (old @fits(timeline) and @judge(timeline).allows_partner(partner, family))
   }
 
   person = @tree.people[partner.person]
   for at, event in family.events {
     invariant every timeline: Timeline {
-      all_fit(@gaps, timeline.days)
-        == (all_fit(old @gaps, timeline.days)
+      @fits(timeline)
+        == (old @fits(timeline)
           and every done in family.events[..at] { @judge(timeline).allows_spouse(partner, done) })
     }
 
@@ -152,11 +140,11 @@ fn Builder.add_partner(edit self, partner: Partner, family: Family) {
     @in_order(event, person.death, partner.line)
   }
 
-  spec before = @gaps
+  spec before = self
   for at, child in family.children {
     invariant every timeline: Timeline {
-      all_fit(@gaps, timeline.days)
-        == (all_fit(before, timeline.days)
+      @fits(timeline)
+        == (before.fits(timeline)
           and every done in family.children[..at] { @judge(timeline).allows_parent(partner, done) })
     }
 
@@ -167,17 +155,15 @@ fn Builder.add_partner(edit self, partner: Partner, family: Family) {
 // If a couple married more than once, a divorce may come before any but the first.
 fn Builder.add_divorces(edit self, family: Family) {
   claim every timeline: Timeline {
-    all_fit(@gaps, timeline.days)
-      == (all_fit(old @gaps, timeline.days) and @judge(timeline).allows_divorces(family))
+    @fits(timeline) == (old @fits(timeline) and @judge(timeline).allows_divorces(family))
   }
 
   [marriage] = family.events.filter(event => @tree.events[event].kind is :marriage) else return
   for at, event in family.events {
     invariant every timeline: Timeline {
-      all_fit(@gaps, timeline.days)
-        == (all_fit(old @gaps, timeline.days) and every done in family.events[..at] {
-          @judge(timeline).day(marriage) <= @judge(timeline).day(done)
-        })
+      @fits(timeline)
+        == (old @fits(timeline)
+          and every done in family.events[..at] { @judge(timeline).days_from(marriage, done) >= 0 })
     }
 
     if event != marriage { @in_order(marriage, event, @tree.events[event].line) }
@@ -187,14 +173,13 @@ fn Builder.add_divorces(edit self, family: Family) {
 fn Builder.add_family(edit self, family: Family) {
   proved require @tree.families.has(family)
   claim every timeline: Timeline {
-    all_fit(@gaps, timeline.days)
-      == (all_fit(old @gaps, timeline.days) and @judge(timeline).allows_family(family))
+    @fits(timeline) == (old @fits(timeline) and @judge(timeline).allows_family(family))
   }
 
   for at, partner in family.partners {
     invariant every timeline: Timeline {
-      all_fit(@gaps, timeline.days)
-        == (all_fit(old @gaps, timeline.days)
+      @fits(timeline)
+        == (old @fits(timeline)
           and every done in family.partners[..at] { @judge(timeline).allows_partner(done, family) })
     }
 
@@ -206,25 +191,24 @@ fn Builder.add_family(edit self, family: Family) {
 
 fn Builder.add_tree(edit self) {
   claim every timeline: Timeline {
-    all_fit(@gaps, timeline.days)
-      == (all_fit(old @gaps, timeline.days) and @judge(timeline).allows_all())
+    @fits(timeline) == (old @fits(timeline) and @judge(timeline).allows_all())
   }
 
   for at, person in @tree.people {
     invariant every timeline: Timeline {
-      all_fit(@gaps, timeline.days)
-        == (all_fit(old @gaps, timeline.days)
+      @fits(timeline)
+        == (old @fits(timeline)
           and every done in @tree.people[..at] { @judge(timeline).allows_life(done) })
     }
 
     @add_person(person)
   }
 
-  spec before = @gaps
+  spec before = self
   for at, family in @tree.families {
     invariant every timeline: Timeline {
-      all_fit(@gaps, timeline.days)
-        == (all_fit(before, timeline.days)
+      @fits(timeline)
+        == (before.fits(timeline)
           and every done in @tree.families[..at] { @judge(timeline).allows_family(done) })
     }
 

@@ -1,10 +1,18 @@
-// Why the gaps rule out no life that meets the limits.
+// Terms for the builder's claims, and why its gaps rule out no life that meets the limits.
 part of chronology
 
 spec fn all_fit(gaps: [Gap], days: [Int]) -> Bool {
   opaque
   every gap in gaps { day_of(gap.to, days) - day_of(gap.from, days) >= gap.days }
 }
+
+spec fn Builder.fits(self, timeline: Timeline) -> Bool { all_fit(@gaps, timeline.days) }
+
+spec fn Builder.may_add(self, gap: Gap, reason: Reason) -> Bool {
+  reason.explains(gap, @tree, @limits)
+}
+
+spec fn Judge.days_from(self, first: Size, second: Size) -> Int { @day(second) - @day(first) }
 
 spec fn Builder.judge(self, timeline: Timeline) -> Judge {
   Judge { tree: @tree, limits: @limits, ages: :in_days, days: timeline.days }
