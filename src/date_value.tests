@@ -14,9 +14,9 @@ test "an approximate date has the slack on both sides" {
 }
 
 test "a range includes its own ends" {
-  expect days("{each("BEF", "TO")} 1850") == "31 DEC 1850 or earlier"
-  expect days("{each("AFT", "FROM")} MAR 1850") == "1 MAR 1850 or later"
-  expect days("BET 1850 AND MAR 1850") == "1 JAN 1850 to 31 MAR 1850"
+  expect days("{each("BEF", "BEFORE", "TO")} 1850") == "31 DEC 1850 or earlier"
+  expect days("{each("AFT", "AFTER", "FROM")} MAR 1850") == "1 MAR 1850 or later"
+  expect days("{each("BET", "BETWEEN")} 1850 AND MAR 1850") == "1 JAN 1850 to 31 MAR 1850"
   expect days(" from  1850 to 1852 ") == "1 JAN 1850 to 31 DEC 1852"
   expect days("BET @#DJULIAN@ 2 SEP 1752 AND 14 SEP 1752") == "13 SEP 1752 to 14 SEP 1752"
 }
@@ -104,7 +104,7 @@ test "an Old Style date may be Julian, and its year may begin on 25 March" {
 }
 
 test "the Old Style leaves alone dates that are later, dual or marked Gregorian" {
-  value = each("1 FEB 1753", "1 FEB 1690/91", "@#DGREGORIAN@ 1 FEB 1690")
+  value = each("1 FEB 1753", "1 FEB 1690/91", "@#DGREGORIAN@ 1 FEB 1690", "GREGORIAN 1690")
   expect old_style(value) == days(value)
 }
 

@@ -24,21 +24,31 @@ test "a family that says there was no marriage has none" {
   expect tree_of(["0 @F@ FAM|1 MARR N"]).families[0].events == []
 }
 
+test "a family's census entry doesn't need both partners alive, so it isn't used" {
+  expect tree_of(["0 @F@ FAM|1 CENS|2 DATE 1851"]).families[0].events == []
+}
+
 test "a partner's sex counts for more than HUSB or WIFE" {
   expect members(tree_of(["0 @F@ FAM|1 WIFE @A@|0 @A@ INDI|1 SEX M"])) == ["father @A@"]
+  expect members(tree_of(["0 @F@ FAM|1 HUSB @A@|0 @A@ INDI|1 SEX F"])) == ["mother @A@"]
 }
 
 test "adopted, foster and disproved children weren't born to the family" {
   (in_family, in_person) = each(
     ("", "|1 FAMC @F@|2 PEDI adopted"),
     ("", "|1 FAMC @F@|2 PEDI FOSTER"),
-    ("", "|1 FAMC @F@|2 PEDI birth|2 STAT disproven"),
+    ("", "|1 FAMC @F@|2 PEDI birth|2 STAT {each("disproven", "challenged")}"),
     ("", "|1 FAMC @F@|1 ADOP|2 FAMC @F@"),
     ("|2 _FREL Natural|2 _MREL Step", "|1 FAMC @F@"),
   )
 
   tree = tree_of(["0 @F@ FAM|1 CHIL @A@{in_family}", "0 @A@ INDI{in_person}"])
   expect members(tree) == [""] and warnings_of(tree) == []
+}
+
+test "a link's other details leave the child in its family" {
+  detail = each("2 _FREL Biological", "2 STAT proven", "2 NOTE adopted a dog")
+  expect members(tree_of(["0 @F@ FAM|1 CHIL @A@|{detail}|0 @A@ INDI"])) == ["child @A@"]
 }
 
 test "of two families, only the one that's known to be by birth is used" {

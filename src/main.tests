@@ -65,7 +65,14 @@ test "what can't be checked exits with 2" with scenarios {
       stderr: "treedates: this isn't GEDCOM, which begins with 0 HEAD\n",
     }
 
-    wrong = each("--about 5", "--max-age=-1", "--min-parent-age 61", "--min-marriage-age 123")
+    wrong = each(
+      "--about 5",
+      "--max-age=-1",
+      "--min-parent-age 61",
+      "--min-marriage-age 123",
+      "--max-father-age 11",
+      "--max-age 11 --min-marriage-age 11",
+    )
     expect run_command("{wrong} hale.ged").exit_code == 2
   })
 }
@@ -99,6 +106,7 @@ test "a conflict that the Old Style would explain says so" with scenarios {
   with_tool(() => {
     as_written = run_command("", input: input)
     expect as_written.exit_code == 1 and as_written.stdout.contains("See --old-style-until.")
-    expect run_command("--old-style-until 1752", input: input).exit_code == 0
+    expect run_command("--old-style-until {each(1699, 1752)}", input: input).exit_code == 0
+    expect run_command("--old-style-until 1698", input: input) == as_written
   })
 }

@@ -1,8 +1,8 @@
 // These check made-up histories from end to end. A seed draws a history and how it's written down.
 import random
 import ./history { History }
-import ./model { exact_spans, expect_minimal_conflict }
-import ./printed { Printed, Row }
+import ./model { all_facts, exact_spans, expect_minimal_conflict }
+import ./printed { Printed, Row, read_span }
 import ./samples { file_of }
 import ./scribe { slack_years }
 import ./slack { Slack, no_slack }
@@ -107,6 +107,31 @@ test "every rule that applies is a fact, with its own sentence and line, and the
 
   due = statements_of(transcript, limits).map(due => "{due.remark.line}: {due.remark.text}")
   expect cited.sorted() == due.sorted()
+}
+
+test "the table gives each event its narrowest span, and says how that came about" (
+  seed: u64,
+  families: FamilyCount,
+) {
+  (transcript, limits) = mistaken_transcript(seed, min(families, 3))
+  checked = report_of(transcript, limits)
+  (tree, network, printed) = (checked.tree, checked.built.network, print(checked))
+  trusted = all_facts(network).filter(fact => not checked.solution.in_doubt.has(fact))
+  narrowest = exact_spans(network, trusted) else panic("what isn't in doubt is compatible")
+  cited_lines = printed.contradictions.flat_map(each => each.facts.map(fact => fact.line))
+  events = tree.people.flat_map(each => each.events) + tree.families.flat_map(each => each.events)
+  expect printed.rows.size == events.size
+  for at, event in events {
+    (row, dates) = (printed.rows[at], tree.events[event].dates)
+    expect row.span == read_span(narrowest[event].text())
+    is_cited = dates.first() is some(date) and cited_lines.has(date.line)
+    expect (row.remark == "in doubt") == is_cited
+    if is_cited { continue }
+    expect (row.remark == "") == (narrowest[event] == network.dates[event])
+    if row.remark != "" {
+      expect (row.remark == "inferred") == (network.dates[event] == Span {})
+    }
+  }
 }
 
 test "each date that can't be read is reported at its line, and limits nothing" (

@@ -25,6 +25,11 @@ expect_text out '0 contradictions'
 expect_exit 1 "$PROGRAM" --max-age 90 < tree.ged
 expect_text out 'died aged at most 90'
 
+if [ -w /dev/full ]; then
+  expect_exit 3 sh -c '"$PROGRAM" tree.ged > /dev/full'
+  expect_text err 'the report is incomplete'
+fi
+
 expect_exit 2 "$PROGRAM" missing
 expect_text err 'no such file or folder'
 
