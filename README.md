@@ -59,25 +59,52 @@ negative assertions (NO) and zipped files. Accented letters in ANSEL or another 
 show as `�` in names.
 
 ## What's proved, and what's tested
-These are about the facts that the solver is given, which are spans of days and gaps between events.
-- **Checked on every run, by a check that's proved right:** the facts in an explanation really
-  conflict, and dropping any one leaves the rest compatible. A contradiction is reported if and only
-  if the facts can't all be true. The search itself is only tested, and a wrong answer from it would
-  stop the program.
-- **Proved:** narrowing never loses a day that's possible under the facts that aren't in doubt, and
-  only cited facts are put in doubt.
+The proofs start from the tree as it was read, with its people, links and parsed dates. They stop at
+the numbered facts and spans that the report is worded from, and they cover the runs that finish.
+src/written_date_meaning.stet, src/date_value.stet and src/chronology_meaning.stet say what a date
+and a rule are taken to mean.
 
-These are proved too:
-- Each calendar numbers its days consecutively, and a day's number turns back into the right
-  Gregorian date. The lengths of the months, and how the two calendars line up, are only tested.
-- An age limit, turned into days, never rules out someone who meets it, even if their two dates are
-  in different calendars (for the years 1 to 2099).
-- An event with several dates keeps every day that any of them allows.
+**Proved**
+- A date's span has every day that it could mean: in either calendar, with a dual year, in the Old
+  Style if that's asked for, and within the slack. A date that names no real day gets no span.
+  Unless it's approximate, a span begins and ends on days that the date could mean.
+- An event keeps every day from its earliest date to its latest, and no others. With no date, or
+  with one that can't be read, it may be on any day.
+- The facts made from a tree ask just what the rules above do, with none missing and none stricter,
+  once ages are turned into days. That never rules out someone who meets a limit by their birthdays,
+  even if the calendar changed in their life (for a change, in the years 1 to 2099).
+- The fact for a rule has the number of days that the rule gives. One about a parent or an age is
+  also between the right events of the right people.
+- Narrowing never loses a day that's possible under the facts that aren't in doubt, and only cited
+  facts are put in doubt.
+- Each calendar numbers its days consecutively and in order, and a day's number turns back into the
+  right Gregorian date.
 
-**Only tested:** reading the file and its dates, reporting the unreadable ones, turning the tree
-into facts, the report's wording, that the narrowed spans are as tight as they can be, and that the
-program ends. The tests compare the solver with a slow model, and check that made-up true histories,
-written vaguely in both calendars, are never called impossible.
+**Checked on every run, by a check that's proved right:** the facts in an explanation really
+conflict, and dropping any one leaves the rest compatible. A contradiction is reported if and only
+if the facts can't all be true. The search itself is only tested, and a wrong answer from it would
+stop the program.
+
+Together these prove that a tree which could be true gets no contradiction and loses no true day. If
+there's no contradiction, some days meet every date's span and every rule, with each age limit loose
+by about two weeks.
+
+**Only tested**
+- Splitting the file into records, parsing a date's words, giving each date to its event, and
+  working out who was born to whom.
+- That each date which can't be read gets its warning.
+- The report's sentences, line numbers and table, the Old Style hint, the options and exit codes.
+- The lengths of the months, how the two calendars line up, and the slack's units. The proofs take
+  those from the code.
+- That an approximate date reaches no further than its slack, that narrowed spans are as tight as
+  they can be, and that the program ends.
+
+The tests compare the solver with a slow model, and run made-up histories from the file to the
+printed report. Those have every kind of event, adoptions, rival dates and a change of calendar.
+- A true history is never called impossible, and each true day is in its printed span.
+- In one with mistakes, each explanation is read back from its sentences and line numbers, and has
+  to be a minimal conflict. It has the Old Style hint just when the option would remove it.
+- In one with spoiled dates, each is reported at its line, and the results are those with no date.
 
 A tree of 100,000 people takes about a second, and one of a million about 16 seconds and 2 GB.
 Time can grow with the square of the number of generations, or of one parent's children.

@@ -15,7 +15,7 @@ pub type Fact = date(Size) | gap(Size)
 // One way that things could have gone, with a day for each event.
 pub spec data Timeline { days: List<Int> }
 
-// Any day that a timeline could have. These have no limit, as an Int in a claim does.
+// Any day that a timeline could have. `every day: Int` would stop at 64 bits.
 pub spec data Day { number: Int }
 
 pub spec fn is_within(span: Span, day: Int) -> Bool {

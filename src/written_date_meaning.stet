@@ -1,12 +1,11 @@
-// What a written date may mean. This starts from a real day, and asks how it might have been
-// written.
+// What a written date may mean. It starts from a real day, and asks how that could be written.
 part of written_date
 
 spec fn WrittenDate.has_month_and_day_of(self, date: Date) -> Bool {
   (@month else date.month) == date.month and (@day else date.day) == date.day
 }
 
-// Whether someone could have written this for a date in a calendar whose years begin in January.
+// Whether someone could have written this for `date`, whose own year counts from January.
 spec fn WrittenDate.could_name(
   self,
   calendar: Calendar,
