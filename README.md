@@ -94,8 +94,8 @@ by about two weeks.
   working out who was born to whom.
 - That each date which can't be read gets its warning.
 - The report's sentences, line numbers and table, the Old Style hint, the options and exit codes.
-- The lengths of the months, how the two calendars line up, and the slack's units. The proofs take
-  those from the code.
+- The lengths of the months, how the two calendars line up, the slack's units, and which kinds of
+  event come during a life or after it. The proofs take those from the code.
 - That an approximate date reaches no further than its slack, that narrowed spans are as tight as
   they can be, and that the program ends.
 
@@ -103,7 +103,7 @@ The tests compare the solver with a slow model, and run made-up histories from t
 printed report. Those have every kind of event, adoptions, rival dates and a change of calendar.
 - A true history is never called impossible, and each true day is in its printed span.
 - In one with mistakes, each explanation is read back from its sentences and line numbers, and has
-  to be a minimal conflict. It has the Old Style hint just when the option would remove it.
+  to be a minimal conflict. It has the hint just when `--old-style-until 1923` would remove it.
 - In one with spoiled dates, each is reported at its line, and the results are those with no date.
 
 A tree of 100,000 people takes about a second, and one of a million about 16 seconds and 2 GB.
