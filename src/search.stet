@@ -13,6 +13,10 @@ pub data Findings { conflicts: List<List<Fact>>, days: List<Int> }
 // Where an event starts if it has no earliest day. No chain of gaps reaches a real date from here.
 const long_ago = -(1 << 62)
 
+// While there are loops, pushes run on along ever longer chains. So a pass that has found one takes
+// only this many more turns for each event, and leaves any other loops for the next pass.
+const turns_after_a_loop = 8
+
 type Search {
   network: read Network,
   gaps_from: List<List<Size>>,
@@ -22,7 +26,7 @@ type Search {
   conflicts: List<List<Fact>> = [],
   // These keep one mistake from being explained in many slightly different ways.
   explained_dates: Set<(Size, Size)> = Set(),
-  explained_gaps: Set<Size> = Set(),
+  looping_gaps: Set<Size> = Set(),  // These push nothing more.
 }
 
 // Follows the pushes back from a gap, until `is_start` accepts an event and the days since it.
@@ -46,8 +50,12 @@ fn Search.facts_of(self, chain: [Size], room: Int) -> List<Fact> {
 fn Search.note_loop(edit self, last: Size) {
   start = @network.gaps[last].to
   chain = @chain_to(last, (event, _) => event == start)
-  if chain.any(at => @explained_gaps.has(at)) { return }
-  @explained_gaps.extend(chain)
+  if chain.any(at => @looping_gaps.has(at)) {
+    @looping_gaps.add(last)
+    return
+  }
+
+  @looping_gaps.extend(chain)
   @conflicts.push(@facts_of(chain, room: 0))
 }
 
@@ -70,7 +78,7 @@ fn Search.note_late_event(edit self, last: Size, latest: Int) {
 fn Search.push(edit self, at: Size) -> Bool {
   gap = @network.gaps[at]
   day = @days[gap.from] + gap.days
-  if day <= @days[gap.to] { return false }
+  if day <= @days[gap.to] or @looping_gaps.has(at) { return false }
 
   if @forest.is_under(gap.from, gap.to) {
     @note_loop(at)
@@ -101,7 +109,9 @@ pub fn search(network: Network) -> Findings {
 
   for at, gap in network.gaps { state.gaps_from[gap.from].push(at) }
   var queue = Deque.of(List.filled_by(size, event => event)), is_queued = List.filled(size, true)
-  while queue.pop_front() is some(event) {
+  var turns_left = turns_after_a_loop * size
+  while turns_left > 0 and queue.pop_front() is some(event) {
+    if not state.looping_gaps.is_empty() { turns_left -= 1 }
     is_queued[event] = false
 
     // What pushed this event has itself been pushed since, so its turn will come again.
