@@ -2,7 +2,7 @@
 import random
 import ./history { History }
 import ./model { all_facts, exact_spans, expect_minimal_conflict }
-import ./printed { Printed, Row, read_span }
+import ./printed { Contradiction, Printed, Row, read_span }
 import ./samples { file_of }
 import ./scribe { slack_years }
 import ./slack { Slack, no_slack }
@@ -225,4 +225,18 @@ test "the mistakes make contradictions with and without the hint, and loops" {
   expect found.count(each => each.has_hint) >= 10 and found.count(each => not each.has_hint) >= 10
   expect found.any(each => not each.facts[0].text.contains(" is dated "))
   expect found.any(each => each.facts.size >= 5)
+}
+
+fn contradictions_in(records: [Str]) -> List<Contradiction> {
+  print(Report.of(file_of(records), DateStyle { about: no_slack }, Limits {})).contradictions
+}
+
+test "someone who's their own mother is told so once" {
+  records = each(
+    "0 @A@ INDI|1 CENS|1 CENS|1 FAMC @F@|0 @B@ INDI|1 FAMC @F@|0 @F@ FAM|1 HUSB @B@|1 WIFE @A@",
+    "0 @A@ INDI|1 FAMC @F@|0 @F@ FAM|1 WIFE @A@|1 WIFE @A@",
+  )
+
+  found = contradictions_in([records])
+  expect found != [] and Set.of(found).size == found.size
 }
