@@ -8,6 +8,7 @@ import ./scribe { slack_years }
 import ./slack { Slack, no_slack }
 import ./spoiled { Spoiled }
 import ./statements { read_back, statements_of }
+import ./tangle { draw_tangle, file_of_tangle }
 import ./transcript { Entry, Transcript, noun_of }
 import ./tree { Kind }
 
@@ -227,8 +228,8 @@ test "the mistakes make contradictions with and without the hint, and loops" {
   expect found.any(each => each.facts.size >= 5)
 }
 
-fn contradictions_in(records: [Str]) -> List<Contradiction> {
-  print(Report.of(file_of(records), DateStyle { about: no_slack }, Limits {})).contradictions
+fn contradictions_in(file: Str) -> List<Contradiction> {
+  print(Report.of(file, DateStyle { about: no_slack }, Limits {})).contradictions
 }
 
 test "someone who's their own mother is told so once" {
@@ -237,6 +238,14 @@ test "someone who's their own mother is told so once" {
     "0 @A@ INDI|1 FAMC @F@|0 @F@ FAM|1 WIFE @A@|1 WIFE @A@",
   )
 
-  found = contradictions_in([records])
+  found = contradictions_in(file_of([records]))
   expect found != [] and Set.of(found).size == found.size
+}
+
+test "however tangled the links, no two contradictions say the same thing" (seeds: [u64; 20]) {
+  for seed in seeds {
+    found = contradictions_in(file_of_tangle(draw_tangle(seed)))
+    said = found.map(each => each.facts.map(fact => "{fact.line}: {fact.text}").sorted())
+    expect Set.of(said).size == said.size
+  }
 }

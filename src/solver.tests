@@ -10,6 +10,11 @@ test "conflicts and spans agree with the model" (entries: List<Entry>) {
     == solution.spans
 }
 
+test "no two conflicts have the same facts" (entries: List<Entry>) {
+  conflicts = solve(network_of(entries)).conflicts.map(facts => Set.of(facts))
+  for at, facts in conflicts { expect not conflicts[..at].has(facts) }
+}
+
 test "a conflict that another hides is found too" {
   solution = solve(network_of([
     :after(0, 10),

@@ -1,0 +1,44 @@
+// Draws a few records whose links go anywhere at all, as they may after a careless merge.
+import random
+import ./samples { file_of }
+import ./scribe { one_of }
+
+// Each of `details` is a line of level 1 and those below it.
+pub data Sketch { id: Text, tag: Text, details: List<Text> }
+
+pub fn draw_tangle(seed: u64) -> List<Sketch> {
+  var rng = random.new(seed), records = List<Sketch>()
+  (people, families) = (rng.between(1, 4), rng.between(1, 2))
+  for at in 0..people + families {
+    var details = List<Text>()
+    for _ in 0..rng.below(6) {
+      (person, family) = ("@I{rng.below(people)}@", "@F{rng.below(families)}@")
+      date = one_of(edit rng, ["", "|2 DATE {rng.between(1700, 1900)}"])
+      details.push(
+        if at < people {
+          one_of(edit rng, ["FAMC {family}", "CENS{date}", "BIRT{date}", "DEAT{date}", "SEX F"])
+        } else {
+          one_of(edit rng, ["HUSB {person}", "WIFE {person}", "CHIL {person}", "MARR{date}"])
+        }
+      )
+    }
+
+    records.push(
+      if at < people {
+        Sketch { id: "@I{at}@", tag: "INDI", details }
+      } else {
+        Sketch { id: "@F{at - people}@", tag: "FAM", details }
+      }
+    )
+  }
+
+  records
+}
+
+fn Sketch.text(self) -> Text {
+  "0 {@id} {@tag}" + @details.map(detail => "|1 {detail}").join("")
+}
+
+pub fn file_of_tangle(records: [Sketch]) -> Text {
+  file_of([records.map(record => record.text()).join("|")])
+}
