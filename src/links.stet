@@ -151,7 +151,10 @@ pub fn Links.resolve(edit self, edit tree: Tree) {
 
     // HUSB and WIFE don't have to be a man and a woman.
     role = @people[person].role else link.role
-    tree.families[link.family].partners.push(Partner { person, role, line: link.line })
+    edit partners = tree.families[link.family].partners
+    if not partners.any(known => known.person == person and known.role == role) {
+      partners.push(Partner { person, role, line: link.line })
+    }
   }
 
   for link in @children {

@@ -41,11 +41,13 @@ fn Search.chain_to(self, last: Size, is_start: fn(Size, Int) -> Bool) -> List<Si
   }
 }
 
-// Returns the facts for a chain that's longer than the `room` that it has to fit in.
-fn Search.facts_of(self, chain: [Size], room: Int) -> List<Fact> {
+// Takes the detours out of a chain that's longer than the `room` that it has to fit in.
+fn Search.shortened(self, chain: [Size], room: Int) -> List<Size> {
   excess = chain.sum(at => @network.gaps[at].days) - room
-  shorten(@network.gaps, @gaps_from, chain, excess).map(at => Fact.gap(at))
+  shorten(@network.gaps, @gaps_from, chain, excess)
 }
+
+fn facts_of(chain: [Size]) -> List<Fact> { chain.map(at => Fact.gap(at)) }
 
 fn Search.note_loop(edit self, last: Size) {
   start = @network.gaps[last].to
@@ -55,8 +57,11 @@ fn Search.note_loop(edit self, last: Size) {
     return
   }
 
+  // Two loops that share no gap may still shorten to the same one.
+  ring = @shortened(chain, room: 0)
+  if not ring.any(at => @looping_gaps.has(at)) { @conflicts.push(facts_of(ring)) }
   @looping_gaps.extend(chain)
-  @conflicts.push(@facts_of(chain, room: 0))
+  @looping_gaps.extend(ring)
 }
 
 // Blames the nearest date that's enough to push the event past its latest day.
@@ -69,9 +74,8 @@ fn Search.note_late_event(edit self, last: Size, latest: Int) {
   if @explained_dates.has((first, late)) { return }
   @explained_dates.add((first, late))
   earliest = @network.dates[first].earliest else panic("the chain starts at an earliest day")
-  @conflicts.push(
-    [Fact.date(first)] + @facts_of(chain, room: latest - earliest) + [Fact.date(late)]
-  )
+  path = @shortened(chain, room: latest - earliest)
+  @conflicts.push([Fact.date(first)] + facts_of(path) + [Fact.date(late)])
 }
 
 // Returns whether the gap pushed its second event later.
