@@ -18,7 +18,7 @@ const sample = "0 HEAD\n0 @I1@ INDI\n1 NAME Zoë\n  1 BIRT\n2 DATE 1850\n\n1 sex
 const sample_outline = "HEAD() @I1@INDI(3 NAME=Zoë, 4 BIRT=, 7 SEX=F) TRLR()"
 
 test "levels make records, whatever the lines end with" {
-  expect outline(sample.replace("\n", each("\n", "\r\n", "\r"))) == sample_outline
+  expect outline(sample.replace("\n", each("\n", "\r\n", "\r", "\n\r"))) == sample_outline
 }
 
 test "UTF-8 and UTF-16 are read, with or without a byte-order mark" {
