@@ -2,7 +2,7 @@
 import random
 import ./history { History }
 import ./model { all_facts, exact_spans, expect_minimal_conflict }
-import ./printed { Contradiction, Printed, Row, read_span }
+import ./printed { Printed, Row, read_span }
 import ./samples { file_of }
 import ./scribe { slack_years }
 import ./slack { Slack, no_slack }
@@ -228,8 +228,8 @@ test "the mistakes make contradictions with and without the hint, and loops" {
   expect found.any(each => each.facts.size >= 5)
 }
 
-fn contradictions_in(file: Str) -> List<Contradiction> {
-  print(Report.of(file, DateStyle { about: no_slack }, Limits {})).contradictions
+fn print_file(file: Str, limits: Limits = Limits {}) -> Printed {
+  print(Report.of(file, DateStyle { about: no_slack }, limits))
 }
 
 test "someone who's their own mother is told so once" {
@@ -238,14 +238,27 @@ test "someone who's their own mother is told so once" {
     "0 @A@ INDI|1 FAMC @F@|0 @F@ FAM|1 WIFE @A@|1 WIFE @A@",
   )
 
-  found = contradictions_in(file_of([records]))
+  found = print_file(file_of([records])).contradictions
   expect found != [] and Set.of(found).size == found.size
 }
 
 test "however tangled the links, no two contradictions say the same thing" (seeds: [u64; 20]) {
   for seed in seeds {
-    found = contradictions_in(file_of_tangle(draw_tangle(seed)))
+    found = print_file(file_of_tangle(draw_tangle(seed))).contradictions
     said = found.map(each => each.facts.map(fact => "{fact.line}: {fact.text}").sorted())
     expect Set.of(said).size == said.size
   }
+}
+
+// Some records are followed by a blank line, as in a file that was edited by hand.
+test "the report is the same whichever ending the lines have" (seed: u64, families: FamilyCount) {
+  (transcript, limits) = mistaken_transcript(seed, families)
+  var rng = random.stream(seed, 1)
+  lines = transcript.lines.map(line => {
+    if line.starts_with("0 ") and rng.chance(0.3) { "\n{line}" } else { line }
+  })
+
+  file = lines.join("\n") + "\n"
+  ending = each("\r", "\r\n", "\n\r")
+  expect print_file(file.replace("\n", ending), limits) == print_file(file, limits)
 }
