@@ -69,7 +69,7 @@ pub fn decode(bytes: [u8]) -> Text {
     else => bytes.utf8_lossy()
   }
 
-  text.trim_prefix("\u{FEFF}").replace("\r\n", "\n").replace("\r", "\n")
+  text.trim_prefix("\u{FEFF}").replace("\r\n", "\n").replace("\n\r", "\n").replace("\r", "\n")
 }
 
 fn first_word(text: Str) -> (Str, Str) {
