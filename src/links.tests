@@ -73,3 +73,9 @@ test "broken links are reported" {
     `7: @F@ doesn't have this person as HUSB or WIFE, so this link isn't used`,
   ]
 }
+
+test "a sex and a denied marriage may be in lower case" {
+  tree = tree_of(["0 @F@ FAM|1 WIFE @A@|1 HUSB @B@|1 MARR n|0 @A@ INDI|1 SEX m|0 @B@ INDI|1 SEX f"])
+  expect members(tree) == ["father @A@, mother @B@"]
+  expect tree.families[0].events == []
+}
