@@ -262,3 +262,14 @@ test "the report is the same whichever ending the lines have" (seed: u64, famili
   ending = each("\r", "\r\n", "\n\r")
   expect print_file(file.replace("\n", ending), limits) == print_file(file, limits)
 }
+
+test "the case of a file's letters changes none of its facts" (seed: u64, families: FamilyCount) {
+  (transcript, limits) = mistaken_transcript(seed, families)
+  style = DateStyle { about: Slack.of_years(slack_years) }
+  for file in [transcript.file(), file_of_tangle(draw_tangle(seed))] {
+    lower = Report.of(file.lower_ascii(), style, limits)
+    upper = Report.of(file.upper_ascii(), style, limits)
+    expect lower.built == upper.built
+    expect lower.tree.warnings.size == upper.tree.warnings.size
+  }
+}

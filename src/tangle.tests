@@ -14,11 +14,18 @@ pub fn draw_tangle(seed: u64) -> List<Sketch> {
     for _ in 0..rng.below(6) {
       (person, family) = ("@I{rng.below(people)}@", "@F{rng.below(families)}@")
       date = one_of(edit rng, ["", "|2 DATE {rng.between(1700, 1900)}"])
+      sex = one_of(edit rng, ["F", "M"])
       details.push(
         if at < people {
-          one_of(edit rng, ["FAMC {family}", "CENS{date}", "BIRT{date}", "DEAT{date}", "SEX F"])
+          one_of(edit rng, ["FAMC {family}", "CENS{date}", "BIRT{date}", "DEAT{date}", "SEX {sex}"])
         } else {
-          one_of(edit rng, ["HUSB {person}", "WIFE {person}", "CHIL {person}", "MARR{date}"])
+          one_of(edit rng, [
+            "HUSB {person}",
+            "WIFE {person}",
+            "CHIL {person}",
+            "MARR{date}",
+            "MARR N",
+          ])
         }
       )
     }
