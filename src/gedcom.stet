@@ -54,6 +54,9 @@ pub fn Node.value(self) -> Text {
   value.trim()
 }
 
+// Returns a value that's one of a fixed set of words, whose case doesn't matter, in upper case.
+pub fn Node.keyword(self) -> Text { @value().upper_ascii() }
+
 fn from_utf16(bytes: [u8], is_big_endian: Bool) -> Text {
   units =
     bytes.chunks(2).filter_map(pair => if is_big_endian { pair.be16(0) } else { pair.le16(0) })

@@ -64,7 +64,7 @@ table pedigree_of(tag: Str, value: Str) -> Pedigree {
 fn stated_pedigree(link: Node) -> Pedigree {
   var pedigree = Pedigree.unstated
   for detail in link.children() {
-    pedigree = stronger(pedigree, pedigree_of(detail.tag(), detail.value().upper_ascii()))
+    pedigree = stronger(pedigree, pedigree_of(detail.tag(), detail.keyword()))
   }
 
   pedigree
@@ -88,8 +88,8 @@ pub fn Links.add_person(edit self, record: Node) {
   var person = PersonLinks { role: none }
   for node in record.children() {
     match node.tag() {
-      "SEX" if node.value() == "F" => person.role = :mother
-      "SEX" if node.value() == "M" => person.role = :father
+      "SEX" if node.keyword() == "F" => person.role = :mother
+      "SEX" if node.keyword() == "M" => person.role = :father
       "FAMS" => person.partner_in.push((node.value(), node.number()))
       "FAMC" => person.join_by(node, stated_pedigree(node))
       "BIRT" => for link in node.tagged("FAMC") { person.join_by(link, :by_birth) }

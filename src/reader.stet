@@ -33,7 +33,7 @@ fn event_kind(node: Node) -> Kind? {
   kind = try Kind.all.first_where(kind => kind.tag == node.tag())
 
   // Some programs write "1 MARR N" to say that there was no marriage.
-  if node.value() == "N" { none } else { kind }
+  if node.keyword() == "N" { none } else { kind }
 }
 
 fn add_event(edit tree: Tree, take event: Event) -> Size {
