@@ -79,3 +79,19 @@ test "a sex and a denied marriage may be in lower case" {
   expect members(tree) == ["father @A@, mother @B@"]
   expect tree.families[0].events == []
 }
+
+test "an id that a damaged record shares leads to neither record" {
+  tree = tree_of(["0 @F@ FAM|1 WIFE @M@|0 @M@ INDI|0 @M@ INDI|oops"])
+  expect members(tree) == [""]
+  expect warnings_of(tree)[0] == `2: "@M@" points to more than one record, so this link isn't used`
+}
+
+test "a pointer to a missing adoptive family is reported" {
+  expect warnings_of(tree_of(["0 @A@ INDI|1 FAMC @X@|2 PEDI adopted"]))
+    == [`2: "@X@" points to no record of the right kind, so this link isn't used`]
+}
+
+test "a family needs no id to list its children" {
+  tree = tree_of(["0 FAM|1 CHIL @A@|0 FAM|1 CHIL @B@|0 @A@ INDI|0 @B@ INDI"])
+  expect members(tree) == ["child @A@", "child @B@"] and warnings_of(tree) == []
+}
