@@ -1,4 +1,8 @@
+import ./date_value { DateStyle }
+import ./reader
 import ./samples { tree_of, warnings_of }
+import ./slack { no_slack }
+import ./tangle { Sketch, draw_broken_tangle, file_of_tangle }
 
 fn members(tree: Tree) -> List<Text> {
   tree.families.map(family => {
@@ -94,4 +98,42 @@ test "a pointer to a missing adoptive family is reported" {
 test "a family needs no id to list its children" {
   tree = tree_of(["0 FAM|1 CHIL @A@|0 FAM|1 CHIL @B@|0 @A@ INDI|0 @B@ INDI"])
   expect members(tree) == ["child @A@", "child @B@"] and warnings_of(tree) == []
+}
+
+// Whether just one record of this kind has the id, and that one isn't damaged.
+fn is_sound(records: [Sketch], tag: Str, id: Str) -> Bool {
+  [only] = records.filter(record => record.tag == tag and record.id == id) else return false
+  not only.is_damaged
+}
+
+test "a pointer is reported and unused just when it doesn't lead to one whole record" (
+  seeds: [u64; 20],
+) {
+  for seed in seeds {
+    records = draw_broken_tangle(seed)
+    tree = reader.read(file_of_tangle(records), DateStyle { about: no_slack })
+    var first_line = 1
+    for record in records {
+      end = first_line + record.lines().size
+      warnings = tree.warnings.filter(warning => first_line <= warning.line < end)
+      first_line = end
+      if record.is_damaged { continue }
+      for detail in record.details {
+        [tag, id] = detail.words().list() else continue
+        if not id.starts_with("@") { continue }
+        is_reported = warnings.any(warning => warning.message.starts_with("\"{id}\" points to"))
+        is_used = is_sound(records, if tag == "FAMC" { "FAM" } else { "INDI" }, id)
+        if not is_used { expect is_reported }
+        if is_used and is_sound(records, record.tag, record.id) { expect not is_reported }
+      }
+    }
+
+    for family in tree.families {
+      for partner in family.partners {
+        expect is_sound(records, "INDI", tree.people[partner.person].label)
+      }
+    }
+
+    expect not tree.warnings.any(warning => warning.message.starts_with(`""`))
+  }
 }

@@ -3,8 +3,8 @@ import random
 import ./samples { file_of }
 import ./scribe { one_of }
 
-// Each of `details` is a line of level 1 and those below it.
-pub data Sketch { id: Text, tag: Text, details: List<Text> }
+// `id` is empty if the record has none. Each of `details` is a line of level 1 and those below it.
+pub data Sketch { id: Text, tag: Text, details: List<Text>, is_damaged: Bool = false }
 
 pub fn draw_tangle(seed: u64) -> List<Sketch> {
   var rng = random.new(seed), records = List<Sketch>()
@@ -42,10 +42,28 @@ pub fn draw_tangle(seed: u64) -> List<Sketch> {
   records
 }
 
-fn Sketch.text(self) -> Text {
-  "0 {@id} {@tag}" + @details.map(detail => "|1 {detail}").join("")
+// Here some records are damaged too, and some have lost their id or have another's.
+pub fn draw_broken_tangle(seed: u64) -> List<Sketch> {
+  var rng = random.stream(seed, 1), records = draw_tangle(seed)
+  ids = records.map(record => record.id) + [""]
+  for edit record in records {
+    if rng.chance(0.3) { record.id = one_of(edit rng, ids) }
+    record.is_damaged = rng.chance(0.2)
+  }
+
+  records
+}
+
+pub fn Sketch.lines(self) -> List<Text> {
+  var lines: List<Text> = ["0 {@id} {@tag}"]
+  for detail in @details {
+    for line in "1 {detail}".split('|') { lines.push(line) }
+  }
+
+  if @is_damaged { lines.push("stray words") }
+  lines
 }
 
 pub fn file_of_tangle(records: [Sketch]) -> Text {
-  file_of([records.map(record => record.text()).join("|")])
+  file_of([records.flat_map(record => record.lines()).join("|")])
 }
