@@ -7,8 +7,8 @@ pub type Node { pub readonly lines: [Line] } where lines.size > 0
 
 pub type Record =
   | whole(Node)
-  // Nobody can tell what the lines after a bad one belong to, so none of the record is given.
-  | damaged(first_line: Size, bad_line: Size)
+  // Nobody can tell what the lines after a bad one belong to, so only the first is given.
+  | damaged(first: Node, bad_line: Size)
 
 pub data NotGedcom {}
 
@@ -95,7 +95,11 @@ fn parse_line(text: Str, number: Size) -> Line? {
 }
 
 fn record_of(lines: [Line], bad_line: Size?) -> Record {
-  if bad_line is some(bad) { :damaged(lines[0].number, bad) } else { :whole(Node { lines }) }
+  if bad_line is some(bad) {
+    :damaged(Node { lines: lines[..1] }, bad)
+  } else {
+    :whole(Node { lines })
+  }
 }
 
 // Passes on one record at a time, so that a large file's lines are never all in memory.

@@ -7,7 +7,7 @@ fn outline(bytes: [u8]) -> Text {
         children = node.children().map(child => "{child.number()} {child.tag()}={child.value()}")
         "{node.id() else ""}{node.tag()}({children.join(", ")})"
       }
-      :damaged(first, bad) => "damaged({first}, {bad})"
+      :damaged(first, bad) => "damaged({first.number()}, {bad})"
     })
   })
 

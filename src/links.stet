@@ -17,8 +17,9 @@ data PersonLinks {
   partner_in: List<(Text, Size)> = [],
 }
 
-// The records with each id. An id that several records share leads to none of them.
-type Ids { positions: Map<Text, Size?> = Map() }
+// What each id leads to. An id that several records share leads to none of them.
+type Target = record(Size) | damaged | several
+type Ids { targets: Map<Text, Target> = Map() }
 
 pub type Links {
   person_ids: Ids = Ids {},
@@ -33,15 +34,22 @@ pub fn Links.new() -> Links { Links {} }
 // GEDCOM 7's pointer to nobody.
 const void = "@VOID@"
 
-fn Ids.add(edit self, record: Node, position: Size) {
-  id = record.id() else return
-  @positions[id] = if @positions.has(id) { none } else { position }
+// A record with no id gets a key that no pointer can have.
+fn key_of(record: Node) -> Text { record.id() else "\n{record.number()}" }
+
+fn Ids.add(edit self, record: Node, target: Target) {
+  key = key_of(record)
+  @targets[key] = if @targets.has(key) { :several } else { target }
 }
 
 fn Ids.find(self, id: Str, line: Size, edit tree: Tree) -> Size? {
-  found = @positions.get(id)
-  if found is some(some(position)) { return position }
-  problem = if found is none { "no record of the right kind" } else { "more than one record" }
+  problem = match @targets.get(id) {
+    some(:record(position)) => return position
+    some(:damaged) => "a record that's left out"
+    some(:several) => "more than one record"
+    none => "no record of the right kind"
+  }
+
   if id != void {
     tree.warn(line, "\"{id}\" points to {problem}, so this link isn't used")
   }
@@ -84,7 +92,7 @@ fn PersonLinks.join_by(edit self, link: Node, pedigree: Pedigree) {
 
 // Call this for each person, in the tree's order.
 pub fn Links.add_person(edit self, record: Node) {
-  @person_ids.add(record, @people.size)
+  @person_ids.add(record, :record(@people.size))
   var person = PersonLinks { role: none }
   for node in record.children() {
     match node.tag() {
@@ -106,24 +114,25 @@ pub fn Links.add_person(edit self, record: Node) {
 }
 
 pub fn Links.add_family(edit self, record: Node, family: Size) {
-  @family_ids.add(record, family)
+  @family_ids.add(record, :record(family))
   for node in record.children() {
     line = node.number()
     match node.tag() {
       "HUSB" => @partners.push(PartnerLink { person: node.value(), family, role: :father, line })
       "WIFE" => @partners.push(PartnerLink { person: node.value(), family, role: :mother, line })
       "CHIL" => {
-        membership = Membership {
-          family: record.id() else "",
-          line,
-          pedigree: stated_pedigree(node),
-        }
-
+        membership = Membership { family: key_of(record), line, pedigree: stated_pedigree(node) }
         @children.push(ChildLink { person: node.value(), membership })
       }
       else => {}
     }
   }
+}
+
+// A damaged record still has its id, so a pointer to that isn't taken for one to another record.
+pub fn Links.add_damaged(edit self, first: Node) {
+  if first.tag() == "INDI" { @person_ids.add(first, :damaged) }
+  if first.tag() == "FAM" { @family_ids.add(first, :damaged) }
 }
 
 // Returns the family that the person was born into, if the file says which that is.
@@ -170,8 +179,12 @@ pub fn Links.resolve(edit self, edit tree: Tree) {
       }
     }
 
-    born_into = links.birth_family(tree.people[person].label, edit tree) else continue
-    family = @family_ids.find(born_into.family, born_into.line, edit tree) else continue
-    tree.families[family].children.push(Child { person, line: born_into.line })
+    born_into = links.birth_family(tree.people[person].label, edit tree)
+    for link in links.child_in {
+      family = @family_ids.find(link.family, link.line, edit tree) else continue
+      if born_into == link {
+        tree.families[family].children.push(Child { person, line: link.line })
+      }
+    }
   }
 }

@@ -109,21 +109,26 @@ fn add_record(edit tree: Tree, edit links: Links, record: Node, style: DateStyle
   }
 }
 
+fn leave_out(edit tree: Tree, edit links: Links, first: Node, bad_line: Size) {
+  links.add_damaged(first)
+  tree.warn(
+    bad_line,
+    "this line isn't valid GEDCOM, so the record that begins at line {first.number()} is left out",
+  )
+}
+
 pub fn read(bytes: [u8], style: DateStyle) -> Tree {
   claim if succeeds { keep_every_day(result.events, style) }
 
   var tree = Tree {}, links = Links.new(), last_line: Size = 0, has_trailer = false
   gedcom.each_record(gedcom.decode(bytes), record => {
     match record {
-      :damaged(first_line, bad_line) => tree.warn(
-        bad_line,
-        "this line isn't valid GEDCOM, so the record that begins at line {first_line} is left out",
-      )
+      :damaged(first, bad_line) => leave_out(edit tree, edit links, first, bad_line)
       :whole(node) => add_record(edit tree, edit links, node, style)
     }
 
     (last_line, has_trailer) = match record {
-      :damaged(first_line, _) => (first_line, false)
+      :damaged(first, _) => (first.number(), false)
       :whole(node) => (node.number(), node.tag() == "TRLR")
     }
   })
