@@ -67,21 +67,25 @@ pub spec fn DateStyle.could_be(self, value: DateValue, day: Int) -> Bool {
   }
 }
 
+// Only "before" and "after" leave an end open, and only "about" may have days to spare. Even that
+// has to name a real day.
+spec fn DateStyle.is_no_guess(self, value: DateValue, span: Span) -> Bool {
+  (span.earliest is none) == (value is :before(_))
+    and (span.latest is none) == (value is :after(_))
+    and if value is :about(date) {
+      date.names_a_day(@old_style_until)
+    } else {
+      (if span.earliest is some(first) { @could_be(value, first) } else { true })
+        and (if span.latest is some(last) { @could_be(value, last) } else { true })
+    }
+}
+
 fn DateStyle.span(self, value: DateValue) -> Span {
   claim every day: Int {
     if @could_be(value, day) { succeeds and result.has(day) }
   }
 
-  // Only "before" and "after" leave an end open, and only "about" may have days to spare.
-  claim if succeeds {
-    (result.earliest is none) == (value is :before(_))
-      and (result.latest is none) == (value is :after(_))
-  }
-
-  claim if succeeds and value is not :about(_) {
-    (if result.earliest is some(first) { @could_be(value, first) } else { true })
-      and (if result.latest is some(last) { @could_be(value, last) } else { true })
-  }
+  claim if succeeds { @is_no_guess(value, result) }
 
   until = @old_style_until
   match value {
@@ -106,6 +110,10 @@ pub fn DateStyle.read(self, text: Str) -> Span {
     every day: Int {
       if @could_be(value, day) { succeeds and result.has(day) }
     }
+  }
+
+  claim if succeeds {
+    DateValue.parse(text) returns value and @is_no_guess(value, result)
   }
 
   @span(DateValue.parse(text))

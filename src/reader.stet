@@ -18,6 +18,7 @@ fn warn_of_unreadable_dates(edit tree: Tree, record: Node, style: DateStyle) {
 pub fn date_line(line: Size, text: Str, style: DateStyle) -> DateLine {
   claim result.line == line and result.text == text and result.keeps_every_day(style)
   claim (result.span is none) == (style.read(text) fails)
+  claim if style.read(text) returns span { result.span == span }
 
   span: Span? = some(style.read(text)) catch _ { none }  // It has had its warning.
   DateLine { line, text, span }
