@@ -3,7 +3,7 @@ import ./calendar {
   Years, could_be_at_least, could_be_at_most, fewest_days_at_age, most_days_at_age,
 }
 import ./date_value { DateStyle }
-import ./network { Gap, Network, Timeline, are_within }
+import ./network { Day, Gap, Network, Timeline, are_within, is_within }
 import ./span { Span }
 import ./tree {
   Child, Family, Partner, Person, Role, Timing, Tree, keep_every_day, true_days_are_allowed,
@@ -221,6 +221,8 @@ fn spans_of(tree: Tree) -> List<Span> {
     are_within(result, timeline.days) == tree.allows_dates(timeline.days)
   }
 
+  claim are_dates_of(result, tree)
+
   tree.events.map(event => event.span())
 }
 
@@ -229,6 +231,8 @@ pub fn apply_rules(tree: Tree, limits: Limits) -> Chronology {
     result.network.allows(timeline) == is_plausible(tree, limits, timeline)
   }
 
+  // The claim above says little of a tree that's impossible, so these say what each fact is.
+  claim are_dates_of(result.network.dates, tree)
   claim each_explains(result.reasons, result.network.gaps, tree, limits)
 
   var builder = Builder { tree, limits }

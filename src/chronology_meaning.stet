@@ -162,3 +162,10 @@ spec fn Reason.explains(self, gap: Gap, tree: Tree, limits: Limits) -> Bool {
 pub spec fn each_explains(reasons: [Reason], gaps: [Gap], tree: Tree, limits: Limits) -> Bool {
   reasons.size == gaps.size and every at, gap in gaps { reasons[at].explains(gap, tree, limits) }
 }
+
+// Each span has just the days that its event's dates allow.
+pub spec fn are_dates_of(spans: [Span], tree: Tree) -> Bool {
+  spans.size == tree.events.size and every at, event in tree.events {
+    every day: Day { is_within(spans[at], day.number) == event.allows(day.number) }
+  }
+}

@@ -2,7 +2,7 @@
 import printf
 import unicode
 import ./chronology {
-  Chronology, Limits, apply_rules, could_be_true, each_explains, is_plausible,
+  Chronology, Limits, apply_rules, are_dates_of, could_be_true, each_explains, is_plausible,
   what_could_be_true_is_plausible,
 }
 import ./date_value { DateStyle }
@@ -39,7 +39,8 @@ pub fn Report.of(file: [u8], style: DateStyle, limits: Limits) -> Report {
   // These are the facts that the explanations cite, and the reasons that they're worded from.
   claim if succeeds {
     network = result.built.network
-    each_explains(result.built.reasons, network.gaps, result.tree, result.limits)
+    are_dates_of(network.dates, result.tree)
+      and each_explains(result.built.reasons, network.gaps, result.tree, result.limits)
       and every facts in result.solution.conflicts {
         network.really_conflict(facts) and network.are_all_needed(facts)
       }
