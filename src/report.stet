@@ -87,8 +87,8 @@ fn Report.old_style_span(self, at: Size) -> Span {
 fn Report.fits_old_style(self, facts: [Fact]) -> Bool {
   [:date(first), .., :date(last)] = facts else return false
   days = facts.sum(fact => if fact is :gap(at) { @built.network.gaps[at].days } else { 0 })
-  earliest = @old_style_span(first).earliest else return true
-  latest = @old_style_span(last).latest else return true
+  earliest = @old_style_span(first).earliest else panic("the Old Style only adds readings")
+  latest = @old_style_span(last).latest else panic("the Old Style only adds readings")
   earliest + days <= latest
 }
 
