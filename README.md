@@ -23,7 +23,8 @@ Mary Ward (@I2@)
 ```
 
 It exits with 0 if there's no contradiction (even with warnings), 1 if there is one, 2 for a wrong
-option or a file that it can't read, and 3 if the report couldn't be written.
+option or a file that it can't read, and 3 if the report couldn't be written. A closed pipe ends it
+quietly, with 141.
 
 | Option | Default | Meaning |
 |-|-|-|
@@ -44,7 +45,8 @@ share a day. NOTES.md has the finer points.
 A contradiction puts its two dates *in doubt*, or all its facts if it has no dates, as when someone
 is their own ancestor. The check goes on without those until nothing else conflicts, and what's left
 narrows the dates. So narrowed dates take the family links on trust, and it's worth running again
-after a correction, since a date that's in doubt may have had other conflicts.
+after a correction, since a date that's in doubt may have had other conflicts. One wrong link can
+put many dates in doubt, so look first at a link that many contradictions cite.
 
 ## The GEDCOM that it reads
 - Versions 5.5, 5.5.1 and 7, in UTF-8, ASCII or UTF-16.
@@ -69,7 +71,7 @@ and a rule are taken to mean.
   Style if that's asked for, and within the slack. A date that names no real day gets no span.
   Unless it's approximate, a span begins and ends on days that the date could mean.
 - An event keeps every day from its earliest date to its latest, and no others. With no date, or
-  with one that can't be read, it may be on any day.
+  with one that can't be read, it may be on any day. That's the span that an explanation cites.
 - The facts made from a tree ask just what the rules above do, with none missing and none stricter,
   once ages are turned into days. That never rules out someone who meets a limit by their birthdays,
   even if the calendar changed in their life (for a change, in the years 1 to 2099).
@@ -86,14 +88,16 @@ if the facts can't all be true. The search itself is only tested, and a wrong an
 stop the program.
 
 Together these prove that a tree which could be true gets no contradiction and loses no true day. If
-there's no contradiction, some days meet every date's span and every rule, with each age limit loose
-by about two weeks.
+there's no contradiction, some days meet every event's span and every rule, with each age limit
+loose by about two weeks. Where an event has rival dates, its day may fall between them.
 
 **Only tested**
 - Splitting the file into records, parsing a date's words, giving each date to its event, and
   working out who was born to whom.
 - That each date which can't be read gets its warning.
-- The report's sentences, line numbers and table, the Old Style hint, the options and exit codes.
+- That a file isn't refused, or a run stopped, for no good reason.
+- The report's sentences, line numbers and table, the Old Style hint, the options and exit codes,
+  and that no contradiction is given twice.
 - The lengths of the months, how the two calendars line up, the slack's units, and which kinds of
   event come during a life or after it. The proofs take those from the code.
 - That an approximate date reaches no further than its slack, that narrowed spans are as tight as
@@ -105,6 +109,12 @@ printed report. Those have every kind of event, adoptions, rival dates and a cha
 - In one with mistakes, each explanation is read back from its sentences and line numbers, and has
   to be a minimal conflict. It has the hint just when `--old-style-until 1923` would remove it.
 - In one with spoiled dates, each is reported at its line, and the results are those with no date.
+- Line endings don't change the report, and the case of letters changes no fact.
+
+Other drawn files have links that go anywhere, ids that are shared or missing, and damaged records.
+Each pointer there has to be reported unless it leads to one whole record.
 
 A tree of 100,000 people takes about a second, and one of a million about 16 seconds and 2 GB.
-Time can grow with the square of the number of generations, or of one parent's children.
+Time can grow with the square of the number of generations, or of one parent's children. It also
+grows with the number of people times the number of loops, such as someone who's their own ancestor.
+Among 100,000 people, 100 children in the wrong families take about 6 seconds, and 1,000 about 50.
