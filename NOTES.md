@@ -1,23 +1,10 @@
 # Notes
 
 ## Open questions about the spec
-- **Is a date with no calendar mark Gregorian?** GEDCOM says so, and by default it's read that way.
-  But many people copy Julian dates from old registers without marking them, or copy a year
-  that began in March without making it dual. Allowing for that always would blur every exact date
-  before 1923 and hide real mistakes, so it takes `--old-style-until YEAR`. A contradiction that
-  `--old-style-until 1923` would remove says so. That's about the facts that it cites, and its dates
-  may still conflict by way of others.
-- **Does "each impossible chronology" mean every conflict?** Once a date is in doubt, its other
-  conflicts may go unreported. A father who's buried in 1800, with children born in 1805, 1807 and
-  1809, is reported for the last alone. Citing every date that conflicts would show all three, but
-  would make one mistake fill many more explanations.
-- **Must one of an event's rival dates be right?** Any day between them is allowed, so a birth in
-  "1800 or 1900" to a mother who lived from 1830 to 1860 is no contradiction, though neither year
-  fits. Trying each date in turn would find that, with explanations that branch.
 - **Are a family's partners all parents by birth?** Unless the file says otherwise they are, even if
-  they're two women, and a true tree can then be called impossible. If it says that only one is, or
-  that the pedigree is unknown, neither is used and there's no warning. The alternative is to judge
-  each parent separately, and to warn where that can't be done.
+  they're two women, and a true tree can then be called impossible. If it says that only one is,
+  neither is used and there's no warning. The alternative is to judge each parent separately, and to
+  warn where that can't be done.
 - **Should the last record of a file with no TRLR be trusted?** It's used, with a warning, so a file
   that's cut off in "12 MAR 1850" can give the year 185. Leaving that record out would lose a sound
   one from each file that only lacks its TRLR.
@@ -31,9 +18,13 @@
 5. A narrowed date never rules out a day on which the event could have happened.
 6. If no contradiction is reported, the facts that were read can all be true together, taking an
    event's rival dates as one span.
+7. Each count under "Cited most often" is the number of printed contradictions that cite that line.
 
 ## Other rules
 Dates
+- A date with no calendar mark is Gregorian, with a year that begins in January, unless
+  `--old-style-until` covers it. A contradiction that `--old-style-until 1923` would remove says so.
+  That's about the facts that it cites, and its dates may still conflict by way of others.
 - BEF and AFT include their own date, so "BEF 1850" allows 31 December 1850. FROM…TO means that the
   event is somewhere in that period. A range that ends before it begins is unreadable.
 - Each date in a range has its own calendar mark.
@@ -43,8 +34,9 @@ Dates
 - A year needs three or four digits unless it's BCE, so "12 MAR 85" is unreadable.
 - Case doesn't matter, and months, ABOUT, BEFORE, AFTER and BETWEEN may be spelled out.
 - Several dates for one birth or death are rival opinions, and not a contradiction. Any day from the
-  earliest to the latest is allowed, with a warning, or any day at all if one is unreadable. Other
-  events that are recorded twice happened twice, and an explanation tells them apart by their lines.
+  earliest to the latest is allowed, even one that none of them gives, with a warning, or any day at
+  all if one is unreadable. Other events that are recorded twice happened twice, and an explanation
+  tells them apart by their lines.
 
 Ages and events
 - Ages are whole years, so "at most 60" lasts until the 61st birthday. Each limit is loose by about
@@ -64,7 +56,16 @@ Links and damage
   who's listed twice in the same role counts once.
 - Only the family that a child was born into gives it parents. If the file leaves that unclear, by
   giving several families or an adoption that names none, no parents are used and there's a warning.
+- A pedigree of "unknown" rules out whoever it speaks for, without a warning.
 - CHIL or FAMC alone is enough for a child, but FAMS alone isn't for a partner. That, and a pointer
   to a missing or duplicated id or to a record that's left out, gets a warning and isn't used.
 - A line that isn't valid GEDCOM leaves its whole record out, with a warning. A missing TRLR gets a
   warning too. A file whose first line doesn't begin a record is refused.
+
+The report
+- A date in doubt may hide further conflicts until the next run.
+- "Cited most often" comes after the last contradiction and before any warnings. It lists the lines
+  that two or more contradictions cite, ten at most, with the highest count first and ties by the
+  lower line. With no such line, it's left out.
+- A contradiction cites the line that's printed before each of its facts, and counts once for a
+  line, however many of its facts are there.

@@ -44,9 +44,20 @@ share a day. NOTES.md has the finer points.
 
 A contradiction puts its two dates *in doubt*, or all its facts if it has no dates, as when someone
 is their own ancestor. The check goes on without those until nothing else conflicts, and what's left
-narrows the dates. So narrowed dates take the family links on trust, and it's worth running again
-after a correction, since a date that's in doubt may have had other conflicts. One wrong link can
-put many dates in doubt, so look first at a link that many contradictions cite.
+narrows the dates. So narrowed dates take the family links on trust. One wrong link can put many
+dates in doubt, so look first at a link that many contradictions cite.
+
+## Limits
+- **A date with no calendar mark is Gregorian.** One that was copied unmarked from an old register
+  can make a false contradiction, unless you give `--old-style-until`. A contradiction has a hint if
+  `--old-style-until 1923` would remove it, so there's none for later dates.
+- **A date in doubt may hide further conflicts until the next run.** A father who's buried in 1800,
+  with children born in 1805, 1807 and 1809, is reported for the last alone. So run it again after
+  a correction.
+- **Any day between rival dates is allowed.** A birth in "1800 or 1900" to a mother who lived from
+  1830 to 1860 is no contradiction, though neither year fits.
+- **A pedigree of "unknown" rules out whoever it speaks for, without a warning.** Their dates aren't
+  checked against the child's.
 
 ## The GEDCOM that it reads
 - Versions 5.5, 5.5.1 and 7, in UTF-8, ASCII or UTF-16.
