@@ -110,3 +110,116 @@ test "a conflict that the Old Style would explain says so" with scenarios {
     expect run_command("--old-style-until 1698", input: input) == as_written
   })
 }
+
+// Checks the whole report on a file of these records, which has a HEAD and a TRLR too.
+fn expect_report(records: [Str], exit_code: u8, report: Str) {
+  with_tool(() => {
+    expect run_command("", input: "0 HEAD\n" + file_of(records))
+      == CommandResult { exit_code, stdout: report + "\n" }
+  })
+}
+
+test "a stepfather doesn't hide the mother" with scenarios {
+  records: List<Str> = [
+    "0 @H@ INDI|1 SEX M|1 BIRT|2 DATE 1890",
+    "0 @W@ INDI|1 SEX F|1 BIRT|2 DATE 1900",
+    "0 @C@ INDI|1 BIRT|2 DATE 1850",
+    "0 @F@ FAM|1 HUSB @H@|1 WIFE @W@|1 CHIL @C@|2 _FREL Step|2 _MREL Natural",
+  ]
+
+  report = """
+    Checked 3 people and 1 family: 1 contradiction, 0 warnings.
+
+    Contradiction 1: these 3 facts can't all be true.
+      line 9: The birth of @W@ is dated 1900, which is 1 JAN 1900 to 31 DEC 1900.
+      line 16: @W@ is the mother of @C@, so was at least 12 at that birth (--min-parent-age).
+      line 12: The birth of @C@ is dated 1850, which is 1 JAN 1850 to 31 DEC 1850.
+
+    Dates as recorded, and the days that are possible (Gregorian)
+    These ignore the dates that a contradiction cites, or all its facts if it cites no date.
+
+    @H@
+      birth  1890  1 JAN 1890 to 31 DEC 1890
+      death  -     1 JAN 1890 to 14 JAN 2014  inferred
+
+    @W@
+      birth  1900  any time  in doubt
+      death  -     any time
+
+    @C@
+      birth  1850  any time  in doubt
+      death  -     any time
+    """
+
+  expect_report(records, 1, report)
+}
+
+test "a stepmother isn't checked, and her husband is" with scenarios {
+  records: List<Str> = [
+    "0 @H@ INDI|1 SEX M",
+    "0 @W@ INDI|1 SEX F|1 BIRT|2 DATE 1845",
+    "0 @C@ INDI|1 BIRT|2 DATE 1850",
+    "0 @F@ FAM|1 HUSB @H@|1 WIFE @W@|1 CHIL @C@|2 _MREL Step",
+  ]
+
+  report = """
+    Checked 3 people and 1 family: 0 contradictions, 0 warnings.
+
+    Dates as recorded, and the days that are possible (Gregorian)
+
+    @H@
+      birth  -  18 DEC 1753 to 15 JAN 1839  inferred
+      death  -  7 MAR 1849 to 29 JAN 1962   inferred
+
+    @W@
+      birth  1845  1 JAN 1845 to 31 DEC 1845
+      death  -     1 JAN 1845 to 14 JAN 1969  inferred
+
+    @C@
+      birth  1850  1 JAN 1850 to 31 DEC 1850
+      death  -     1 JAN 1850 to 14 JAN 1974  inferred
+    """
+
+  expect_report(records, 0, report)
+}
+
+test "a mother whom two families give counts once, at the earlier link" with scenarios {
+  records: List<Str> = [
+    "0 @H@ INDI|1 SEX M|1 BIRT|2 DATE 1849",
+    "0 @S@ INDI|1 SEX M|1 BIRT|2 DATE 1851",
+    "0 @W@ INDI|1 SEX F|1 BIRT|2 DATE 1780",
+    "0 @C@ INDI|1 BIRT|2 DATE 1850",
+    "0 @F@ FAM|1 HUSB @H@|1 WIFE @W@|1 CHIL @C@|2 _FREL Step|2 _MREL Natural",
+    "0 @G@ FAM|1 HUSB @S@|1 WIFE @W@|1 CHIL @C@|2 _FREL Adopted|2 _MREL Natural",
+  ]
+
+  report = """
+    Checked 4 people and 2 families: 1 contradiction, 0 warnings.
+
+    Contradiction 1: these 3 facts can't all be true.
+      line 16: The birth of @C@ is dated 1850, which is 1 JAN 1850 to 31 DEC 1850.
+      line 20: @W@ is the mother of @C@, so was at most 60 at that birth (--max-mother-age).
+      line 13: The birth of @W@ is dated 1780, which is 1 JAN 1780 to 31 DEC 1780.
+
+    Dates as recorded, and the days that are possible (Gregorian)
+    These ignore the dates that a contradiction cites, or all its facts if it cites no date.
+
+    @H@
+      birth  1849  1 JAN 1849 to 31 DEC 1849
+      death  -     1 JAN 1849 to 14 JAN 1973  inferred
+
+    @S@
+      birth  1851  1 JAN 1851 to 31 DEC 1851
+      death  -     1 JAN 1851 to 14 JAN 1975  inferred
+
+    @W@
+      birth  1780  any time  in doubt
+      death  -     any time
+
+    @C@
+      birth  1850  any time  in doubt
+      death  -     any time
+    """
+
+  expect_report(records, 1, report)
+}
