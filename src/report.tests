@@ -1,9 +1,10 @@
 // These check made-up histories from end to end. A seed draws a history and how it's written down.
 import random
 import ./history { History }
+import ./household { Household }
 import ./model { all_facts, exact_spans, expect_minimal_conflict }
 import ./printed { Printed, Row, read_span }
-import ./samples { file_of }
+import ./samples { file_of, warnings_of }
 import ./scribe { slack_years }
 import ./slack { Slack, no_slack }
 import ./spoiled { Spoiled }
@@ -271,5 +272,29 @@ test "the case of a file's letters changes none of its facts" (seed: u64, famili
     upper = Report.of(file.upper_ascii(), style, limits)
     expect lower.built == upper.built
     expect lower.tree.warnings.size == upper.tree.warnings.size
+  }
+}
+
+// Each check of a child against a parent, as in "16: @W@ is the mother of @C@".
+fn checked_parents(checked: Report) -> List<Text> {
+  var parents = List<Text>()
+  for at, reason in checked.built.reasons {
+    if reason.rule is not :living_parent(_) { continue }
+    citation = cite(checked.tree, checked.limits, checked.built, :gap(at))
+    parents.push("{citation.line}: {citation.sentence.cut(',').0}")
+  }
+
+  parents
+}
+
+test "a child is checked against just the parents that its links give, once each" (
+  seeds: [u64; 50],
+) {
+  for seed in seeds {
+    household = Household.draw(seed)
+    checked = Report.of(household.file(), DateStyle { about: no_slack }, Limits {})
+    due = household.due()
+    expect checked_parents(checked).sorted() == due.parents.keys().sorted()
+    expect warnings_of(checked.tree).sorted() == due.warnings.sorted()
   }
 }
