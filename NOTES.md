@@ -1,10 +1,13 @@
 # Notes
 
 ## Open questions about the spec
-- **Are a family's partners all parents by birth?** Unless the file says otherwise they are, even if
-  they're two women, and a true tree can then be called impossible. If it says that only one is,
-  neither is used and there's no warning. The alternative is to judge each parent separately, and to
-  warn where that can't be done.
+- **Should a family with nothing ruled out hide a parent who's stated in another?** The rule is to
+  ignore the child's other families, so it does, with no warning. That's so even if it has no mother
+  and the other has `_MREL Natural`, which sits badly with rule 7. The alternative is to take a
+  missing parent from the other families, or to warn.
+- **Does ruling someone out in one family rule them out in all?** A line speaks for its own family
+  alone. A mother who's in an adoptive family with her second husband is still the birth mother by
+  her first. But so is a woman with `_MREL Step` in one family, if another gives her as the mother.
 - **Should the last record of a file with no TRLR be trusted?** It's used, with a warning, so a file
   that's cut off in "12 MAR 1850" can give the year 185. Leaving that record out would lose a sound
   one from each file that only lacks its TRLR.
@@ -18,7 +21,9 @@
 5. A narrowed date never rules out a day on which the event could have happened.
 6. If no contradiction is reported, the facts that were read can all be true together, taking an
    event's rival dates as one span.
-7. Each count under "Cited most often" is the number of printed contradictions that cite that line.
+7. Nobody is checked as a birth parent through a family in which the file rules that out. Ruling out
+   one partner never silently drops the other, unless the child has a family with nothing ruled out.
+8. Each count under "Cited most often" is the number of printed contradictions that cite that line.
 
 ## Other rules
 Dates
@@ -54,8 +59,19 @@ Links and damage
 - The case of tags and of values such as SEX and PEDI doesn't matter, but that of ids does.
 - SEX decides between a mother's and a father's limits. Without it, WIFE and HUSB do. A partner
   who's listed twice in the same role counts once.
-- Only the family that a child was born into gives it parents. If the file leaves that unclear, by
-  giving several families or an adoption that names none, no parents are used and there's a warning.
+- `_FREL` speaks for the HUSB alone and `_MREL` for the WIFE alone, whatever their sex. PEDI, STAT,
+  ADOP and a birth's FAMC speak for both. Where a family's lines disagree about someone, ruling them
+  out wins, even if they're listed as both HUSB and WIFE.
+- If a child has families in which nothing is ruled out, its others are ignored. It was born into
+  the one that's stated to be by birth, for either partner, or else into the only one. If the file
+  leaves that unclear, by giving several or an adoption that names none, no parents are used and
+  there's a warning. A family that can't be found counts among these, and one with `_FREL Step` and
+  no HUSB doesn't.
+- Otherwise, each partner of any of its families who isn't ruled out there is a birth parent.
+  Someone who's given by several families counts once, with the role and the line of the earliest
+  link. After an adoption that names no family, only those stated to be birth parents are used, and
+  any others get that same warning, once.
+- A child's link to a family is cited at its first FAMC, or else at its first CHIL.
 - A pedigree of "unknown" rules out whoever it speaks for, without a warning.
 - CHIL or FAMC alone is enough for a child, but FAMS alone isn't for a partner. That, and a pointer
   to a missing or duplicated id or to a record that's left out, gets a warning and isn't used.

@@ -64,7 +64,8 @@ dates in doubt, so look first at a link that many contradictions cite.
 - Exact and partial dates, ABT, CAL, EST, INT, BEF, AFT, BET…AND, FROM…TO, BCE, the Gregorian and
   Julian calendars, and dual years.
 - BIRT, CHR, BAPM, CONF, CENS, EMIG, IMMI, NATU, RETI, DEAT, BURI, CREM, PROB, MARR and DIV.
-- HUSB, WIFE, CHIL, FAMC and SEX. PEDI, STAT, ADOP, _FREL and _MREL say who isn't a child by birth.
+- HUSB, WIFE, CHIL, FAMC and SEX. PEDI, STAT and ADOP say whether a child was born to a family.
+  `_FREL` says that of the HUSB alone and `_MREL` of the WIFE, so a step-parent's partner is checked.
 
 **Left out:** Hebrew and French Republican dates and date phrases, which are reported as unreadable.
 Other events and attributes, whose dates are only checked for being readable. AGE, TIME, ASSO, ALIA,

@@ -103,7 +103,7 @@ fn Builder.add_person(edit self, person: Person) {
 
 fn Builder.add_parent(edit self, partner: Partner, child: Child) {
   proved require any family in @tree.families {
-    family.partners.has(partner) and family.children.has(child)
+    family.partners.has(partner) and partner.children.has(child)
   }
 
   claim every timeline: Timeline {
@@ -141,11 +141,12 @@ fn Builder.add_partner(edit self, partner: Partner, family: Family) {
   }
 
   spec before = self
-  for at, child in family.children {
+  for at, child in partner.children {
     invariant every timeline: Timeline {
       @fits(timeline)
-        == (before.fits(timeline)
-          and every done in family.children[..at] { @judge(timeline).allows_parent(partner, done) })
+        == (before.fits(timeline) and every done in partner.children[..at] {
+          @judge(timeline).allows_parent(partner, done)
+        })
     }
 
     @add_parent(partner, child)

@@ -61,7 +61,7 @@ spec fn Judge.allows_spouse(self, partner: Partner, event: Size) -> Bool {
 spec fn Judge.allows_partner(self, partner: Partner, family: Family) -> Bool {
   opaque
   (every event in family.events { @allows_spouse(partner, event) })
-    and every child in family.children { @allows_parent(partner, child) }
+    and every child in partner.children { @allows_parent(partner, child) }
 }
 
 spec fn Judge.allows_divorces(self, family: Family) -> Bool {
@@ -153,7 +153,7 @@ spec fn Reason.explains(self, gap: Gap, tree: Tree, limits: Limits) -> Bool {
       | :young_enough_parent(_)
       | :living_parent(_) => any family in tree.families {
         any parent in family.partners {
-          any child in family.children { @is_about(gap, tree, limits, parent, child) }
+          any child in parent.children { @is_about(gap, tree, limits, parent, child) }
         }
       }
   }

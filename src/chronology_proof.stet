@@ -33,7 +33,7 @@ pub proof fn what_could_be_true_is_plausible(
   prove every person in tree.people { loose.allows_life(person) }
   prove every family in tree.families {
     every partner in family.partners {
-      every child in family.children { loose.allows_parent(partner, child) }
+      every child in partner.children { loose.allows_parent(partner, child) }
     }
   }
 

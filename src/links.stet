@@ -1,12 +1,10 @@
 // Works out who belongs to each family, from pointers that may come before what they point to.
 import ./gedcom { Node }
-import ./tree { Child, Partner, Role, Tree }
+import ./parentage { Candidate, Pedigree, Pedigrees, judge_each }
+import ./tree { Child, Partner, Role, Side, Tree }
 
-// How a child belongs to a family. Where two lines disagree, the later case here wins.
-type Pedigree = unstated | by_birth | not_by_birth
-
-data Membership { family: Text, line: Size, pedigree: Pedigree }
-data PartnerLink { person: Text, family: Size, role: Role, line: Size }
+data Membership { family: Text, line: Size, pedigrees: Pedigrees }
+data PartnerLink { person: Text, family: Size, side: Side, line: Size }
 data ChildLink { person: Text, membership: Membership }
 
 // What a person's own record says.
@@ -57,10 +55,6 @@ fn Ids.find(self, id: Str, line: Size, edit tree: Tree) -> Size? {
   none
 }
 
-fn stronger(a: Pedigree, b: Pedigree) -> Pedigree {
-  if Int(a) > Int(b) { a } else { b }
-}
-
 // _FREL and _MREL are Family Tree Maker's tags for how a child is related to each parent.
 table pedigree_of(tag: Str, value: Str) -> Pedigree {
   "PEDI" or "_FREL" or "_MREL" | "BIRTH" or "NATURAL" or "BIOLOGICAL" => :by_birth
@@ -69,25 +63,30 @@ table pedigree_of(tag: Str, value: Str) -> Pedigree {
   _                            | _                                    => :unstated
 }
 
-fn stated_pedigree(link: Node) -> Pedigree {
-  var pedigree = Pedigree.unstated
+fn stated_pedigrees(link: Node) -> Pedigrees {
+  var pedigrees = Pedigrees {}
   for detail in link.children() {
-    pedigree = stronger(pedigree, pedigree_of(detail.tag(), detail.keyword()))
+    pedigree = pedigree_of(detail.tag(), detail.keyword())
+    pedigrees.add(match detail.tag() {
+      "_FREL" => Pedigrees { husband: pedigree }
+      "_MREL" => Pedigrees { wife: pedigree }
+      else => Pedigrees.both(pedigree)
+    })
   }
 
-  pedigree
+  pedigrees
 }
 
 fn PersonLinks.join(edit self, take membership: Membership) {
   if edit @child_in.first_where(known => known.family == membership.family) is some(known) {
-    known.pedigree = stronger(known.pedigree, membership.pedigree)
+    known.pedigrees.add(membership.pedigrees)
   } else {
     @child_in.push(membership)
   }
 }
 
-fn PersonLinks.join_by(edit self, link: Node, pedigree: Pedigree) {
-  @join(Membership { family: link.value(), line: link.number(), pedigree })
+fn PersonLinks.join_by(edit self, link: Node, pedigrees: Pedigrees) {
+  @join(Membership { family: link.value(), line: link.number(), pedigrees })
 }
 
 // Call this for each person, in the tree's order.
@@ -99,12 +98,12 @@ pub fn Links.add_person(edit self, record: Node) {
       "SEX" if node.keyword() == "F" => person.role = :mother
       "SEX" if node.keyword() == "M" => person.role = :father
       "FAMS" => person.partner_in.push((node.value(), node.number()))
-      "FAMC" => person.join_by(node, stated_pedigree(node))
-      "BIRT" => for link in node.tagged("FAMC") { person.join_by(link, :by_birth) }
+      "FAMC" => person.join_by(node, stated_pedigrees(node))
+      "BIRT" => for link in node.tagged("FAMC") { person.join_by(link, Pedigrees.both(:by_birth)) }
       "ADOP" => {
         links = node.tagged("FAMC")
         if links.is_empty() { person.is_adopted_by_unknown = true }
-        for link in links { person.join_by(link, :not_by_birth) }
+        for link in links { person.join_by(link, Pedigrees.both(:not_by_birth)) }
       }
       else => {}
     }
@@ -118,10 +117,10 @@ pub fn Links.add_family(edit self, record: Node, family: Size) {
   for node in record.children() {
     line = node.number()
     match node.tag() {
-      "HUSB" => @partners.push(PartnerLink { person: node.value(), family, role: :father, line })
-      "WIFE" => @partners.push(PartnerLink { person: node.value(), family, role: :mother, line })
+      "HUSB" => @partners.push(PartnerLink { person: node.value(), family, side: :husband, line })
+      "WIFE" => @partners.push(PartnerLink { person: node.value(), family, side: :wife, line })
       "CHIL" => {
-        membership = Membership { family: key_of(record), line, pedigree: stated_pedigree(node) }
+        membership = Membership { family: key_of(record), line, pedigrees: stated_pedigrees(node) }
         @children.push(ChildLink { person: node.value(), membership })
       }
       else => {}
@@ -135,37 +134,76 @@ pub fn Links.add_damaged(edit self, first: Node) {
   if first.tag() == "FAM" { @family_ids.add(first, :damaged) }
 }
 
-// Returns the family that the person was born into, if the file says which that is.
-fn PersonLinks.birth_family(self, name: Str, edit tree: Tree) -> Membership? {
-  stated = @child_in.filter(link => link.pedigree is :by_birth)
-  candidates = if stated.is_empty() {
-    @child_in.filter(link => link.pedigree is :unstated)
+fn warn_of_unclear_family(edit tree: Tree, child: Size, line: Size) {
+  name = tree.people[child].label
+  tree.warn(line, "it isn't clear which family {name} was born into, so no parents are used")
+}
+
+// Of the families in which nothing is ruled out, returns the one that the child was born into, if
+// the file says which that is.
+fn PersonLinks.birth_family(self, child: Size, edit tree: Tree) -> Membership? {
+  stated = @child_in.filter(link => link.pedigrees.on(:both) is :by_birth)
+  choices = if stated.is_empty() {
+    @child_in.filter(link => link.pedigrees.on(:both) is :unstated)
   } else {
     stated
   }
 
-  first = try candidates.first()
-  if candidates.size == 1 and (first.pedigree is :by_birth or not @is_adopted_by_unknown) {
+  first = try choices.first()
+  if choices.size == 1 and (first.pedigrees.on(:both) is :by_birth or not @is_adopted_by_unknown) {
     return first
   }
 
-  tree.warn(first.line, "it isn't clear which family {name} was born into, so no parents are used")
+  warn_of_unclear_family(edit tree, child, first.line)
   none
 }
 
-// Gives each family its partners, and the children who were born to them.
-pub fn Links.resolve(edit self, edit tree: Tree) {
-  for link in @partners {
-    person = @person_ids.find(link.person, link.line, edit tree) else continue
+fn Membership.candidates(self, family: Size, partners: [Partner]) -> List<Candidate> {
+  List.filled_by(partners.size, at => {
+    (person, role, side) = (partners[at].person, partners[at].role, partners[at].side)
+    Candidate { person, role, family, partner: at, line: @line, pedigree: @pedigrees.on(side) }
+  })
+}
 
-    // HUSB and WIFE don't have to be a man and a woman.
-    role = @people[person].role else link.role
-    edit partners = tree.families[link.family].partners
-    if not partners.any(known => known.person == person and known.role == role) {
-      partners.push(Partner { person, role, line: link.line })
+// Returns the partners that a child's links give as its parents by birth.
+fn Links.parents_of(self, child: Size, edit tree: Tree) -> List<Candidate> {
+  links = @people[child]
+  is_blended = links.child_in.all(link => link.pedigrees.on(:both) is :not_by_birth)
+  born_into = links.birth_family(child, edit tree)
+  var candidates = List<Candidate>()
+  for link in links.child_in {
+    family = @family_ids.find(link.family, link.line, edit tree) else continue
+    if is_blended or born_into == link {
+      candidates.append(link.candidates(family, tree.families[family].partners))
     }
   }
 
+  if not is_blended { return candidates }
+  judged = judge_each(candidates, links.is_adopted_by_unknown)
+  if judged.unclear_line is some(line) { warn_of_unclear_family(edit tree, child, line) }
+  judged.parents
+}
+
+fn Links.add_partner(self, link: PartnerLink, edit tree: Tree) {
+  person = @person_ids.find(link.person, link.line, edit tree) else return
+
+  // HUSB and WIFE don't have to be a man and a woman.
+  role = @people[person].role else if link.side is :wife { Role.mother } else { Role.father }
+  edit partners = tree.families[link.family].partners
+  if not partners.any(known => known.person == person and known.role == role) {
+    partners.push(Partner { person, role, side: link.side, line: link.line })
+  }
+
+  if partners.any(known => known.person == person and known.side != link.side) {
+    for edit known in partners {
+      if known.person == person { known.side = :both }
+    }
+  }
+}
+
+// Gives each family its partners, and each partner the children who were born to them.
+pub fn Links.resolve(edit self, edit tree: Tree) {
+  for link in @partners { @add_partner(link, edit tree) }
   for link in @children {
     person = @person_ids.find(link.person, link.membership.line, edit tree) else continue
     @people[person].join(link.membership)
@@ -179,12 +217,9 @@ pub fn Links.resolve(edit self, edit tree: Tree) {
       }
     }
 
-    born_into = links.birth_family(tree.people[person].label, edit tree)
-    for link in links.child_in {
-      family = @family_ids.find(link.family, link.line, edit tree) else continue
-      if born_into == link {
-        tree.families[family].children.push(Child { person, line: link.line })
-      }
+    for parent in @parents_of(person, edit tree) {
+      edit partner = tree.families[parent.family].partners[parent.partner]
+      partner.children.push(Child { person, line: parent.line })
     }
   }
 }

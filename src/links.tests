@@ -4,13 +4,19 @@ import ./samples { tree_of, warnings_of }
 import ./slack { no_slack }
 import ./tangle { Sketch, draw_broken_tangle, file_of_tangle }
 
+// Describes each family by its partners, and the children who were born to each.
 fn members(tree: Tree) -> List<Text> {
   tree.families.map(family => {
-    partners = family.partners.map(link => "{link.role.name} {tree.people[link.person].label}")
-    children = family.children.map(link => "child {tree.people[link.person].label}")
-    (partners + children).join(", ")
+    family.partners
+      .map(partner => {
+        children = partner.children.map(child => " of {tree.people[child.person].label}")
+        "{partner.role.name} {tree.people[partner.person].label}{children.join("")}"
+      })
+      .join(", ")
   })
 }
+
+const couple = "0 @H@ INDI|0 @W@ INDI"
 
 test "pointers work in either direction, and a child needs only one" {
   tree = tree_of([
@@ -18,7 +24,7 @@ test "pointers work in either direction, and a child needs only one" {
     "0 @H@ INDI|1 FAMS @F@|0 @W@ INDI|0 @A@ INDI|1 FAMC @F@|0 @B@ INDI|0 @C@ INDI|1 FAMC @F@",
   ])
 
-  expect members(tree) == ["father @H@, mother @W@, child @A@, child @B@, child @C@"]
+  expect members(tree) == ["father @H@ of @A@ of @B@ of @C@, mother @W@ of @A@ of @B@ of @C@"]
   expect tree.name(:family(0)) == "@H@ and @W@ in @F@"
   expect tree.families[0].events.size == 1
   expect warnings_of(tree) == []
@@ -43,27 +49,61 @@ test "adopted, foster and disproved children weren't born to the family" {
     ("", "|1 FAMC @F@|2 PEDI FOSTER"),
     ("", "|1 FAMC @F@|2 PEDI birth|2 STAT {each("disproven", "challenged")}"),
     ("", "|1 FAMC @F@|1 ADOP|2 FAMC @F@"),
-    ("|2 _FREL Natural|2 _MREL Step", "|1 FAMC @F@"),
+    ("|2 _FREL {each("Step", "Unknown")}|2 _MREL Step", "|1 FAMC @F@"),
   )
 
-  tree = tree_of(["0 @F@ FAM|1 CHIL @A@{in_family}", "0 @A@ INDI{in_person}"])
-  expect members(tree) == [""] and warnings_of(tree) == []
+  tree = tree_of([
+    "0 @F@ FAM|1 HUSB @H@|1 WIFE @W@|1 CHIL @A@{in_family}",
+    "0 @A@ INDI{in_person}",
+    couple,
+  ])
+  expect members(tree) == ["father @H@, mother @W@"] and warnings_of(tree) == []
+}
+
+test "_FREL speaks for the HUSB and _MREL for the WIFE, whatever their sex" {
+  family = "0 @F@ FAM|1 HUSB @H@|1 WIFE @W@|1 CHIL @A@|2 _FREL Natural|2 _MREL Step|0 @A@ INDI"
+  expect members(tree_of([family, couple])) == ["father @H@ of @A@, mother @W@"]
+  expect members(tree_of([family, "0 @H@ INDI|1 SEX F|0 @W@ INDI|1 SEX M"]))
+    == ["mother @H@ of @A@, father @W@"]
+}
+
+test "a child's parents may be in two families, unless a third has nothing ruled out" {
+  blended =
+    "0 @F@ FAM|1 HUSB @H@|1 CHIL @A@|2 _MREL Step|0 @G@ FAM|1 WIFE @W@|1 CHIL @A@|2 _FREL Step"
+  expect members(tree_of([blended, couple, "0 @A@ INDI"]))
+    == ["father @H@ of @A@", "mother @W@ of @A@"]
+  expect members(tree_of([blended, couple, "0 @A@ INDI|0 @X@ INDI|0 FAM|1 WIFE @X@|1 CHIL @A@"]))
+    == ["father @H@", "mother @W@", "mother @X@ of @A@"]
+}
+
+test "after an adoption that names no family, a step-parent's partner has to be stated" {
+  family = "0 @A@ INDI|1 ADOP Y|0 @F@ FAM|1 HUSB @H@|1 WIFE @W@|1 CHIL @A@|2 _FREL Step"
+  (unstated, stated) = (tree_of([family, couple]), tree_of([family, "2 _MREL Natural", couple]))
+  expect members(unstated) == ["father @H@, mother @W@"]
+  expect warnings_of(unstated)
+    == ["6: it isn't clear which family @A@ was born into, so no parents are used"]
+  expect members(stated) == ["father @H@, mother @W@ of @A@"] and warnings_of(stated) == []
 }
 
 test "a link's other details leave the child in its family" {
   detail = each("2 _FREL Biological", "2 STAT proven", "2 NOTE adopted a dog")
-  expect members(tree_of(["0 @F@ FAM|1 CHIL @A@|{detail}|0 @A@ INDI"])) == ["child @A@"]
+  expect members(tree_of(["0 @F@ FAM|1 WIFE @W@|1 CHIL @A@|{detail}|0 @A@ INDI", couple]))
+    == ["mother @W@ of @A@"]
 }
 
 test "of two families, only the one that's known to be by birth is used" {
-  families = "0 @F@ FAM|1 CHIL @A@|0 @G@ FAM|1 CHIL @A@|0 @A@ INDI"
+  families = "0 @F@ FAM|1 HUSB @H@|1 CHIL @A@|0 @G@ FAM|1 WIFE @W@|1 CHIL @A@|0 @A@ INDI"
   which = each("1 FAMC @G@|2 PEDI birth", "1 BIRT|2 FAMC @G@", "1 FAMC @F@|2 PEDI adopted")
-  expect members(tree_of([families, which])) == ["", "child @A@"]
+  expect members(tree_of([families, which, couple])) == ["father @H@", "mother @W@ of @A@"]
 }
 
 test "parents aren't guessed" {
-  tree = tree_of(["0 @F@ FAM|1 CHIL @A@|0 @A@ INDI", each("1 ADOP Y", "0 @G@ FAM|1 CHIL @A@")])
-  expect members(tree).all(family => family == "")
+  tree = tree_of([
+    "0 @F@ FAM|1 CHIL @A@|1 WIFE @W@|0 @A@ INDI",
+    each("1 ADOP Y", "0 @G@ FAM|1 CHIL @A@|1 WIFE @W@"),
+    couple,
+  ])
+  expect members(tree).all(family => family == "mother @W@")
   expect warnings_of(tree)
     == ["2: it isn't clear which family @A@ was born into, so no parents are used"]
 }
@@ -96,8 +136,11 @@ test "a pointer to a missing adoptive family is reported" {
 }
 
 test "a family needs no id to list its children" {
-  tree = tree_of(["0 FAM|1 CHIL @A@|0 FAM|1 CHIL @B@|0 @A@ INDI|0 @B@ INDI"])
-  expect members(tree) == ["child @A@", "child @B@"] and warnings_of(tree) == []
+  tree = tree_of([
+    "0 FAM|1 HUSB @H@|1 CHIL @A@|0 FAM|1 WIFE @W@|1 CHIL @B@|0 @A@ INDI|0 @B@ INDI",
+    couple,
+  ])
+  expect members(tree) == ["father @H@ of @A@", "mother @W@ of @B@"] and warnings_of(tree) == []
 }
 
 // Whether just one record of this kind has the id, and that one isn't damaged.

@@ -79,7 +79,10 @@ fn adoption_link(edit rng: Rng, person: Str, family: Str) -> Link {
     Link { in_person: "1 FAMC {family}|2 PEDI adopted", in_family: "1 CHIL {person}" },
     Link { in_person: "1 FAMC {family}|2 PEDI foster" },
     Link { in_person: "1 FAMC {family}|1 ADOP|2 FAMC {family}", in_family: "1 CHIL {person}" },
-    Link { in_person: "1 FAMC {family}", in_family: "1 CHIL {person}|2 _FREL Adopted" },
+    Link {
+      in_person: "1 FAMC {family}",
+      in_family: "1 CHIL {person}|2 _FREL Adopted|2 _MREL Adopted",
+    },
     Link { in_person: "1 FAMC {family}|2 STAT disproven" },
   ])
 }

@@ -92,17 +92,15 @@ pub data Person { label: Text, birth: Size, death: Size, events: List<Size> }
 // What a partner is to the family's children, if it has any.
 pub type Role = father | mother
 
-// `line` is that of the link to the family.
-pub data Partner { person: Size, role: Role, line: Size }
+// Whether a family lists a partner as its HUSB, as its WIFE or as both.
+pub type Side = husband | wife | both
+
+// `line` is that of the link to the family. `children` has only those who were born to this
+// partner.
+pub data Partner { person: Size, role: Role, side: Side, line: Size, children: List<Child> = [] }
 pub data Child { person: Size, line: Size }
 
-// `children` has only those who were born to these partners.
-pub data Family {
-  label: Text,
-  events: List<Size>,
-  partners: List<Partner> = [],
-  children: List<Child> = [],
-}
+pub data Family { label: Text, events: List<Size>, partners: List<Partner> = [] }
 
 // Something in the file that couldn't be used as it stands.
 pub data Warning { line: Size, message: Text }

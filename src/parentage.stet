@@ -1,0 +1,60 @@
+// Decides which partners a child was born to, from what the file says of each.
+import ./tree { Role, Side }
+
+// How a child is related to a partner. Where two lines disagree, the later case here wins.
+pub type Pedigree = unstated | by_birth | not_by_birth
+
+fn stronger(a: Pedigree, b: Pedigree) -> Pedigree {
+  if Int(a) > Int(b) { a } else { b }
+}
+
+// How a child is related to each side of one family.
+pub data Pedigrees { husband: Pedigree = :unstated, wife: Pedigree = :unstated }
+
+pub fn Pedigrees.both(pedigree: Pedigree) -> Pedigrees {
+  Pedigrees { husband: pedigree, wife: pedigree }
+}
+
+pub fn Pedigrees.add(edit self, other: Pedigrees) {
+  @husband = stronger(@husband, other.husband)
+  @wife = stronger(@wife, other.wife)
+}
+
+pub fn Pedigrees.on(self, side: Side) -> Pedigree {
+  match side {
+    :husband => @husband
+    :wife => @wife
+    :both => stronger(@husband, @wife)
+  }
+}
+
+// A partner in one of a child's families. `partner` is their position in that family, and `line` is
+// that of the child's link to it.
+pub data Candidate {
+  person: Size,
+  role: Role,
+  family: Size,
+  partner: Size,
+  line: Size,
+  pedigree: Pedigree,
+}
+
+// `unclear_line` is the earliest link to a partner who may or may not be a parent.
+pub data Parentage { parents: List<Candidate>, unclear_line: Size? }
+
+// Judges each partner separately, for a child whose every family has something ruled out.
+pub fn judge_each(candidates: [Candidate], is_adopted_by_unknown: Bool) -> Parentage {
+  given = candidates.filter(each => each.pedigree is not :not_by_birth)
+  var earliest = Map<Size, Size>(), stated = Set<Size>()
+  for each in given {
+    earliest[each.person] = min(earliest.get(each.person) else each.line, each.line)
+    if each.pedigree is :by_birth { stated.add(each.person) }
+  }
+
+  unclear = given.filter(each => is_adopted_by_unknown and not stated.has(each.person))
+  clear = given.filter(each => not is_adopted_by_unknown or stated.has(each.person))
+  Parentage {
+    parents: clear.filter(each => earliest.get(each.person) == each.line),
+    unclear_line: unclear.map(each => each.line).min(),
+  }
+}
