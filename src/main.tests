@@ -223,3 +223,35 @@ test "a mother whom two families give counts once, at the earlier link" with sce
 
   expect_report(records, 1, report)
 }
+
+test "of two women, neither is taken for the mother" with scenarios {
+  records: List<Str> = [
+    "0 @A@ INDI|1 SEX F|1 BIRT|2 DATE 1940",
+    "0 @B@ INDI|1 SEX F|1 BIRT|2 DATE 1965",
+    "0 @C@ INDI|1 BIRT|2 DATE 2003",
+    "0 @F@ FAM|1 HUSB @A@|1 WIFE @B@|1 CHIL @C@",
+  ]
+
+  report = """
+    Checked 3 people and 1 family: 0 contradictions, 1 warning.
+
+    Warnings
+      line 16: it isn't clear who the mother of @C@ is, so no mother is used
+
+    Dates as recorded, and the days that are possible (Gregorian)
+
+    @A@
+      birth  1940  1 JAN 1940 to 31 DEC 1940
+      death  -     1 JAN 1940 to 14 JAN 2064  inferred
+
+    @B@
+      birth  1965  1 JAN 1965 to 31 DEC 1965
+      death  -     1 JAN 1965 to 13 JAN 2089  inferred
+
+    @C@
+      birth  2003  1 JAN 2003 to 31 DEC 2003
+      death  -     1 JAN 2003 to 14 JAN 2127  inferred
+    """
+
+  expect_report(records, 0, report)
+}
