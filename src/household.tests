@@ -189,8 +189,15 @@ fn Household.parents_of(self, child: Size, edit due: Due) -> List<Parent> {
 pub fn Household.due(self) -> Due {
   var due = Due {}
   for child in 0..children {
-    for parent in @parents_of(child, edit due) {
-      due.parents.add("{parent.line}: @A{parent.adult}@ is the {parent.role} of @C{child}@")
+    parents = @parents_of(child, edit due)
+    for role in ["mother", "father"] {
+      alike = parents.filter(parent => parent.role == role)
+      first = alike.min_by(parent => parent.line) else continue
+      if alike.all(parent => parent.adult == first.adult) {
+        due.parents.add("{first.line}: @A{first.adult}@ is the {role} of @C{child}@")
+      } else {
+        due.warnings.push("{first.line}: it isn't clear who the {role} of @C{child}@ is, so no {role} is used")
+      }
     }
   }
 

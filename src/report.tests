@@ -298,3 +298,14 @@ test "a child is checked against just the parents that its links give, once each
     expect warnings_of(checked.tree).sorted() == due.warnings.sorted()
   }
 }
+
+test "no child is checked against two mothers, or two fathers" (seeds: [u64; 20]) {
+  for seed in seeds {
+    for file in [Household.draw(seed).file(), file_of_tangle(draw_tangle(seed))] {
+      checked = Report.of(file, DateStyle { about: no_slack }, Limits {})
+      roles = checked_parents(checked)
+        .map(parent => Text(parent.cut_text(" is the ").1 else panic("a parent has a role")))
+      expect Set.of(roles).size == roles.size
+    }
+  }
+}
