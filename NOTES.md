@@ -23,7 +23,8 @@
    event's rival dates as one span.
 7. Nobody is checked as a birth parent through a family in which the file rules that out. Ruling out
    one partner never silently drops the other, unless the child has a family with nothing ruled out.
-8. Each count under "Cited most often" is the number of printed contradictions that cite that line.
+8. No child is checked against two mothers, or two fathers.
+9. Each count under "Cited most often" is the number of printed contradictions that cite that line.
 
 ## Other rules
 Dates
@@ -71,6 +72,9 @@ Links and damage
   Someone who's given by several families counts once, with the role and the line of the earliest
   link. After an adoption that names no family, only those stated to be birth parents are used, and
   any others get that same warning, once.
+- If those rules give a child two or more different mothers, none is used, even if one is stated to
+  be by birth. There's one warning, at the earliest of their links. Fathers are treated likewise.
+  The other parent is still used, and so are the partners' marriage and divorce.
 - A child's link to a family is cited at its first FAMC, or else at its first CHIL.
 - A pedigree of "unknown" rules out whoever it speaks for, without a warning.
 - CHIL or FAMC alone is enough for a child, but FAMS alone isn't for a partner. That, and a pointer

@@ -40,7 +40,8 @@ quietly, with 141.
 Besides the age limits, a life's events come between birth and death, and burial, cremation and
 probate come after death. Both partners are alive at a marriage or a divorce, and a divorce follows
 the marriage. A mother is alive at a birth, and a father died at most 300 days before it. Events may
-share a day. NOTES.md has the finer points.
+share a day. If the file gives a child two mothers, or two fathers, neither is used and there's a
+warning. NOTES.md has the finer points.
 
 A contradiction puts its two dates *in doubt*, or all its facts if it has no dates, as when someone
 is their own ancestor. The check goes on without those until nothing else conflicts, and what's left

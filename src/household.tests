@@ -196,7 +196,9 @@ pub fn Household.due(self) -> Due {
       if alike.all(parent => parent.adult == first.adult) {
         due.parents.add("{first.line}: @A{first.adult}@ is the {role} of @C{child}@")
       } else {
-        due.warnings.push("{first.line}: it isn't clear who the {role} of @C{child}@ is, so no {role} is used")
+        due.warnings.push(
+          "{first.line}: it isn't clear who the {role} of @C{child}@ is, so no {role} is used"
+        )
       }
     }
   }

@@ -1,6 +1,6 @@
 // Works out who belongs to each family, from pointers that may come before what they point to.
 import ./gedcom { Node }
-import ./parentage { Candidate, Pedigree, Pedigrees, judge_each }
+import ./parentage { Candidate, Pedigree, Pedigrees, choose, judge_each }
 import ./tree { Child, Partner, Role, Side, Tree }
 
 data Membership { family: Text, line: Size, pedigrees: Pedigrees }
@@ -184,6 +184,20 @@ fn Links.parents_of(self, child: Size, edit tree: Tree) -> List<Candidate> {
   judged.parents
 }
 
+fn add_parent(edit tree: Tree, child: Size, parents: [Candidate], role: Role) {
+  match choose(parents, role) {
+    :nobody => {}
+    :one(parent) => {
+      edit partner = tree.families[parent.family].partners[parent.partner]
+      partner.children.push(Child { person: child, line: parent.line })
+    }
+    :several(line) => {
+      name = tree.people[child].label
+      tree.warn(line, "it isn't clear who the {role.name} of {name} is, so no {role.name} is used")
+    }
+  }
+}
+
 fn Links.add_partner(self, link: PartnerLink, edit tree: Tree) {
   person = @person_ids.find(link.person, link.line, edit tree) else return
 
@@ -217,9 +231,8 @@ pub fn Links.resolve(edit self, edit tree: Tree) {
       }
     }
 
-    for parent in @parents_of(person, edit tree) {
-      edit partner = tree.families[parent.family].partners[parent.partner]
-      partner.children.push(Child { person, line: parent.line })
-    }
+    parents = @parents_of(person, edit tree)
+    add_parent(edit tree, person, parents, :mother)
+    add_parent(edit tree, person, parents, :father)
   }
 }

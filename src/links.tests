@@ -85,6 +85,30 @@ test "after an adoption that names no family, a step-parent's partner has to be 
   expect members(stated) == ["father @H@, mother @W@ of @A@"] and warnings_of(stated) == []
 }
 
+test "with two fathers, the mother and the marriage are still used" {
+  tree = tree_of([
+    "0 @F@ FAM|1 HUSB @H@|1 WIFE @X@|1 CHIL @A@|2 _FREL Natural|1 WIFE @W@|1 MARR Y",
+    "0 @A@ INDI|1 NAME Ann /Lee/|0 @X@ INDI|1 SEX M",
+    couple,
+  ])
+
+  expect members(tree) == ["father @H@, father @X@, mother @W@ of Ann Lee (@A@)"]
+  expect tree.families[0].events.size == 1
+  expect warnings_of(tree)
+    == ["4: it isn't clear who the father of Ann Lee (@A@) is, so no father is used"]
+}
+
+test "mothers from several families get one warning, at the earliest link" {
+  tree = tree_of([
+    "0 @F@ FAM|1 WIFE @W@|1 CHIL @A@|2 _FREL Step",
+    "0 @G@ FAM|1 WIFE @H@|0 @A@ INDI|1 FAMC @G@|2 _FREL Step",
+    couple,
+  ])
+
+  expect members(tree) == ["mother @W@", "mother @H@"]
+  expect warnings_of(tree) == ["3: it isn't clear who the mother of @A@ is, so no mother is used"]
+}
+
 test "a link's other details leave the child in its family" {
   detail = each("2 _FREL Biological", "2 STAT proven", "2 NOTE adopted a dog")
   expect members(tree_of(["0 @F@ FAM|1 WIFE @W@|1 CHIL @A@|{detail}|0 @A@ INDI", couple]))

@@ -58,3 +58,13 @@ pub fn judge_each(candidates: [Candidate], is_adopted_by_unknown: Bool) -> Paren
     unclear_line: unclear.map(each => each.line).min(),
   }
 }
+
+// `several` has the line of the earliest link to any of them.
+pub type Choice = nobody | one(Candidate) | several(Size)
+
+// Finds the child's one mother, or its one father. If there are more, none is guessed at.
+pub fn choose(parents: [Candidate], role: Role) -> Choice {
+  alike = parents.filter(each => each.role == role)
+  first = alike.min_by(each => each.line) else return :nobody
+  if alike.all(each => each.person == first.person) { :one(first) } else { :several(first.line) }
+}
