@@ -255,3 +255,39 @@ test "of two women, neither is taken for the mother" with scenarios {
 
   expect_report(records, 0, report)
 }
+
+test "a date isn't read if the file stops on its line" with scenarios {
+  input = "0 HEAD\n0 @A@ INDI\n1 BIRT\n2 DATE 1790\n1 DEAT\n2 DATE 12 MAR 185"
+  cut = """
+    Checked 1 person and 0 families: 0 contradictions, 2 warnings.
+
+    Warnings
+      line 2: no TRLR follows this record, so the file may have been cut short
+      line 6: the date "12 MAR 185" can't be read: the file may end in the middle of it
+
+    Dates as recorded, and the days that are possible (Gregorian)
+
+    @A@
+      birth  1790        1 JAN 1790 to 31 DEC 1790
+      death  12 MAR 185  1 JAN 1790 to 15 JAN 1914  unreadable
+    """
+
+  ended = """
+    Checked 1 person and 0 families: 0 contradictions, 1 warning.
+
+    Warnings
+      line 2: no TRLR follows this record, so the file may have been cut short
+
+    Dates as recorded, and the days that are possible (Gregorian)
+
+    @A@
+      birth  1790         1 JAN 1790 to 31 DEC 1790
+      death  12 MAR 1850  12 MAR 1850
+    """
+
+  with_tool(() => {
+    expect run_command("", input: input) == CommandResult { exit_code: 0, stdout: cut + "\n" }
+    expect run_command("", input: input + "0\n")
+      == CommandResult { exit_code: 0, stdout: ended + "\n" }
+  })
+}
