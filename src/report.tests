@@ -309,3 +309,43 @@ test "no child is checked against two mothers, or two fathers" (seeds: [u64; 20]
     }
   }
 }
+
+// Some dates go on in a CONC line. Each cut is in a date, or at the end of one of its lines.
+test "a file that's cut short has each date in full, or else reports it and doesn't use it" (
+  seed: u64,
+) {
+  var rng = random.stream(seed, 1), file = "", cuts = List<(Size, Size, Bool)>(), number: Size = 0
+  for line in true_transcript(seed, 1).lines {
+    is_date = line.starts_with("2 DATE ")
+    (start, end) = (line[..line.size - 1], line[line.size - 1..])
+    parts: List<Text> = if is_date and rng.chance(0.3) { [start, "3 CONC {end}"] } else { [line] }
+    for at, part in parts {
+      if is_date {
+        cuts.push((file.size + rng.between("2 DATE".size, part.size), number + 1, false))
+      }
+
+      file.add("{part}\n")
+      if is_date and at == parts.size - 1 { cuts.push((file.size, number + 1, true)) }
+    }
+
+    number += parts.size
+  }
+
+  style = DateStyle { about: no_slack }
+  whole = reader.read(file, style).events.flat_map(event => event.dates)
+  for (size, line, is_ended) in cuts {
+    tree = reader.read(file[..size], style)
+    dates = tree.events.flat_map(event => event.dates)
+    expect dates.any(date => date.line == line)
+    for date in dates {
+      if date.line == line and not is_ended {
+        expect date.span is none
+      } else {
+        expect whole.has(date)
+      }
+    }
+
+    reported = tree.warnings.filter(warning => warning.message.ends_with("in the middle of it"))
+    expect reported.map(warning => warning.line) == if is_ended { [] } else { [line] }
+  }
+}
