@@ -8,9 +8,6 @@
 - **Does ruling someone out in one family rule them out in all?** A line speaks for its own family
   alone. A mother who's in an adoptive family with her second husband is still the birth mother by
   her first. But so is a woman with `_MREL Step` in one family, if another gives her as the mother.
-- **Should the last record of a file with no TRLR be trusted?** It's used, with a warning, so a file
-  that's cut off in "12 MAR 1850" can give the year 185. Leaving that record out would lose a sound
-  one from each file that only lacks its TRLR.
 
 ## Rules that must always hold
 1. A tree that could be true is never called impossible because of a vague date or a change of
@@ -38,6 +35,9 @@ Dates
   to 1751/52, it means its second year, as does "MAR 1699/00". Any other, as in "15 APR 1699/00",
   may be either year.
 - A year needs three or four digits unless it's BCE, so "12 MAR 85" is unreadable.
+- If a file gets the warning about a missing TRLR, and its last line is a DATE with no line ending,
+  that date is unreadable, whatever it says. So is one that such a line continues, by CONC or CONT.
+  The rest of the record is used.
 - Case doesn't matter, and months, ABOUT, BEFORE, AFTER and BETWEEN may be spelled out.
 - Several dates for one birth or death are rival opinions, and not a contradiction. Any day from the
   earliest to the latest is allowed, even one that none of them gives, with a warning, or any day at

@@ -63,7 +63,8 @@ dates in doubt, so look first at a link that many contradictions cite.
 ## The GEDCOM that it reads
 - Versions 5.5, 5.5.1 and 7, in UTF-8, ASCII or UTF-16.
 - Exact and partial dates, ABT, CAL, EST, INT, BEF, AFT, BET…AND, FROM…TO, BCE, the Gregorian and
-  Julian calendars, and dual years.
+  Julian calendars, and dual years. If a file has no TRLR and stops on a date with no line ending,
+  that date is reported as unreadable.
 - BIRT, CHR, BAPM, CONF, CENS, EMIG, IMMI, NATU, RETI, DEAT, BURI, CREM, PROB, MARR and DIV.
 - HUSB, WIFE, CHIL, FAMC and SEX. PEDI, STAT and ADOP say whether a child was born to a family.
   `_FREL` says that of the HUSB alone and `_MREL` of the WIFE, so a step-parent's partner is checked.

@@ -1,6 +1,14 @@
 // GEDCOM's syntax: encodings, lines, and the records that the lines' levels make.
 
-pub data Line { number: Size, level: Int, id: Str?, tag: Text, value: Str }
+// A line `may_be_cut` if the file stops on it, with no line ending and no TRLR.
+pub data Line {
+  number: Size,
+  level: Int,
+  id: Str?,
+  tag: Text,
+  value: Str,
+  may_be_cut: Bool = false,
+}
 
 // A line, and all the deeper lines that follow it.
 pub type Node { pub readonly lines: [Line] } where lines.size > 0
@@ -52,6 +60,12 @@ pub fn Node.value(self) -> Text {
   }
 
   value.trim()
+}
+
+// Whether the file may end in the middle of the value, on its own line or one that continues it.
+pub fn Node.may_be_cut(self) -> Bool {
+  @lines[0].may_be_cut
+    or @children().any(child => child.tag() is "CONC" | "CONT" and child.lines[0].may_be_cut)
 }
 
 // Returns a value that's one of a fixed set of words, whose case doesn't matter, in upper case.
@@ -126,5 +140,9 @@ pub fn each_record(text: Str, handle: fn(Record)) {
   }
 
   if lines.is_empty() { fail NotGedcom {} }
+
+  // If the last line had an ending, `number` has gone on to the empty line after it.
+  last = lines.size - 1
+  lines[last].may_be_cut = lines[last].number == number and lines[0].tag != "TRLR"
   handle(record_of(lines, bad_line))
 }

@@ -4,14 +4,19 @@ import ./gedcom { Node }
 import ./links { Links }
 import ./span { Span }
 import ./tree { DateLine, Event, Family, Kind, Owner, Person, Tree, keep_every_day }
+import ./written_date { Unreadable }
+
+fn why_unreadable(date: Node, style: DateStyle) -> Unreadable? {
+  if date.may_be_cut() { return :cut_short }
+  _ = style.read(date.value()) catch reason { return reason }
+  none
+}
 
 // Warns of dates anywhere in the record, including those that no rule uses.
 fn warn_of_unreadable_dates(edit tree: Tree, record: Node, style: DateStyle) {
   for date in record.descendants_tagged("DATE") {
-    text = date.value()
-    _ = style.read(text) catch reason {
-      tree.warn(date.number(), "the date \"{text}\" can't be read: {reason.message}")
-    }
+    reason = why_unreadable(date, style) else continue
+    tree.warn(date.number(), "the date \"{date.value()}\" can't be read: {reason.message}")
   }
 }
 
@@ -24,10 +29,24 @@ pub fn date_line(line: Size, text: Str, style: DateStyle) -> DateLine {
   DateLine { line, text, span }
 }
 
+fn read_date(date: Node, style: DateStyle) -> DateLine {
+  claim result.keeps_every_day(style)
+  claim if date.may_be_cut() { result.span is none }
+
+  // A date is left unused just when it gets a warning.
+  claim (result.span is none) == (why_unreadable(date, style) is not none)
+
+  if date.may_be_cut() {
+    return DateLine { line: date.number(), text: date.value(), span: none }
+  }
+
+  date_line(date.number(), date.value(), style)
+}
+
 fn read_dates(event: Node, style: DateStyle) -> List<DateLine> {
   claim every date in result { date.keeps_every_day(style) }
 
-  event.tagged("DATE").map(date => date_line(date.number(), date.value(), style))
+  event.tagged("DATE").map(date => read_date(date, style))
 }
 
 fn event_kind(node: Node) -> Kind? {

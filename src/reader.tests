@@ -54,3 +54,24 @@ test "a file that's cut short is reported" {
   expect warnings_of(read("0 HEAD\n0 @I1@ INDI\n1 BIRT", DateStyle { about: no_slack }))
     == ["2: no TRLR follows this record, so the file may have been cut short"]
 }
+
+fn read_cut(lines: Str) -> Tree {
+  read(lines.replace("|", "\n"), DateStyle { about: no_slack })
+}
+
+test "the date that a file stops on is unreadable whatever it says, and wherever it is" {
+  (tag, value) = (each("DEAT", "OCCU"), each("12 MAR 1850", "12 MA", ""))
+  tree = read_cut("0 @I1@ INDI|1 BIRT|2 DATE 1 MAY 1790|1 {tag}|2 DATE {value}")
+  expect life(tree) == ["birth 1 MAY 1790", "death any time"]
+  expect warnings_of(tree) == [
+    "1: no TRLR follows this record, so the file may have been cut short",
+    "5: the date \"{value}\" can't be read: the file may end in the middle of it",
+  ]
+}
+
+test "a date is read if its line has an ending, or it comes after TRLR" {
+  rest = each("|", "\r", "| ", "|3 TIME 12:", "|2 PLAC Yo", "|0 TRLR", "|0 TRLR|1 DATE 1850")
+  tree = read_cut("0 @I1@ INDI|1 BIRT|2 DATE 1 MAY 1790{rest}")
+  expect life(tree)[0] == "birth 1 MAY 1790"
+  expect warnings_of(tree).filter(warning => not warning.contains("no TRLR")) == []
+}

@@ -13,6 +13,7 @@ pub table Unreadable | message: Str {
   backward           | "it ends before it begins"
   only_words         | "it's a phrase, and not a date"
   no_such_day        | "its calendar has no such day"
+  cut_short          | "the file may end in the middle of it"
 }
 
 // These run from 9999 BCE to the second half of 9999/00.
