@@ -7,8 +7,9 @@ minimal set of conflicting facts.
     tmp/treedates examples/hale.ged
     tmp/treedates --about 2y --max-mother-age 50 < examples/hale.ged
 
-The report lists contradictions, then warnings, and then every event's possible days, as Gregorian
-dates. This is from the first example, whose whole report is in examples/hale.txt:
+The report lists contradictions, the lines that they cite most often, warnings, and then every
+event's possible days, as Gregorian dates. This is from the first example, whose whole report is in
+examples/hale.txt:
 
 ```
 Contradiction 1: these 4 facts can't all be true.
@@ -46,7 +47,13 @@ warning. NOTES.md has the finer points.
 A contradiction puts its two dates *in doubt*, or all its facts if it has no dates, as when someone
 is their own ancestor. The check goes on without those until nothing else conflicts, and what's left
 narrows the dates. So narrowed dates take the family links on trust. One wrong link can put many
-dates in doubt, so look first at a link that many contradictions cite.
+dates in doubt, so the report lists up to ten lines that two or more contradictions cite:
+
+```
+Cited most often, so check these first
+  line 12: 2 contradictions
+  line 16: 2 contradictions
+```
 
 ## Limits
 - **A date with no calendar mark is Gregorian.** One that was copied unmarked from an old register

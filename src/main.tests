@@ -291,3 +291,103 @@ test "a date isn't read if the file stops on its line" with scenarios {
       == CommandResult { exit_code: 0, stdout: ended + "\n" }
   })
 }
+
+test "the most cited line comes between the contradictions and the warnings" with scenarios {
+  records: List<Str> = [
+    "0 @W@ INDI|1 SEX F|1 BIRT|2 DATE 1920",
+    "0 @A@ INDI|1 BIRT|2 DATE 1845",
+    "0 @B@ INDI|1 BIRT|2 DATE 1847",
+    "0 @C@ INDI|1 BIRT|2 DATE 1850|1 DEAT|2 DATE 31 APR 1900",
+    "0 @F@ FAM|1 WIFE @W@|1 CHIL @A@|1 CHIL @B@|1 CHIL @C@",
+  ]
+
+  report = """
+    Checked 4 people and 1 family: 3 contradictions, 1 warning.
+
+    Contradiction 1: these 3 facts can't all be true.
+      line 5: The birth of @W@ is dated 1920, which is 1 JAN 1920 to 31 DEC 1920.
+      line 19: @W@ is the mother of @A@, so was at least 12 at that birth (--min-parent-age).
+      line 8: The birth of @A@ is dated 1845, which is 1 JAN 1845 to 31 DEC 1845.
+
+    Contradiction 2: these 3 facts can't all be true.
+      line 5: The birth of @W@ is dated 1920, which is 1 JAN 1920 to 31 DEC 1920.
+      line 20: @W@ is the mother of @B@, so was at least 12 at that birth (--min-parent-age).
+      line 11: The birth of @B@ is dated 1847, which is 1 JAN 1847 to 31 DEC 1847.
+
+    Contradiction 3: these 3 facts can't all be true.
+      line 5: The birth of @W@ is dated 1920, which is 1 JAN 1920 to 31 DEC 1920.
+      line 21: @W@ is the mother of @C@, so was at least 12 at that birth (--min-parent-age).
+      line 14: The birth of @C@ is dated 1850, which is 1 JAN 1850 to 31 DEC 1850.
+
+    Cited most often, so check these first
+      line 5: 3 contradictions
+
+    Warnings
+      line 16: the date "31 APR 1900" can't be read: its calendar has no such day
+
+    Dates as recorded, and the days that are possible (Gregorian)
+    These ignore the dates that a contradiction cites, or all its facts if it cites no date.
+
+    @W@
+      birth  1920  any time  in doubt
+      death  -     any time
+
+    @A@
+      birth  1845  any time  in doubt
+      death  -     any time
+
+    @B@
+      birth  1847  any time  in doubt
+      death  -     any time
+
+    @C@
+      birth  1850         any time  in doubt
+      death  31 APR 1900  any time  unreadable
+    """
+
+  expect_report(records, 1, report)
+}
+
+test "lines that are cited equally often are listed in the file's order" with scenarios {
+  records: List<Str> = [
+    "0 @H@ INDI|1 SEX M|1 BIRT|2 DATE 1820",
+    "0 @W@ INDI|1 SEX F|1 BIRT|2 DATE 1825",
+    "0 @C@ INDI|1 BIRT|2 DATE 1950",
+    "0 @F@ FAM|1 HUSB @H@|1 WIFE @W@|1 CHIL @C@",
+  ]
+
+  report = """
+    Checked 3 people and 1 family: 2 contradictions, 0 warnings.
+
+    Contradiction 1: these 3 facts can't all be true.
+      line 12: The birth of @C@ is dated 1950, which is 1 JAN 1950 to 31 DEC 1950.
+      line 16: @H@ is the father of @C@, so was at most 95 at that birth (--max-father-age).
+      line 5: The birth of @H@ is dated 1820, which is 1 JAN 1820 to 31 DEC 1820.
+
+    Contradiction 2: these 3 facts can't all be true.
+      line 12: The birth of @C@ is dated 1950, which is 1 JAN 1950 to 31 DEC 1950.
+      line 16: @W@ is the mother of @C@, so was at most 60 at that birth (--max-mother-age).
+      line 9: The birth of @W@ is dated 1825, which is 1 JAN 1825 to 31 DEC 1825.
+
+    Cited most often, so check these first
+      line 12: 2 contradictions
+      line 16: 2 contradictions
+
+    Dates as recorded, and the days that are possible (Gregorian)
+    These ignore the dates that a contradiction cites, or all its facts if it cites no date.
+
+    @H@
+      birth  1820  any time  in doubt
+      death  -     any time
+
+    @W@
+      birth  1825  any time  in doubt
+      death  -     any time
+
+    @C@
+      birth  1950  any time  in doubt
+      death  -     any time
+    """
+
+  expect_report(records, 1, report)
+}

@@ -10,6 +10,7 @@ pub data Row { heading: Text, noun: Text, written: Text, span: Span, remark: Tex
 
 pub data Printed {
   contradictions: List<Contradiction> = [],
+  most_cited: List<Remark> = [],
   warnings: List<Remark> = [],
   rows: List<Row> = [],
 }
@@ -56,6 +57,9 @@ pub fn Printed.read(report: Str) -> Printed {
       has_hint = block.ends_with("See --old-style-until.")
       expect body.size == facts.size + if has_hint { 1 } else { 0 }
       printed.contradictions.push(Contradiction { facts, has_hint })
+    } else if heading == "Cited most often, so check these first" {
+      expect facts != [] and facts.size == body.size
+      printed.most_cited = facts
     } else if heading == "Warnings" {
       printed.warnings = facts
     } else if not (heading.starts_with("Checked ") or heading.starts_with("Dates as recorded")) {

@@ -6,11 +6,12 @@ import ./chronology {
   what_could_be_true_is_plausible,
 }
 import ./date_value { DateStyle }
-import ./explain { cite, written_dates }
+import ./explain { Citation, cite, written_dates }
 import ./network { Fact, Timeline, are_within }
 import ./reader
 import ./solver { Solution, solve }
 import ./span { Span }
+import ./tally { most_cited }
 import ./tree { Event, Owner, Tree }
 
 pub type Report {
@@ -92,15 +93,14 @@ fn Report.fits_old_style(self, facts: [Fact]) -> Bool {
   earliest + days <= latest
 }
 
-fn Report.contradiction(self, number: Int, facts: [Fact]) -> Text {
+fn Report.contradiction(self, number: Int, facts: [Fact], citations: [Citation]) -> Text {
   var text = if facts.size == 1 {
     "\nContradiction {number}: this fact can't be true.\n"
   } else {
     "\nContradiction {number}: these {facts.size} facts can't all be true.\n"
   }
 
-  for fact in facts {
-    citation = cite(@tree, @limits, @built, fact)
+  for citation in citations {
     text.add(line("  line {citation.line}: {citation.sentence}"))
   }
 
@@ -135,7 +135,18 @@ fn Report.dates_of(self, owner: Owner, events: [Size]) -> Text {
 
 pub fn Report.write<E>(self, add: fn([u8]) fails E) {
   add(@summary())
-  for at, facts in @solution.conflicts { add(@contradiction(at + 1, facts)) }
+  var cited = List<Set<Size>>()
+  for at, facts in @solution.conflicts {
+    citations = facts.map(fact => cite(@tree, @limits, @built, fact))
+    add(@contradiction(at + 1, facts, citations))
+    cited.push(Set.of(citations.map(citation => citation.line)))
+  }
+
+  tallies = most_cited(cited)
+  if not tallies.is_empty() { add("\nCited most often, so check these first\n") }
+  for tally in tallies {
+    add(line("  line {tally.line}: {tally.count.with_commas()} contradictions"))
+  }
 
   if not @tree.warnings.is_empty() { add("\nWarnings\n") }
   for warning in @tree.warnings { add(line("  line {warning.line}: {warning.message}")) }

@@ -3,7 +3,7 @@ import random
 import ./history { History }
 import ./household { Household }
 import ./model { all_facts, exact_spans, expect_minimal_conflict }
-import ./printed { Printed, Row, read_span }
+import ./printed { Printed, Remark, Row, read_span }
 import ./samples { file_of, warnings_of }
 import ./scribe { slack_years }
 import ./slack { Slack, no_slack }
@@ -348,4 +348,41 @@ test "a file that's cut short has each date in full, or else reports it and does
     reported = tree.warnings.filter(warning => warning.message.ends_with("in the middle of it"))
     expect reported.map(warning => warning.line) == if is_ended { [] } else { [line] }
   }
+}
+
+// Counts the printed contradictions by hand, trying each count from the highest and each line.
+fn expect_most_cited(printed: Printed) {
+  lines = Set.of(printed.contradictions.flat_map(each => each.facts.map(fact => fact.line)))
+    .keys()
+    .sorted()
+  var due = List<Remark>()
+  for count in reverse 2..printed.contradictions.size + 1 {
+    for line in lines {
+      citing = printed.contradictions.count(each => each.facts.any(fact => fact.line == line))
+      if citing == count and due.size < 10 {
+        due.push(Remark { line, text: "{count} contradictions" })
+      }
+    }
+  }
+
+  expect printed.most_cited == due
+}
+
+test "the most cited lines are those that a reader would count in the report" (
+  seed: u64,
+  families: FamilyCount,
+) {
+  (transcript, limits) = mistaken_transcript(seed, families)
+  expect_most_cited(print(report_of(transcript, each(limits, Limits { max_age: 20 }))))
+  expect_most_cited(print_file(file_of_tangle(draw_tangle(seed))))
+}
+
+test "a contradiction with two facts on one line counts once for it" {
+  printed = print_file(file_of([
+    "0 @F@ FAM|1 HUSB @H@|1 WIFE @W@|1 CHIL @C@|0 @C@ INDI",
+    "0 @H@ INDI|1 BIRT|2 DATE 1900|0 @W@ INDI|1 BIRT|2 DATE 1800",
+  ]))
+
+  expect printed.contradictions.map(each => each.facts.count(fact => fact.line == 4)) == [2]
+  expect printed.most_cited == []
 }

@@ -29,3 +29,11 @@ mistake='The birth of @I[0-9]*_\(0\|[0-9]000\)@ is dated'
 test "$(grep -o "$mistake" out | sort -u | wc -l)" -eq 200
 test "$(awk '/^Contradiction/ { n++ } /The birth of @I[0-9]*_(0|[0-9]000)@ is dated/ { seen[n] = 1 }
   END { for (i = 1; i <= n; i++) if (!seen[i]) missing++; print missing + 0 }' out)" -eq 0
+
+# The most cited lines are those that a count of the printed contradictions gives.
+awk '/^Contradiction/ { n++ } /^Cited most often/ { exit }
+  /^  line / && last[$2] != n { last[$2] = n; count[$2]++ }
+  END { for (line in count) if (count[line] > 1) print "  line " line " " count[line] " contradictions" }' out |
+  sort -k3,3nr -k2,2n | head -n 10 > counted
+test "$(wc -l < counted)" -eq 10
+sed -n '/^Cited most often/,/^$/p' out | grep '^  line ' | diff counted -
