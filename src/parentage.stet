@@ -42,15 +42,39 @@ pub data Candidate {
 // `unclear_line` is the earliest link to a partner who may or may not be a parent.
 pub data Parentage { parents: List<Candidate>, unclear_line: Size? }
 
-// Judges each partner separately, for a child whose every family has something ruled out.
-pub fn judge_each(candidates: [Candidate], is_adopted_by_unknown: Bool) -> Parentage {
-  given = candidates.filter(each => each.pedigree is not :not_by_birth)
-  var earliest = Map<Size, Size>(), stated = Set<Size>()
-  for each in given {
-    earliest[each.person] = min(earliest.get(each.person) else each.line, each.line)
-    if each.pedigree is :by_birth { stated.add(each.person) }
+// Returns the line of the earliest link to each person.
+fn earliest_links(candidates: [Candidate]) -> Map<Size, Size> {
+  claim every each in candidates { result.get(each.person) is some(line) and line <= each.line }
+  claim every person, line in result {
+    any each in candidates { each.person == person and each.line == line }
   }
 
+  var earliest = Map<Size, Size>()
+  for each in candidates {
+    earliest[each.person] = min(earliest.get(each.person) else each.line, each.line)
+  }
+
+  earliest
+}
+
+// Judges each partner separately, for a child whose every family has something ruled out.
+pub fn judge_each(candidates: [Candidate], is_adopted_by_unknown: Bool) -> Parentage {
+  claim every parent in result.parents {
+    candidates.has(parent) and parent.pedigree is not :not_by_birth
+  }
+
+  // Whoever isn't ruled out is a parent, unless an adoption leaves that unclear and it's reported.
+  claim every each in candidates {
+    each.pedigree is :not_by_birth
+      or (any parent in result.parents {
+        parent.person == each.person and parent.line <= each.line
+      })
+      or (is_adopted_by_unknown and each.pedigree is :unstated and result.unclear_line is not none)
+  }
+
+  given = candidates.filter(each => each.pedigree is not :not_by_birth)
+  earliest = earliest_links(given)
+  stated = Set.of(given.filter(each => each.pedigree is :by_birth).map(each => each.person))
   unclear = given.filter(each => is_adopted_by_unknown and not stated.has(each.person))
   clear = given.filter(each => not is_adopted_by_unknown or stated.has(each.person))
   Parentage {
@@ -64,6 +88,19 @@ pub type Choice = nobody | one(Candidate) | several(Size)
 
 // Finds the child's one mother, or its one father. If there are more, none is guessed at.
 pub fn choose(parents: [Candidate], role: Role) -> Choice {
+  claim match result {
+    :nobody => every each in parents { each.role != role }
+    :one(only) => parents.has(only) and only.role == role and every each in parents {
+      each.role != role or (each.person == only.person and each.line >= only.line)
+    }
+    :several(line) => (every each in parents { each.role != role or each.line >= line })
+      and any first in parents {
+        first.role == role
+          and first.line == line
+          and any other in parents { other.role == role and other.person != first.person }
+      }
+  }
+
   alike = parents.filter(each => each.role == role)
   first = alike.min_by(each => each.line) else return :nobody
   if alike.all(each => each.person == first.person) { :one(first) } else { :several(first.line) }
