@@ -1,7 +1,9 @@
 // Works out who belongs to each family, from pointers that may come before what they point to.
 import ./gedcom { Node }
 import ./parentage { Candidate, Pedigree, Pedigrees, choose, judge_each }
-import ./tree { Child, Partner, Role, Side, Tree }
+import ./tree {
+  Child, Family, Partner, Role, Side, Tree, are_childless, have_no_rival_parents, is_parent,
+}
 
 data Membership { family: Text, line: Size, pedigrees: Pedigrees }
 data PartnerLink { person: Text, family: Size, side: Side, line: Size }
@@ -158,6 +160,15 @@ fn PersonLinks.birth_family(self, child: Size, edit tree: Tree) -> Membership? {
   none
 }
 
+// Whether each candidate is the partner at the position that it gives.
+spec fn are_partners(candidates: [Candidate], families: [Family]) -> Bool {
+  every each in candidates {
+    families.get(each.family)?.partners.get(each.partner) is some(partner)
+      and partner.person == each.person
+      and partner.role == each.role
+  }
+}
+
 fn Membership.candidates(self, family: Size, partners: [Partner]) -> List<Candidate> {
   List.filled_by(partners.size, at => {
     (person, role, side) = (partners[at].person, partners[at].role, partners[at].side)
@@ -167,6 +178,9 @@ fn Membership.candidates(self, family: Size, partners: [Partner]) -> List<Candid
 
 // Returns the partners that a child's links give as its parents by birth.
 fn Links.parents_of(self, child: Size, edit tree: Tree) -> List<Candidate> {
+  claim tree.families == old tree.families
+  claim are_partners(result, tree.families)
+
   links = @people[child]
   is_blended = links.child_in.all(link => link.pedigrees.on(:both) is :not_by_birth)
   born_into = links.birth_family(child, edit tree)
@@ -185,6 +199,17 @@ fn Links.parents_of(self, child: Size, edit tree: Tree) -> List<Candidate> {
 }
 
 fn add_parent(edit tree: Tree, child: Size, parents: [Candidate], role: Role) {
+  proved require are_partners(parents, tree.families)
+  claim are_partners(parents, tree.families)
+  claim every parent: Size, other_role: Role, other: Size {
+    is_parent(tree.families, parent, other_role, other)
+      == (is_parent(old tree.families, parent, other_role, other)
+        or (other == child
+          and other_role == role
+          and choose(parents, role) is :one(only)
+          and only.person == parent))
+  }
+
   match choose(parents, role) {
     :nobody => {}
     :one(parent) => {
@@ -199,6 +224,8 @@ fn add_parent(edit tree: Tree, child: Size, parents: [Candidate], role: Role) {
 }
 
 fn Links.add_partner(self, link: PartnerLink, edit tree: Tree) {
+  claim if are_childless(old tree.families) { are_childless(tree.families) }
+
   person = @person_ids.find(link.person, link.line, edit tree) else return
 
   // HUSB and WIFE don't have to be a man and a woman.
@@ -217,6 +244,9 @@ fn Links.add_partner(self, link: PartnerLink, edit tree: Tree) {
 
 // Gives each family its partners, and each partner the children who were born to them.
 pub fn Links.resolve(edit self, edit tree: Tree) {
+  proved require are_childless(tree.families)
+  claim have_no_rival_parents(tree.families)
+
   for link in @partners { @add_partner(link, edit tree) }
   for link in @children {
     person = @person_ids.find(link.person, link.membership.line, edit tree) else continue
@@ -224,6 +254,11 @@ pub fn Links.resolve(edit self, edit tree: Tree) {
   }
 
   for person, links in @people {
+    invariant have_no_rival_parents(tree.families)
+    invariant every parent: Size, role: Role, child: Size {
+      child < person or not is_parent(tree.families, parent, role, child)
+    }
+
     for (id, line) in links.partner_in {
       family = @family_ids.find(id, line, edit tree) else continue
       if not tree.families[family].partners.any(partner => partner.person == person) {

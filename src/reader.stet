@@ -3,7 +3,10 @@ import ./date_value { DateStyle }
 import ./gedcom { Node }
 import ./links { Links }
 import ./span { Span }
-import ./tree { DateLine, Event, Family, Kind, Owner, Person, Tree, keep_every_day }
+import ./tree {
+  DateLine, Event, Family, Kind, Owner, Person, Tree, are_childless, have_no_rival_parents,
+  keep_every_day,
+}
 import ./written_date { Unreadable }
 
 fn why_unreadable(date: Node, style: DateStyle) -> Unreadable? {
@@ -117,6 +120,7 @@ fn add_family(edit tree: Tree, record: Node, style: DateStyle) {
 }
 
 fn add_record(edit tree: Tree, edit links: Links, record: Node, style: DateStyle) {
+  claim if are_childless(old tree.families) { are_childless(tree.families) }
   claim if keep_every_day(old tree.events, style) { keep_every_day(tree.events, style) }
 
   warn_of_unreadable_dates(edit tree, record, style)
@@ -138,7 +142,9 @@ fn leave_out(edit tree: Tree, edit links: Links, first: Node, bad_line: Size) {
 }
 
 pub fn read(bytes: [u8], style: DateStyle) -> Tree {
-  claim if succeeds { keep_every_day(result.events, style) }
+  claim if succeeds {
+    keep_every_day(result.events, style) and have_no_rival_parents(result.families)
+  }
 
   var tree = Tree {}, links = Links.new(), last_line: Size = 0, has_trailer = false
   gedcom.each_record(gedcom.decode(bytes), record => {

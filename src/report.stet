@@ -12,7 +12,7 @@ import ./reader
 import ./solver { Solution, solve }
 import ./span { Span }
 import ./tally { most_cited }
-import ./tree { Event, Owner, Tree }
+import ./tree { Event, Owner, Tree, have_no_rival_parents }
 
 pub type Report {
   tree: Tree,
@@ -36,6 +36,9 @@ pub fn Report.of(file: [u8], style: DateStyle, limits: Limits) -> Report {
   claim if succeeds and result.solution.conflicts.is_empty() {
     any timeline: Timeline { is_plausible(result.tree, limits, timeline) }
   }
+
+  // No child is checked against two mothers, or two fathers.
+  claim if succeeds { have_no_rival_parents(result.tree.families) }
 
   // These are the facts that the explanations cite, and the reasons that they're worded from.
   claim if succeeds {

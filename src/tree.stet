@@ -102,6 +102,30 @@ pub data Child { person: Size, line: Size }
 
 pub data Family { label: Text, events: List<Size>, partners: List<Partner> = [] }
 
+// Whether the families have a child born to this person, in this role.
+pub spec fn is_parent(families: [Family], parent: Size, role: Role, child: Size) -> Bool {
+  any family in families {
+    any partner in family.partners {
+      partner.person == parent
+        and partner.role == role
+        and any born in partner.children { born.person == child }
+    }
+  }
+}
+
+// No child has two mothers, or two fathers.
+pub spec fn have_no_rival_parents(families: [Family]) -> Bool {
+  every child: Size, role: Role, a: Size, b: Size {
+    a == b or not (is_parent(families, a, role, child) and is_parent(families, b, role, child))
+  }
+}
+
+pub spec fn are_childless(families: [Family]) -> Bool {
+  every family in families {
+    every partner in family.partners { partner.children.is_empty() }
+  }
+}
+
 // Something in the file that couldn't be used as it stands.
 pub data Warning { line: Size, message: Text }
 
