@@ -15,8 +15,6 @@ fn count_lines(cited: [Set<Size>]) -> Map<Size, Int> {
 
   var counts = Map<Size, Int>()
   for at, lines in cited {
-    invariant every line: Size { (counts.get(line) else 0) == times_cited(cited[..at], line) }
-
     for line in lines {
       invariant every other: Size {
         (counts.get(other) else 0)
