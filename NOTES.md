@@ -18,8 +18,8 @@
 5. A narrowed date never rules out a day on which the event could have happened.
 6. If no contradiction is reported, the facts that were read can all be true together, taking an
    event's rival dates as one span.
-7. Nobody is checked as a birth parent through a family in which the file rules that out. Ruling out
-   one partner never silently drops the other, unless the child has a family with nothing ruled out.
+7. Nobody is checked as a birth parent where the file rules that out, and ruling out one partner
+   never silently drops the other. Both open questions are about how far this reaches.
 8. No child is checked against two mothers, or two fathers.
 9. Each count under "Cited most often" is the number of printed contradictions that cite that line.
 
@@ -66,8 +66,8 @@ Links and damage
 - If a child has families in which nothing is ruled out, its others are ignored. It was born into
   the one that's stated to be by birth, for either partner, or else into the only one. If the file
   leaves that unclear, by giving several or an adoption that names none, no parents are used and
-  there's a warning. A family that can't be found counts among these, and one with `_FREL Step` and
-  no HUSB doesn't.
+  there's a warning. A family that's missing or `@VOID@` counts among these, and one with
+  `_FREL Step` and no HUSB doesn't.
 - Otherwise, each partner of any of its families who isn't ruled out there is a birth parent.
   Someone who's given by several families counts once, with the role and the line of the earliest
   link. After an adoption that names no family, only those stated to be birth parents are used, and

@@ -82,8 +82,8 @@ negative assertions (NO) and zipped files. Accented letters in ANSEL or another 
 show as `�` in names.
 
 ## What's proved, and what's tested
-The proofs start from the tree as it was read, with its people, links and parsed dates. They stop at
-the numbered facts and spans that the report is worded from, and they cover the runs that finish.
+Most proofs start from the tree as it was read, with its people, links and parsed dates. They stop
+at the numbered facts and spans that the report is worded from, and they cover the runs that finish.
 src/written_date_meaning.stet, src/date_value.stet and src/chronology_meaning.stet say what a date
 and a rule are taken to mean.
 
@@ -98,6 +98,12 @@ and a rule are taken to mean.
   even if the calendar changed in their life (for a change, in the years 1 to 2099).
 - The fact for a rule has the number of days that the rule gives. One about a parent or an age is
   also between the right events of the right people.
+- No child is checked against two mothers, or two fathers, whatever the file says.
+- Where partners are judged one by one, nobody is taken from a link that's marked as ruling them
+  out. Everyone else is kept, unless an adoption leaves them unclear or they have a rival.
+- A date that's marked as cut off gets no span.
+- Given the lines that each contradiction cites, the list of the most cited has the right lines and
+  counts, in the right order.
 - Narrowing never loses a day that's possible under the facts that aren't in doubt, and only cited
   facts are put in doubt.
 - Each calendar numbers its days consecutively and in order, and a day's number turns back into the
@@ -113,9 +119,11 @@ there's no contradiction, some days meet every event's span and every rule, with
 loose by about two weeks. Where an event has rival dates, its day may fall between them.
 
 **Only tested**
-- Splitting the file into records, parsing a date's words, giving each date to its event, and
-  working out who was born to whom.
-- That each date which can't be read gets its warning.
+- Splitting the file into records, seeing that a date is cut off, parsing a date's words, and giving
+  each date to its event.
+- Whom a link rules out, and which of a child's families are used.
+- That each date which can't be read, and each parent who's unclear, gets its warning.
+- That the lines which are counted as cited are the ones that are printed.
 - That a file isn't refused, or a run stopped, for no good reason.
 - The report's sentences, line numbers and table, the Old Style hint, the options and exit codes,
   and that no contradiction is given twice.
@@ -130,10 +138,13 @@ printed report. Those have every kind of event, adoptions, rival dates and a cha
 - In one with mistakes, each explanation is read back from its sentences and line numbers, and has
   to be a minimal conflict. It has the hint just when `--old-style-until 1923` would remove it.
 - In one with spoiled dates, each is reported at its line, and the results are those with no date.
+- In one that's cut off in a date, that date is reported and unused, and the others are unchanged.
+- The list of the most cited lines agrees with a count of the printed contradictions.
 - Line endings don't change the report, and the case of letters changes no fact.
 
 Other drawn files have links that go anywhere, ids that are shared or missing, and damaged records.
-Each pointer there has to be reported unless it leads to one whole record.
+Each pointer there has to be reported unless it leads to one whole record. Drawn households, with
+step-parents and adoptions, have to give just the parents and warnings that a plain model does.
 
 A tree of 100,000 people takes about a second, and one of a million about 16 seconds and 2 GB.
 Time can grow with the square of the number of generations, or of one parent's children. It also
