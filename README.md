@@ -74,7 +74,8 @@ Cited most often, so check these first
   that date is reported as unreadable.
 - BIRT, CHR, BAPM, CONF, CENS, EMIG, IMMI, NATU, RETI, DEAT, BURI, CREM, PROB, MARR and DIV.
 - HUSB, WIFE, CHIL, FAMC and SEX. PEDI, STAT and ADOP say whether a child was born to a family.
-  `_FREL` says that of the HUSB alone and `_MREL` of the WIFE, so a step-parent's partner is checked.
+  `_FREL` says that of the HUSB alone and `_MREL` of the WIFE, so a step-parent's partner is still
+  checked.
 
 **Left out:** Hebrew and French Republican dates and date phrases, which are reported as unreadable.
 Other events and attributes, whose dates are only checked for being readable. AGE, TIME, ASSO, ALIA,
@@ -99,9 +100,10 @@ and a rule are taken to mean.
 - The fact for a rule has the number of days that the rule gives. One about a parent or an age is
   also between the right events of the right people.
 - No child is checked against two mothers, or two fathers, whatever the file says.
-- Where partners are judged one by one, nobody is taken from a link that's marked as ruling them
-  out. Everyone else is kept, unless an adoption leaves them unclear or they have a rival.
-- A date that's marked as cut off gets no span.
+- The step that judges partners one by one keeps nobody whose link rules them out, and keeps all the
+  others unless an adoption leaves them unclear. The step that picks a mother or a father takes the
+  only one, at the earliest link, and none of several.
+- The step that reads a DATE line gives it no span if it's marked as cut off.
 - Given the lines that each contradiction cites, the list of the most cited has the right lines and
   counts, in the right order.
 - Narrowing never loses a day that's possible under the facts that aren't in doubt, and only cited
@@ -121,7 +123,8 @@ loose by about two weeks. Where an event has rival dates, its day may fall betwe
 **Only tested**
 - Splitting the file into records, seeing that a date is cut off, parsing a date's words, and giving
   each date to its event.
-- Whom a link rules out, and which of a child's families are used.
+- Whom a link rules out, which of a child's families are used, and the code that joins the steps
+  above.
 - That each date which can't be read, and each parent who's unclear, gets its warning.
 - That the lines which are counted as cited are the ones that are printed.
 - That a file isn't refused, or a run stopped, for no good reason.
