@@ -1,13 +1,13 @@
 # Notes
 
 ## Open questions about the spec
-- **Should a family with nothing ruled out hide a parent who's stated in another?** The rule is to
-  ignore the child's other families, so it does, with no warning. That's so even if it has no mother
-  and the other has `_MREL Natural`, which sits badly with rule 7. The alternative is to take a
-  missing parent from the other families, or to warn.
-- **Does ruling someone out in one family rule them out in all?** A line speaks for its own family
-  alone. A mother who's in an adoptive family with her second husband is still the birth mother by
-  her first. But so is a woman with `_MREL Step` in one family, if another gives her as the mother.
+- **Does a broken HUSB or WIFE pointer count as a partner, for an age at a marriage?** It does. With
+  `HUSB @A@` and a second HUSB that's missing or `@VOID@`, the age could be either man's, so it's
+  reported as unused. The alternative is to give it to @A@, which would be a guess (rule 12).
+- **Does a family that can't be found have "no mother"?** It does. If the family that's used is
+  missing, left out or `@VOID@`, or its pointer to a parent is, that parent is taken from the child's
+  families in which something is ruled out. The alternative is to use nobody, which for `@VOID@`
+  would drop a stated parent with no warning (rule 7).
 
 ## Rules that must always hold
 1. A tree that could be true is never called impossible because of a vague date or a change of
@@ -15,13 +15,18 @@
 2. The facts that an explanation cites really conflict.
 3. Dropping any one of the cited facts leaves the rest compatible.
 4. A date that can't be read is reported, and is never guessed at.
-5. A narrowed date never rules out a day on which the event could have happened.
+5. A narrowed date never rules out a day on which the event could have happened, taking the ages
+   that are used as rule 10 does.
 6. If no contradiction is reported, the facts that were read can all be true together, taking an
    event's rival dates as one span.
 7. Nobody is checked as a birth parent where the file rules that out, and ruling out one partner
-   never silently drops the other. Both open questions are about how far this reaches.
+   never silently drops the other. A line speaks for its own family alone.
 8. No child is checked against two mothers, or two fathers.
 9. Each count under "Cited most often" is the number of printed contradictions that cite that line.
+10. A true age never causes a contradiction or rules out a true day, even with no slack or across a
+    change of calendar, if any burial or cremation was prompt.
+11. Ages never put a date in doubt, or hide a contradiction that the file has without them.
+12. Every age of a person or family is used or reported, and none is guessed at.
 
 ## Other rules
 Dates
@@ -44,8 +49,8 @@ Dates
   all if one is unreadable. Other events that are recorded twice happened twice, and an explanation
   tells them apart by their lines.
 
-Ages and events
-- Ages are whole years, so "at most 60" lasts until the 61st birthday. Each limit is loose by about
+Age limits and events
+- Limits are whole years, so "at most 60" lasts until the 61st birthday. Each limit is loose by about
   two weeks, to allow for leap days and a change of calendar.
 - A youngest age that's above the matching oldest one is refused. A parent is always at least a day
   older than the child.
@@ -56,6 +61,26 @@ Ages and events
 - A divorce has the same youngest age as a marriage. It has to follow the marriage only if the
   family has exactly one.
 
+Ages that records give
+- An AGE is used under each of a person's checked events but birth, and under HUSB or WIFE in a
+  marriage or divorce, if the family has exactly one such partner. If there are several AGE lines in
+  one place, each is used.
+- At a burial, cremation or probate it's the age at death. If the death has no DATE line, a readable
+  age at a burial or cremation also puts that event at most 365 days after the death. A DATE line
+  that's unreadable or in doubt is still a DATE line.
+- Several DEAT records are rivals, so their own ages aren't used. `DEAT N` isn't one of them.
+- An age is `72y 3m 1w 2d`, or any of those parts in that order, with up to three digits each. A
+  number alone is years, and `<` or `>` may come before either form. CHILD is `<8y`, INFANT `<1y` and
+  STILLBORN `0d`. Case doesn't matter, nor spaces between parts or after the sign, but `72 y` and
+  `<CHILD` are unreadable.
+- An age runs to one more of its last unit. `>40y` begins at 40y and has no end, and `<40y` has no
+  beginning and ends at 40y. `--age-slack` widens both ends of an age that's in years alone, as
+  CHILD and INFANT are. A year is 365¼ days, and a month a twelfth of that. Each end is rounded down
+  to whole days, slack included, and then moved outward by 20 days.
+- An AGE that's in another form, empty, or cut off as a date can be, gets "can't be read", in any
+  kind of record. Any other that's unused in a person's or family's record gets "isn't used".
+- An age is cited as written, at its AGE line, with "give or take" if a slack that isn't zero applies.
+
 Links and damage
 - The case of tags and of values such as SEX and PEDI doesn't matter, but that of ids does.
 - SEX decides between a mother's and a father's limits. Without it, WIFE and HUSB do. A partner
@@ -63,15 +88,18 @@ Links and damage
 - `_FREL` speaks for the HUSB alone and `_MREL` for the WIFE alone, whatever their sex. PEDI, STAT,
   ADOP and a birth's FAMC speak for both. Where a family's lines disagree about someone, ruling them
   out wins, even if they're listed as both HUSB and WIFE.
-- If a child has families in which nothing is ruled out, its others are ignored. It was born into
-  the one that's stated to be by birth, for either partner, or else into the only one. If the file
-  leaves that unclear, by giving several or an adoption that names none, no parents are used and
-  there's a warning. A family that's missing or `@VOID@` counts among these, and one with
-  `_FREL Step` and no HUSB doesn't.
+  So a woman who's `_MREL Step` in one family is still used if another gives her as the mother.
+- If a child has families in which nothing is ruled out, it was born into the one that's stated to
+  be by birth, for either partner, or else into the only one. If the file leaves that unclear, by
+  giving several or an adoption that names none, no parents are used and there's a warning. A family
+  that's missing or `@VOID@` counts among these, and one with `_FREL Step` and no HUSB doesn't.
 - Otherwise, each partner of any of its families who isn't ruled out there is a birth parent.
   Someone who's given by several families counts once, with the role and the line of the earliest
   link. After an adoption that names no family, only those stated to be birth parents are used, and
   any others get that same warning, once.
+- If the family that a child was born into has no mother, or no father, that parent is taken from
+  its families in which something is ruled out, by the rule above. Only someone who could be that
+  parent gets the warning, and nobody is taken who's already the other parent.
 - If those rules give a child two or more different mothers, none is used, even if one is stated to
   be by birth. There's one warning, at the earliest of their links. Fathers are treated likewise.
   The other parent is still used, and so are the partners' marriage and divorce.
@@ -83,6 +111,9 @@ Links and damage
   warning too. A file whose first line doesn't begin a record is refused.
 
 The report
+- The contradictions that a file has without its ages come first. Then come those that the ages add,
+  with the facts in doubt still left out. Each of these puts in doubt all that its cited AGE lines
+  say, and nothing else, and the table's heading says so.
 - A date in doubt may hide further conflicts until the next run.
 - "Cited most often" comes after the last contradiction and before any warnings. It lists the lines
   that two or more contradictions cite, ten at most, with the highest count first and ties by the
