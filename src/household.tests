@@ -169,21 +169,26 @@ fn Household.parents_of(self, child: Size, edit due: Due) -> List<Parent> {
   (links, is_adopted) = (@links_of(child), @adopted_by_unknown.has(child))
   whole = links.filter(link => not (link.of_husband + link.of_wife).has(:ruled_out))
   stated = whole.filter(link => (link.of_husband + link.of_wife).has(:born))
-  if stated is [only] { return @given_by(only) }
-  if whole is [only] and not is_adopted { return @given_by(only) }
-  if (stated + whole).first() is some(first) {
+  var own = List<Parent>()
+  if stated is [only] {
+    own = @given_by(only)
+  } else if whole is [only] and not is_adopted {
+    own = @given_by(only)
+  } else if (stated + whole).first() is some(first) {
     due.warn_of_family(first.line, child)
     return []
   }
 
-  given = links.flat_map(link => @given_by(link))
+  given = links.filter(link => not whole.has(link)).flat_map(link => @given_by(link))
   stated_adults = given.filter(parent => parent.is_stated).map(parent => parent.adult)
   once = given.filter(
     parent => given.all(other => other.adult != parent.adult or other.line >= parent.line)
   )
-  unclear = once.filter(parent => is_adopted and not stated_adults.has(parent.adult))
+  (own_roles, own_adults) = (own.map(parent => parent.role), own.map(parent => parent.adult))
+  taken = once.filter(parent => not own_roles.has(parent.role) and not own_adults.has(parent.adult))
+  unclear = taken.filter(parent => is_adopted and not stated_adults.has(parent.adult))
   if unclear.map(parent => parent.line).min() is some(line) { due.warn_of_family(line, child) }
-  once.filter(parent => not unclear.has(parent))
+  own + taken.filter(parent => not unclear.has(parent))
 }
 
 pub fn Household.due(self) -> Due {

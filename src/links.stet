@@ -1,6 +1,6 @@
 // Works out who belongs to each family, from pointers that may come before what they point to.
 import ./gedcom { Node }
-import ./parentage { Candidate, Pedigree, Pedigrees, choose, judge_each }
+import ./parentage { Candidate, Pedigree, Pedigrees, choose, judge_each, lacking_from }
 import ./tree {
   Child, Family, Partner, Role, Side, Tree, are_childless, have_no_rival_parents, is_parent,
 }
@@ -184,18 +184,22 @@ fn Links.parents_of(self, child: Size, edit tree: Tree) -> List<Candidate> {
   links = @people[child]
   is_blended = links.child_in.all(link => link.pedigrees.on(:both) is :not_by_birth)
   born_into = links.birth_family(child, edit tree)
-  var candidates = List<Candidate>()
+  var own = List<Candidate>(), others = List<Candidate>()
   for link in links.child_in {
     family = @family_ids.find(link.family, link.line, edit tree) else continue
-    if is_blended or born_into == link {
-      candidates.append(link.candidates(family, tree.families[family].partners))
+    if born_into == link {
+      own.append(link.candidates(family, tree.families[family].partners))
+    } else if link.pedigrees.on(:both) is :not_by_birth {
+      others.append(link.candidates(family, tree.families[family].partners))
     }
   }
 
-  if not is_blended { return candidates }
-  judged = judge_each(candidates, links.is_adopted_by_unknown)
-  if judged.unclear_line is some(line) { warn_of_unclear_family(edit tree, child, line) }
-  judged.parents
+  // If it isn't clear which family the child was born into, it isn't clear which parent is lacking.
+  if others.is_empty() or (born_into is none and not is_blended) { return own }
+  judged = judge_each(others, links.is_adopted_by_unknown)
+  unclear_line = lacking_from(own, judged.unclear).map(each => each.line).min()
+  if unclear_line is some(line) { warn_of_unclear_family(edit tree, child, line) }
+  own + lacking_from(own, judged.parents)
 }
 
 fn add_parent(edit tree: Tree, child: Size, parents: [Candidate], role: Role) {

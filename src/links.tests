@@ -67,13 +67,36 @@ test "_FREL speaks for the HUSB and _MREL for the WIFE, whatever their sex" {
     == ["mother @H@ of @A@, father @W@"]
 }
 
-test "a child's parents may be in two families, unless a third has nothing ruled out" {
+test "a child's parents may be in two families, but a third with nothing ruled out comes first" {
   blended =
     "0 @F@ FAM|1 HUSB @H@|1 CHIL @A@|2 _MREL Step|0 @G@ FAM|1 WIFE @W@|1 CHIL @A@|2 _FREL Step"
   expect members(tree_of([blended, couple, "0 @A@ INDI"]))
     == ["father @H@ of @A@", "mother @W@ of @A@"]
   expect members(tree_of([blended, couple, "0 @A@ INDI|0 @X@ INDI|0 FAM|1 WIFE @X@|1 CHIL @A@"]))
-    == ["father @H@", "mother @W@", "mother @X@ of @A@"]
+    == ["father @H@ of @A@", "mother @W@", "mother @X@ of @A@"]
+}
+
+const stepfamily = "0 @A@ INDI|0 @G@ FAM|1 WIFE @W@|1 CHIL @A@|2 _FREL Step|0 @X@ INDI|0 @Y@ INDI"
+
+test "a stepfamily gives no mother if the child's own family has two, or isn't clear" {
+  own = each(
+    "0 FAM|1 WIFE @X@|1 WIFE @Y@|1 CHIL @A@",
+    "0 FAM|1 HUSB @X@|1 CHIL @A@|0 FAM|1 HUSB @Y@|1 CHIL @A@",
+  )
+
+  tree = tree_of([stepfamily, own, couple])
+  expect members(tree)[0] == "mother @W@" and tree.warnings.size == 1
+}
+
+test "a stepfamily doesn't make the child's father its mother too" {
+  expect members(tree_of([stepfamily, "0 FAM|1 HUSB @W@|1 CHIL @A@", couple]))
+    == ["mother @W@", "father @W@ of @A@"]
+}
+
+test "a family that can't be found has no mother" {
+  own = each("@VOID@", "@MISSING@")
+  tree = tree_of(["0 @G@ FAM|1 WIFE @W@|1 CHIL @A@|2 _FREL Step|0 @A@ INDI|1 FAMC {own}", couple])
+  expect members(tree) == ["mother @W@ of @A@"]
 }
 
 test "after an adoption that names no family, a step-parent's partner has to be stated" {

@@ -391,3 +391,44 @@ test "lines that are cited equally often are listed in the file's order" with sc
 
   expect_report(records, 1, report)
 }
+
+test "a mother whom the child's own family lacks is taken from a stepfamily" with scenarios {
+  records: List<Str> = [
+    "0 @C@ INDI|1 BIRT|2 DATE 1850",
+    "0 @H@ INDI",
+    "0 @S@ INDI",
+    "0 @W@ INDI|1 BIRT|2 DATE 1900",
+    "0 @F1@ FAM|1 HUSB @H@|1 CHIL @C@",
+    "0 @F2@ FAM|1 HUSB @S@|1 WIFE @W@|1 CHIL @C@|2 _FREL Step|2 _MREL Natural",
+  ]
+
+  report = """
+    Checked 4 people and 2 families: 1 contradiction, 0 warnings.
+
+    Contradiction 1: these 3 facts can't all be true.
+      line 9: The birth of @W@ is dated 1900, which is 1 JAN 1900 to 31 DEC 1900.
+      line 16: @W@ is the mother of @C@, so was at least 12 at that birth (--min-parent-age).
+      line 4: The birth of @C@ is dated 1850, which is 1 JAN 1850 to 31 DEC 1850.
+
+    Dates as recorded, and the days that are possible (Gregorian)
+    These ignore the dates that a contradiction cites, or all its facts if it cites no date.
+
+    @C@
+      birth  1850  any time  in doubt
+      death  -     any time
+
+    @H@
+      birth  -  any time
+      death  -  any time
+
+    @S@
+      birth  -  any time
+      death  -  any time
+
+    @W@
+      birth  1900  any time  in doubt
+      death  -     any time
+    """
+
+  expect_report(records, 1, report)
+}

@@ -39,8 +39,8 @@ pub data Candidate {
   pedigree: Pedigree,
 }
 
-// `unclear_line` is the earliest link to a partner who may or may not be a parent.
-pub data Parentage { parents: List<Candidate>, unclear_line: Size? }
+// `unclear` has those who may or may not be parents. Everyone is given at their earliest link.
+pub data Parentage { parents: List<Candidate>, unclear: List<Candidate> }
 
 // Returns the line of the earliest link to each person.
 fn earliest_links(candidates: [Candidate]) -> Map<Size, Size> {
@@ -57,7 +57,7 @@ fn earliest_links(candidates: [Candidate]) -> Map<Size, Size> {
   earliest
 }
 
-// Judges each partner separately, for a child whose every family has something ruled out.
+// Judges each partner separately, in those of a child's families that have something ruled out.
 pub fn judge_each(candidates: [Candidate], is_adopted_by_unknown: Bool) -> Parentage {
   claim every parent in result.parents {
     candidates.has(parent) and parent.pedigree is not :not_by_birth
@@ -69,18 +69,24 @@ pub fn judge_each(candidates: [Candidate], is_adopted_by_unknown: Bool) -> Paren
       or (any parent in result.parents {
         parent.person == each.person and parent.line <= each.line
       })
-      or (is_adopted_by_unknown and each.pedigree is :unstated and result.unclear_line is not none)
+      or (is_adopted_by_unknown
+        and each.pedigree is :unstated
+        and any other in result.unclear { other.person == each.person })
   }
 
   given = candidates.filter(each => each.pedigree is not :not_by_birth)
   earliest = earliest_links(given)
   stated = Set.of(given.filter(each => each.pedigree is :by_birth).map(each => each.person))
-  unclear = given.filter(each => is_adopted_by_unknown and not stated.has(each.person))
-  clear = given.filter(each => not is_adopted_by_unknown or stated.has(each.person))
+  once = given.filter(each => earliest.get(each.person) == each.line)
   Parentage {
-    parents: clear.filter(each => earliest.get(each.person) == each.line),
-    unclear_line: unclear.map(each => each.line).min(),
+    parents: once.filter(each => not is_adopted_by_unknown or stated.has(each.person)),
+    unclear: once.filter(each => is_adopted_by_unknown and not stated.has(each.person)),
   }
+}
+
+// Returns those of `others` who could be a parent that the child's own family lacks.
+pub fn lacking_from(own: [Candidate], others: [Candidate]) -> List<Candidate> {
+  others.filter(other => own.all(each => each.role != other.role and each.person != other.person))
 }
 
 // `several` has the line of the earliest link to any of them.
