@@ -57,6 +57,11 @@ fn Ids.find(self, id: Str, line: Size, edit tree: Tree) -> Size? {
   none
 }
 
+// Follows a pointer that gets its warning elsewhere, if it needs one.
+pub fn Links.person_with(self, id: Str) -> Size? {
+  if @person_ids.targets.get(id) is some(:record(position)) { position } else { none }
+}
+
 // _FREL and _MREL are Family Tree Maker's tags for how a child is related to each parent.
 table pedigree_of(tag: Str, value: Str) -> Pedigree {
   "PEDI" or "_FREL" or "_MREL" | "BIRTH" or "NATURAL" or "BIOLOGICAL" => :by_birth

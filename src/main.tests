@@ -432,3 +432,43 @@ test "a mother whom the child's own family lacks is taken from a stepfamily" wit
 
   expect_report(records, 1, report)
 }
+
+test "each age that can't be read, or isn't used, gets its warning" with scenarios {
+  records: List<Str> = [
+    "0 @F@ FAM|1 HUSB @A@|1 MARR|2 DATE 1825|2 WIFE|3 AGE 22y",
+    "0 @A@ INDI|1 BIRT|2 DATE 1800|2 AGE 0d|1 RESI|2 AGE 90y|1 CONF|2 AGE abt 40",
+    "1 RETI|2 AGE 3m 60y|1 DEAT|2 DATE 1870|2 AGE 40y|1 DEAT|2 DATE 1870",
+    "1 BURI|2 DATE 1870|2 AGE 7",
+  ]
+
+  report = """
+    Checked 1 person and 1 family: 0 contradictions, 8 warnings.
+
+    Warnings
+      line 7: the age "22y" isn't used
+      line 8: no TRLR follows this record, so the file may have been cut short
+      line 11: the age "0d" isn't used
+      line 13: the age "90y" isn't used
+      line 15: the age "abt 40" can't be read
+      line 17: the age "3m 60y" can't be read
+      line 20: the age "40y" isn't used
+      line 25: the age "7" can't be read
+
+    Dates as recorded, and the days that are possible (Gregorian)
+
+    @A@
+      birth         1800          1 JAN 1800 to 31 DEC 1800
+      confirmation  -             1 JAN 1800 to 31 DEC 1870  inferred
+      retirement    -             1 JAN 1800 to 31 DEC 1870  inferred
+      death         1870 or 1870  1 JAN 1870 to 31 DEC 1870
+      burial        1870          1 JAN 1870 to 31 DEC 1870
+
+    @A@ in @F@
+      marriage  1825  1 JAN 1825 to 31 DEC 1825
+    """
+
+  input = "0 HEAD\n" + records.join("\n").replace("|", "\n")
+  with_tool(() => {
+    expect run_command("", input: input) == CommandResult { exit_code: 0, stdout: report + "\n" }
+  })
+}

@@ -1,13 +1,16 @@
 // Builds a tree from a GEDCOM file.
+import ./age { Age }
 import ./date_value { DateStyle }
 import ./gedcom { Node }
 import ./links { Links }
 import ./span { Span }
 import ./tree {
-  DateLine, Event, Family, Kind, Owner, Person, Tree, are_childless, have_no_rival_parents,
+  AgeLine, DateLine, Event, Family, Kind, Owner, Person, Tree, are_childless, have_no_rival_parents,
   keep_every_day,
 }
 import ./written_date { Unreadable }
+
+part reader_ages
 
 fn why_unreadable(date: Node, style: DateStyle) -> Unreadable? {
   if date.may_be_cut() { return :cut_short }
@@ -119,18 +122,29 @@ fn add_family(edit tree: Tree, record: Node, style: DateStyle) {
   tree.families.push(Family { label: record_label(record), events })
 }
 
-fn add_record(edit tree: Tree, edit links: Links, record: Node, style: DateStyle) {
+// Returns the record's ages, which can't be used until every id is known.
+fn add_record(
+  edit tree: Tree,
+  edit links: Links,
+  record: Node,
+  style: DateStyle,
+) -> List<FoundAge> {
   claim if are_childless(old tree.families) { are_childless(tree.families) }
   claim if keep_every_day(old tree.events, style) { keep_every_day(tree.events, style) }
 
   warn_of_unreadable_dates(edit tree, record, style)
+  var owner: Owner? = none
   if record.tag() == "INDI" {
+    owner = :person(tree.people.size)
     links.add_person(record)
     add_person(edit tree, record, style)
   } else if record.tag() == "FAM" {
+    owner = :family(tree.families.size)
     links.add_family(record, tree.families.size)
     add_family(edit tree, record, style)
   }
+
+  find_ages(edit tree, record, owner)
 }
 
 fn leave_out(edit tree: Tree, edit links: Links, first: Node, bad_line: Size) {
@@ -146,11 +160,12 @@ pub fn read(bytes: [u8], style: DateStyle) -> Tree {
     keep_every_day(result.events, style) and have_no_rival_parents(result.families)
   }
 
-  var tree = Tree {}, links = Links.new(), last_line: Size = 0, has_trailer = false
+  var tree = Tree {}, links = Links.new(), ages = List<FoundAge>()
+  var last_line: Size = 0, has_trailer = false
   gedcom.each_record(gedcom.decode(bytes), record => {
     match record {
       :damaged(first, bad_line) => leave_out(edit tree, edit links, first, bad_line)
-      :whole(node) => add_record(edit tree, edit links, node, style)
+      :whole(node) => ages.append(add_record(edit tree, edit links, node, style))
     }
 
     (last_line, has_trailer) = match record {
@@ -163,6 +178,7 @@ pub fn read(bytes: [u8], style: DateStyle) -> Tree {
     tree.warn(last_line, "no TRLR follows this record, so the file may have been cut short")
   }
 
+  use_or_report(edit tree, links, ages)
   links.resolve(edit tree)
   for event in 0..tree.events.size { warn_of_rival_dates(edit tree, event) }
   tree.warnings.sort_by(warning => warning.line)

@@ -1,4 +1,5 @@
 // What a GEDCOM file says about people, families and events. They're named by their positions.
+import ./age { Age }
 import ./date_value { DateStyle, DateValue }
 import ./network { Day, is_within }
 import ./span { Span }
@@ -126,6 +127,9 @@ pub spec fn are_childless(families: [Family]) -> Bool {
   }
 }
 
+// An AGE line that's used. `event` is the one that it's written under.
+pub data AgeLine { line: Size, text: Text, age: Age, person: Size, event: Size }
+
 // Something in the file that couldn't be used as it stands.
 pub data Warning { line: Size, message: Text }
 
@@ -133,6 +137,7 @@ pub data Tree {
   people: List<Person> = [],
   families: List<Family> = [],
   events: List<Event> = [],
+  ages: List<AgeLine> = [],
   warnings: List<Warning> = [],
 }
 
