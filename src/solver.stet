@@ -56,8 +56,84 @@ fn meets_every_fact(network: Network, days: [Int]) -> Bool {
     and network.gaps.all(gap => days[gap.to] - days[gap.from] >= gap.days)
 }
 
+// Returns some conflicts among the facts that aren't in doubt, or none if those can all be true.
 // The search's answers are checked here, on every call, and a wrong one is never returned.
-pub fn solve(network: Network) -> Solution {
+fn find_conflicts(
+  network: Network,
+  in_doubt: Set<Fact>,
+  edit may_have_loops: Bool,
+) -> List<List<Fact>> {
+  rest = without(network, in_doubt)
+  findings = search_loops_first(rest, edit may_have_loops)
+  if findings.conflicts.is_empty() and not meets_every_fact(rest, findings.days) {
+    panic("the search missed a conflict")
+  }
+
+  for facts in findings.conflicts {
+    if not is_minimal_conflict(network, facts) { panic("the search found a false conflict") }
+  }
+
+  findings.conflicts
+}
+
+// The conflicts that have been found, and the facts that they put in doubt.
+data Doubts { conflicts: List<List<Fact>> = [], facts: Set<Fact> = Set() }
+
+// The network has no ages in it.
+fn check_dates(network: Network) -> Doubts {
+  var doubts = Doubts {}, may_have_loops = true
+  loop {
+    found = find_conflicts(network, doubts.facts, edit may_have_loops)
+    if found.is_empty() { return doubts }
+    for facts in found {
+      doubts.facts.extend(suspects(facts))
+      doubts.conflicts.push(facts)
+    }
+  }
+}
+
+// Returns the line that a fact comes from, if it's one of the gaps that ages make.
+fn age_line(network: Network, age_lines: [Size], fact: Fact) -> Size? {
+  :gap(at) = fact else return none
+  age_lines.get(at - (network.gaps.size - age_lines.size))
+}
+
+// Returns all that the AGE lines which these conflicts cite say.
+fn suspect_ages(network: Network, age_lines: [Size], conflicts: [List<Fact>]) -> List<Fact> {
+  var cited = Set<Size>()
+  for facts in conflicts {
+    lines = facts.filter_map(fact => age_line(network, age_lines, fact))
+    if lines.is_empty() { panic("what isn't in doubt is compatible without the ages") }
+    cited.extend(lines)
+  }
+
+  var facts = List<Fact>()
+  for at, line in age_lines {
+    if cited.has(line) { facts.push(:gap(network.gaps.size - age_lines.size + at)) }
+  }
+
+  facts
+}
+
+fn without_ages(network: Network, age_lines: [Size]) -> Network {
+  Network { dates: network.dates, gaps: network.gaps[..network.gaps.size - age_lines.size] }
+}
+
+// A date is trusted more than an age, so the ages are added only once the dates are settled.
+fn check_dates_then_ages(network: Network, age_lines: [Size]) -> Doubts {
+  if age_lines.is_empty() { return check_dates(network) }
+  var doubts = check_dates(without_ages(network, age_lines)), may_have_loops = true
+  loop {
+    found = find_conflicts(network, doubts.facts, edit may_have_loops)
+    if found.is_empty() { return doubts }
+    doubts.facts.extend(suspect_ages(network, age_lines, found))
+    doubts.conflicts.append(found)
+  }
+}
+
+// The network's last gaps are those that ages make, and `age_lines` has the line of each.
+pub fn solve(network: Network, age_lines: [Size] = []) -> Solution {
+  require age_lines.size <= network.gaps.size
   claim every facts in result.conflicts {
     network.really_conflict(facts) and network.are_all_needed(facts)
   }
@@ -74,27 +150,7 @@ pub fn solve(network: Network) -> Solution {
     any facts in result.conflicts { facts.has(fact) }
   }
 
-  var conflicts = List<List<Fact>>(), in_doubt = Set<Fact>(), may_have_loops = true
-  loop {
-    rest = without(network, in_doubt)
-    findings = search_loops_first(rest, edit may_have_loops)
-    if findings.conflicts.is_empty() {
-      if not meets_every_fact(rest, findings.days) { panic("the search missed a conflict") }
-      return Solution { conflicts, in_doubt, spans: narrow(rest) }
-    }
-
-    for facts in findings.conflicts {
-      invariant every found in conflicts {
-        network.really_conflict(found) and network.are_all_needed(found)
-      }
-
-      invariant every fact in in_doubt {
-        any found in conflicts { found.has(fact) }
-      }
-
-      if not is_minimal_conflict(network, facts) { panic("the search found a false conflict") }
-      in_doubt.extend(suspects(facts))
-      conflicts.push(facts)
-    }
-  }
+  doubts = check_dates_then_ages(network, age_lines)
+  spans = narrow(without(network, doubts.facts))
+  Solution { conflicts: take doubts.conflicts, in_doubt: take doubts.facts, spans }
 }

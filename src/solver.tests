@@ -41,3 +41,39 @@ test "an empty network has nothing to say" {
   expect solve(Network { dates: [], gaps: [] })
     == Solution { conflicts: [], in_doubt: Set(), spans: [] }
 }
+
+// With few lines, one of them often makes several gaps.
+type AgeLineNumber = Size where it < 5
+
+test "ages add conflicts after the others, and put only their own lines in doubt" (
+  entries: List<Entry>,
+  drawn_lines: List<AgeLineNumber>,
+) {
+  sample = network_of(entries)
+  age_lines = drawn_lines.first_items(sample.gaps.size).map(line => Size(line))
+  first_age = sample.gaps.size - age_lines.size
+  dated = solve(Network { dates: sample.dates, gaps: sample.gaps[..first_age] })
+  solution = solve(sample, age_lines)
+  expect solution.conflicts.first_items(dated.conflicts.size) == dated.conflicts
+
+  var in_doubt = copy dated.in_doubt
+  for cited in solution.conflicts[dated.conflicts.size..] {
+    expect_minimal_conflict(sample, cited)
+    expect not cited.any(fact => dated.in_doubt.has(fact))
+    lines =
+      cited.filter_map(fact => if fact is :gap(at) { age_lines.get(at - first_age) } else { none })
+    expect lines != []
+    for at, line in age_lines {
+      if lines.has(line) { in_doubt.add(:gap(first_age + at)) }
+    }
+  }
+
+  expect solution.in_doubt == in_doubt
+  expect exact_spans(sample, all_facts(sample).filter(fact => not in_doubt.has(fact)))
+    == solution.spans
+}
+
+test "no date is blamed for a loop of ages" {
+  sample = network_of([:between(0, 0, 0), :between(1, 5, 0), :gap(0, 1, 6), :gap(1, 0, -4)])
+  expect solve(sample, [7, 8]).conflicts == [[:gap(0), :gap(1)]]
+}
