@@ -4,20 +4,23 @@ import ./calendar {
 }
 import ./date_value { DateStyle }
 import ./network { Day, Gap, Network, Timeline, are_within, is_within }
+import ./slack { Slack }
 import ./span { Span }
 import ./tree {
-  Child, Family, Partner, Person, Role, Timing, Tree, keep_every_day, true_days_are_allowed,
+  AgeLine, Child, Family, Partner, Person, Role, Timing, Tree, keep_every_day,
+  true_days_are_allowed,
 }
 
 part chronology_meaning, chronology_proof
 
-// These are whole years of age, so a mother who's "at most 60" may be 60 and 11 months.
+// The ages are whole years, so a mother who's "at most 60" may be 60 and 11 months.
 pub data Limits {
   min_parent_age: Years = 12,
   max_mother_age: Years = 60,
   max_father_age: Years = 95,
   min_marriage_age: Years = 12,
   max_age: Years = 122,
+  age_slack: Slack = Slack.of_years(2),  // This is how far off a record's age in years may be.
 }
 
 pub fn Limits.max_parent_age(self, role: Role) -> Years {
@@ -33,6 +36,9 @@ pub table posthumous_days(role: Role) -> Int {
   :father => 300
 }
 
+// A burial or a cremation that gives an age is taken to be this soon after an undated death.
+pub const prompt_burial_days = 365
+
 pub type Rule =
   | in_order
   | lifespan
@@ -40,12 +46,15 @@ pub type Rule =
   | old_enough_parent(Role)
   | young_enough_parent(Role)
   | living_parent(Role)
+  | stated_age(Size)  // This has the age's position in the tree.
+  | prompt_burial
 
 // Why a gap has to hold, and the line of the file that makes the rule apply.
 pub data Reason { rule: Rule, line: Size }
 
-// The network's events are the tree's, and each gap has the reason at its position.
-pub data Chronology { network: Network, reasons: List<Reason> }
+// The network's events are the tree's, and each gap has the reason at its position. The gaps that
+// ages make come last, and `age_lines` has the line of each.
+pub data Chronology { network: Network, reasons: List<Reason>, age_lines: List<Size> }
 
 // Each method claims that its new gaps ask of a timeline just what its part of the rules does.
 type Builder { tree: read Tree, limits: Limits, gaps: List<Gap> = [], reasons: List<Reason> = [] }
@@ -217,6 +226,23 @@ fn Builder.add_tree(edit self) {
   }
 }
 
+fn Builder.add_age(edit self, at: Size) {
+  stated = @tree.ages[at]
+  (person, event, line) = (@tree.people[stated.person], @tree.aged_at(stated), stated.line)
+  span = stated.age.span(@limits.age_slack)
+  if span.earliest is some(days) { @at_least(days, person.birth, event, :stated_age(at), line) }
+  if span.latest is some(days) { @at_most(days, person.birth, event, :stated_age(at), line) }
+
+  is_burial = @tree.events[stated.event].kind is :burial | :cremation
+  if is_burial and @tree.events[person.death].dates.is_empty() {
+    @at_most(prompt_burial_days, person.death, stated.event, :prompt_burial, line)
+  }
+}
+
+fn Builder.add_ages(edit self) {
+  for at in 0..@tree.ages.size { @add_age(at) }
+}
+
 fn spans_of(tree: Tree) -> List<Span> {
   claim every timeline: Timeline {
     are_within(result, timeline.days) == tree.allows_dates(timeline.days)
@@ -238,8 +264,12 @@ pub fn apply_rules(tree: Tree, limits: Limits) -> Chronology {
 
   var builder = Builder { tree, limits }
   builder.add_tree()
+  first_age = builder.reasons.size
+  builder.add_ages()
+  age_lines = builder.reasons[first_age..].map(reason => reason.line)
   Chronology {
     network: Network { dates: spans_of(tree), gaps: take builder.gaps },
     reasons: take builder.reasons,
+    age_lines,
   }
 }

@@ -76,6 +76,20 @@ spec fn Judge.allows_family(self, family: Family) -> Bool {
     and @allows_divorces(family)
 }
 
+// At a burial, a cremation or a probate, an age is the age at death.
+spec fn event_of_age(tree: Tree, stated: AgeLine) -> Size {
+  match tree.events.get(stated.event)?.kind {
+    some(:burial | :cremation | :probate) => tree.people.get(stated.person)?.death else 0
+    else => stated.event
+  }
+}
+
+// Whether an age is given at a burial or a cremation, and the death has no DATE line.
+spec fn is_taken_as_prompt(tree: Tree, stated: AgeLine) -> Bool {
+  tree.events.get(stated.event)?.kind is some(:burial | :cremation)
+    and tree.events.get(event_of_age(tree, stated))?.dates.size == 0
+}
+
 spec fn Judge.allows_all(self) -> Bool {
   opaque
   (every person in @tree.people { @allows_life(person) })
@@ -131,8 +145,21 @@ spec fn Reason.is_about(
       and is_birth_of(tree, child.person, gap.from)
       and is_death_of(tree, parent.person, gap.to)
       and gap.days == -posthumous_days(role)
-    :in_order | :lifespan | :old_enough_to_marry => false
+    :in_order | :lifespan | :old_enough_to_marry | :stated_age(_) | :prompt_burial => false
   }
+}
+
+// Whether a gap is one end of this age.
+spec fn Reason.gives_age(self, gap: Gap, tree: Tree, limits: Limits, stated: AgeLine) -> Bool {
+  (span, event) = (stated.age.span(limits.age_slack), event_of_age(tree, stated))
+  @line == stated.line
+    and ((is_birth_of(tree, stated.person, gap.from)
+        and gap.to == event
+        and span.earliest == gap.days)
+      or (is_birth_of(tree, stated.person, gap.to)
+        and gap.from == event
+        and span.latest is some(days)
+        and gap.days == -days))
 }
 
 // Whether a gap has the length that its reason gives, between the events that its sentence is
@@ -156,6 +183,13 @@ spec fn Reason.explains(self, gap: Gap, tree: Tree, limits: Limits) -> Bool {
           any child in parent.children { @is_about(gap, tree, limits, parent, child) }
         }
       }
+    :stated_age(at) => tree.ages.get(at) is some(stated) and @gives_age(gap, tree, limits, stated)
+    :prompt_burial => gap.days == -365 and any stated in tree.ages {
+      @line == stated.line
+        and is_taken_as_prompt(tree, stated)
+        and gap.from == stated.event
+        and is_death_of(tree, stated.person, gap.to)
+    }
   }
 }
 

@@ -1,7 +1,7 @@
 // Puts the facts that a conflict cites into words.
-import ./chronology { Chronology, Limits, Rule, posthumous_days }
+import ./chronology { Chronology, Limits, Rule, posthumous_days, prompt_burial_days }
 import ./network { Fact, Gap }
-import ./tree { Event, Tree }
+import ./tree { AgeLine, Event, Tree }
 
 // A sentence, and the line of the file that it comes from.
 pub data Citation { line: Size, sentence: Text }
@@ -28,6 +28,13 @@ fn cite_date(tree: Tree, at: Size) -> Citation {
   }
 }
 
+fn age_sentence(tree: Tree, limits: Limits, stated: AgeLine) -> Text {
+  slack = stated.age.give_or_take(limits.age_slack)
+  give_or_take = if slack.is_zero() { "" } else { ", give or take {slack} (--age-slack)" }
+  "{tree.name(:person(stated.person))} was aged {stated.text} at the "
+    + "{event_name(tree, tree.aged_at(stated))}{give_or_take}."
+}
+
 fn rule_sentence(tree: Tree, limits: Limits, rule: Rule, gap: Gap) -> Text {
   from = tree.name(tree.events[gap.from].owner)
   to = tree.name(tree.events[gap.to].owner)
@@ -46,6 +53,9 @@ fn rule_sentence(tree: Tree, limits: Limits, rule: Rule, gap: Gap) -> Text {
       "{to} is the {role.name} of {from}, so didn't die before that birth."
     :living_parent(role) => "{to} is the {role.name} of {from}, so didn't die more than "
       + "{posthumous_days(role)} days before that birth."
+    :stated_age(at) => age_sentence(tree, limits, tree.ages[at])
+    :prompt_burial => "The {event_name(tree, gap.from)} gives an age, so is at most "
+      + "{prompt_burial_days} days after the death."
   }
 }
 

@@ -1,5 +1,6 @@
 import ./chronology { apply_rules }
 import ./samples { tree_of }
+import ./slack { Slack }
 
 const family: [Str] = [
   "0 @F@ FAM|1 HUSB @H@|1 WIFE @W@|1 CHIL @C@|1 MARR|2 DATE ABT 1840",
@@ -55,4 +56,17 @@ test "two marriages of one family are told apart by their lines" {
     "2: @W@ was at least 12 at the marriage (line 5) of @W@ in @F@ (--min-marriage-age).",
     "2: The death of @W@ isn't before the marriage (line 5) of @W@ in @F@.",
   ]
+}
+
+test "an age is cited as written, with its slack only where there is one" {
+  records: List<Str> = ["0 @A@ INDI|1 CENS|2 AGE Child|1 CENS|2 AGE > 3M|1 CREM|2 AGE <9"]
+  expect citations(Limits {}, records).last_items(4) == [
+    "3: @A@ was aged Child at the census entry (line 2) of @A@, give or take 2y (--age-slack).",
+    "5: @A@ was aged > 3M at the census entry (line 4) of @A@.",
+    "7: @A@ was aged <9 at the death of @A@, give or take 2y (--age-slack).",
+    "7: The cremation of @A@ gives an age, so is at most 365 days after the death.",
+  ]
+
+  expect citations(Limits { age_slack: Slack.of_years(0) }, records)
+    .has("7: @A@ was aged <9 at the death of @A@.")
 }

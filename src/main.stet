@@ -16,6 +16,7 @@ data Options {
   file: cli.File?,  // the tree, or else standard input is read
   // how far either way ABT, CAL, EST and INT reach, as in 5y, 18m or 30d
   about: Slack = usual_slack,
+  age_slack: Slack = usual.age_slack,  // how far either way an age in years alone may be off
   old_style_until: Years?,  // up to this year, a date may be Julian or count its year from March
   min_parent_age: Years = usual.min_parent_age,  // the youngest age at a child's birth
   max_mother_age: Years = usual.max_mother_age,  // a mother's oldest age at a birth
@@ -29,7 +30,10 @@ data Options {
     min_marriage_age <= max_age, "--min-marriage-age is above --max-age"
 
 Options is cli.Cli {
-  file as "FILE", about as "--about SLACK", old_style_until as "--old-style-until YEAR"
+  file as "FILE",
+  about as "--about SLACK",
+  age_slack as "--age-slack SLACK",
+  old_style_until as "--old-style-until YEAR"
 }
 
 fn Options.limits(self) -> Limits {
@@ -39,6 +43,7 @@ fn Options.limits(self) -> Limits {
     max_father_age: @max_father_age,
     min_marriage_age: @min_marriage_age,
     max_age: @max_age,
+    age_slack: @age_slack,
   }
 }
 

@@ -9,7 +9,7 @@ import ./date_value { DateStyle }
 import ./explain { Citation, cite, written_dates }
 import ./network { Fact, Timeline, are_within }
 import ./reader
-import ./solver { Solution, solve }
+import ./solver { Solution, age_line, solve }
 import ./span { Span }
 import ./tally { most_cited }
 import ./tree { Event, Owner, Tree, have_no_rival_parents }
@@ -52,7 +52,7 @@ pub fn Report.of(file: [u8], style: DateStyle, limits: Limits) -> Report {
 
   tree = reader.read(file, style)
   built = apply_rules(tree, limits)
-  solution = solve(built.network)
+  solution = solve(built.network, built.age_lines)
   prove every timeline: Timeline {
     if could_be_true(tree, style, limits, timeline) { built.network.allows(timeline) }
   } by {
@@ -160,6 +160,10 @@ pub fn Report.write<E>(self, add: fn([u8]) fails E) {
     add(
       "These ignore the dates that a contradiction cites, or all its facts if it cites no date.\n"
     )
+  }
+
+  if @solution.in_doubt.any(fact => age_line(@built.network, @built.age_lines, fact) is not none) {
+    add("But where it cites ages, they ignore only those.\n")
   }
 
   for at, person in @tree.people { add(@dates_of(:person(at), person.events)) }

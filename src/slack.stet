@@ -15,7 +15,7 @@ pub const no_slack = Slack { count: 0, unit: :day }
 pub fn Slack.of_years(count: Count) -> Slack { Slack { count, unit: :year } }
 pub fn Slack.months(self) -> Int { @count * @unit.months }
 pub fn Slack.days(self) -> Int { @count * @unit.days }
-pub spec fn Slack.is_zero(self) -> Bool { @months() == 0 and @days() == 0 }
+pub fn Slack.is_zero(self) -> Bool { @months() == 0 and @days() == 0 }
 
 pub Slack is Shown {
   fn text(self) -> Text { "{@count}{@unit.letter}" }

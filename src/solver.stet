@@ -5,7 +5,7 @@ import ./network { Fact, Gap, Network, Timeline, are_within }
 import ./search { Findings, search }
 import ./span { Span }
 
-// `spans` rests on the facts that aren't `in_doubt`.
+// `spans` rests on the facts that aren't `in_doubt`. The conflicts that cite ages come last.
 pub data Solution { conflicts: List<List<Fact>>, in_doubt: Set<Fact>, spans: List<Span> }
 
 // A conflict between two dates casts doubt on those dates. One that has no dates in it can only be
@@ -93,7 +93,7 @@ fn check_dates(network: Network) -> Doubts {
 }
 
 // Returns the line that a fact comes from, if it's one of the gaps that ages make.
-fn age_line(network: Network, age_lines: [Size], fact: Fact) -> Size? {
+pub fn age_line(network: Network, age_lines: [Size], fact: Fact) -> Size? {
   :gap(at) = fact else return none
   age_lines.get(at - (network.gaps.size - age_lines.size))
 }

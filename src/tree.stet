@@ -174,6 +174,12 @@ pub fn Tree.events_of(self, owner: Owner) -> [Size] {
   }
 }
 
+// Returns the event at which someone was this age. One that's given after a death is the age at it.
+pub fn Tree.aged_at(self, stated: AgeLine) -> Size {
+  is_after_death = @events[stated.event].kind.timing is :after_death
+  if is_after_death { @people[stated.person].death } else { stated.event }
+}
+
 // Names a person, or a family by its partners.
 pub fn Tree.name(self, owner: Owner) -> Text {
   match owner {
