@@ -1,5 +1,5 @@
 import random
-import ./scribe { one_of }
+import ./scribe { Scribe, one_of }
 
 fn days_at(value: Str, slack: Str = "0d") -> Span {
   age = Age.parse(value) else panic("the age can be read")
@@ -76,4 +76,16 @@ test "any parts in their order give the days that the rule does" (
 
 test "no text makes the parser panic" (value: Text, slack: Slack) {
   _ = Age.parse(value)?.span(slack)
+}
+
+test "a true age has its true day, with no slack and across a change of calendar" (seed: u64) {
+  var rng = random.new(seed)
+  for _ in 0..300 {
+    // Every life is over by 2099, and until then the calendars differ by up to 13 days.
+    scribe = Scribe { changeover: rng.between(-171_000, 45_000), copies_old_style: false }
+    lived =
+      one_of(edit rng, [rng.below(70), rng.below(1000), rng.below(45_000), rng.below(360_000)])
+    born = min(scribe.changeover - rng.below(lived + 30), 47_000 - lived)
+    expect days_at(scribe.write_age(edit rng, born, born + lived).text).has(lived)
+  }
 }

@@ -95,7 +95,7 @@ pub fn History.draw(edit rng: Rng, families: Size) -> History {
 }
 
 // Mostly nothing, or else an error of days, of a year or so, or of decades.
-fn slip(edit rng: Rng) -> Int {
+pub fn slip(edit rng: Rng) -> Int {
   size = if rng.chance(0.8) { 0 } else { one_of(edit rng, [15, 450, 60_000]) }
   rng.between(-size, size)
 }

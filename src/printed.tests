@@ -12,6 +12,7 @@ pub data Printed {
   contradictions: List<Contradiction> = [],
   most_cited: List<Remark> = [],
   warnings: List<Remark> = [],
+  has_ages_in_doubt: Bool = false,
   rows: List<Row> = [],
 }
 
@@ -62,7 +63,9 @@ pub fn Printed.read(report: Str) -> Printed {
       printed.most_cited = facts
     } else if heading == "Warnings" {
       printed.warnings = facts
-    } else if not (heading.starts_with("Checked ") or heading.starts_with("Dates as recorded")) {
+    } else if heading.starts_with("Dates as recorded") {
+      printed.has_ages_in_doubt = body.has("But where it cites ages, they ignore only those.")
+    } else if not heading.starts_with("Checked ") {
       printed.rows.append(body.map(line => read_row(heading, line)))
     }
   }

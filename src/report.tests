@@ -3,31 +3,35 @@ import random
 import ./history { History }
 import ./household { Household }
 import ./model { all_facts, exact_spans, expect_minimal_conflict }
-import ./printed { Printed, Remark, Row, read_span }
+import ./printed { Contradiction, Printed, Remark, Row, read_span }
 import ./samples { file_of, warnings_of }
-import ./scribe { slack_years }
+import ./scribe { one_of, slack_years }
 import ./slack { Slack, no_slack }
 import ./spoiled { Spoiled }
 import ./statements { read_back, statements_of }
-import ./tangle { draw_tangle, file_of_tangle }
-import ./transcript { Entry, Transcript, noun_of }
+import ./tangle { draw_broken_tangle, draw_tangle, file_of_tangle }
+import ./transcript { Ages, Entry, Transcript, noun_of }
 import ./tree { Kind }
 
 type FamilyCount = Int where 1 <= it <= 6
 
-fn true_transcript(seed: u64, families: FamilyCount) -> Transcript {
+fn true_transcript(seed: u64, families: FamilyCount, ages: Ages = :left_out) -> Transcript {
   var rng = random.new(seed)
   history = History.draw(edit rng, families)
-  Transcript.of(edit rng, history)
+  Transcript.of(edit rng, history, ages)
 }
 
 // The limits are the tightest that the history met before its mistakes were put in.
-fn mistaken_transcript(seed: u64, families: FamilyCount) -> (Transcript, Limits) {
+fn mistaken_transcript(
+  seed: u64,
+  families: FamilyCount,
+  ages: Ages = :left_out,
+) -> (Transcript, Limits) {
   var rng = random.new(seed)
   var history = History.draw(edit rng, families)
   limits = history.limits()
   history.garble(edit rng)
-  (Transcript.of(edit rng, history), limits)
+  (Transcript.of(edit rng, history, ages), limits)
 }
 
 fn report_of(transcript: Transcript, limits: Limits) -> Report {
@@ -60,8 +64,9 @@ test "a true history is never impossible, and no true day is narrowed away" (
   seed: u64,
   families: FamilyCount,
 ) {
-  transcript = true_transcript(seed, families)
-  printed = print(report_of(transcript, transcript.history.limits()))
+  transcript = true_transcript(seed, families, each(Ages.left_out, :truthful))
+  printed =
+    print(report_of(transcript, Limits { ..transcript.history.limits(), age_slack: no_slack }))
   expect printed.contradictions == []
   expect printed.warnings.size == transcript.warnings.size
   for at, (line, words) in transcript.warnings {
@@ -88,11 +93,15 @@ test "an explanation's sentences, read back with their lines, are a minimal conf
   seed: u64,
   families: FamilyCount,
 ) {
-  (transcript, limits) = mistaken_transcript(seed, min(families, 3))
+  (transcript, limits) =
+    mistaken_transcript(seed, min(families, 3), each(Ages.left_out, :misstated))
   statements = statements_of(transcript, limits)
   for contradiction in print(report_of(transcript, limits)).contradictions {
-    (network, facts) = read_back(transcript, statements, contradiction.facts)
-    expect_minimal_conflict(network, facts)
+    (network, said) = read_back(transcript, statements, contradiction.facts)
+    expect exact_spans(network, said.join([])) is none
+    for dropped in said {
+      expect exact_spans(network, said.filter(facts => facts != dropped).join([])) is not none
+    }
   }
 }
 
@@ -100,7 +109,7 @@ test "every rule that applies is a fact, with its own sentence and line, and the
   seed: u64,
   families: FamilyCount,
 ) {
-  (transcript, limits) = mistaken_transcript(seed, families)
+  (transcript, limits) = mistaken_transcript(seed, families, each(Ages.left_out, :misstated))
   checked = report_of(transcript, limits)
   cited = List.filled_by(checked.built.network.gaps.size, at => {
     citation = cite(checked.tree, limits, checked.built, :gap(at))
@@ -166,7 +175,7 @@ test "the Old Style hint appears just when the option would remove the contradic
   families: FamilyCount,
   until: YearOfChange?,
 ) {
-  (transcript, limits) = mistaken_transcript(seed, families)
+  (transcript, limits) = mistaken_transcript(seed, families, each(Ages.left_out, :misstated))
   checked = report_until(transcript, limits, until.map(year => Int(year)))
   again = report_until(transcript, limits, max(until else 0, 1923))
   for at, contradiction in print(checked).contradictions {
@@ -265,7 +274,7 @@ test "the report is the same whichever ending the lines have" (seed: u64, famili
 }
 
 test "the case of a file's letters changes none of its facts" (seed: u64, families: FamilyCount) {
-  (transcript, limits) = mistaken_transcript(seed, families)
+  (transcript, limits) = mistaken_transcript(seed, families, each(Ages.left_out, :misstated))
   style = DateStyle { about: Slack.of_years(slack_years) }
   for file in [transcript.file(), file_of_tangle(draw_tangle(seed))] {
     lower = Report.of(file.lower_ascii(), style, limits)
@@ -385,4 +394,82 @@ test "a contradiction with two facts on one line counts once for it" {
 
   expect printed.contradictions.map(each => each.facts.count(fact => fact.line == 4)) == [2]
   expect printed.most_cited == []
+}
+
+fn cites_an_age(transcript: Transcript, contradiction: Contradiction) -> Bool {
+  contradiction.facts.any(fact => transcript.ages.any(age => age.line == fact.line))
+}
+
+test "ages only add contradictions, and put no date in doubt" (seed: u64, families: FamilyCount) {
+  (transcript, limits) = mistaken_transcript(seed, families, :misstated)
+  lines = transcript.lines.map(line => line.replace(" AGE ", " NOTE "))
+  ageless = print(report_of(Transcript { ..transcript, lines }, limits))
+  printed = print(report_of(transcript, limits))
+  count = ageless.contradictions.size
+  expect printed.contradictions.first_items(count) == ageless.contradictions
+  expect printed.contradictions[count..].all(added => cites_an_age(transcript, added))
+  expect printed.has_ages_in_doubt == (printed.contradictions.size > count)
+  for at, row in printed.rows {
+    wider = ageless.rows[at]
+    expect (row.remark == "in doubt") == (wider.remark == "in doubt")
+    expect wider.span.cover(row.span) == wider.span
+  }
+
+  expect_most_cited(printed)
+}
+
+test "the table uses all that the file says, but for the AGE lines that are cited" (seed: u64) {
+  (transcript, limits) = mistaken_transcript(seed, 2, :misstated)
+  printed = print(report_of(transcript, limits))
+  var lines = copy transcript.lines
+  for fact in printed.contradictions.flat_map(each => each.facts) {
+    lines[fact.line - 1] = lines[fact.line - 1].replace(" AGE ", " NOTE ")
+  }
+
+  trusted = print(report_of(Transcript { ..transcript, lines }, limits))
+  expect not trusted.has_ages_in_doubt and printed.rows == trusted.rows
+}
+
+test "wherever an age is put, it's either used or reported" (seeds: [u64; 20]) {
+  for seed in seeds {
+    var rng = random.stream(seed, 2), lines = List<Text>(), due = List<Size>()
+    for record in draw_broken_tangle(seed) {
+      for line in record.lines() {
+        lines.push(line)
+        var level = 1 + (line[..1].to_int() else continue)
+        if rng.chance(0.5) { continue }
+        if rng.chance(0.5) and level > 1 {
+          lines.push("{level} {one_of(edit rng, ["HUSB", "WIFE"])}")
+          level += 1
+        }
+
+        lines.push("{level} AGE {one_of(edit rng, ["40y", "3m", "old"])}")
+        if not record.is_damaged { due.push(lines.size) }
+      }
+    }
+
+    checked = Report.of(file_of([lines.join("|")]), DateStyle { about: no_slack }, Limits {})
+    reported = checked.tree.warnings.filter(warning => warning.message.starts_with("the age "))
+    used = Set.of(checked.built.age_lines).keys()
+    expect (used + reported.map(warning => warning.line)).sorted() == due
+  }
+}
+
+test "the histories have every form of age, and their mistakes add every kind of contradiction" {
+  drawn = List.filled_by(60, seed => mistaken_transcript(u64(seed), 4, :misstated))
+  files = drawn.map(((transcript, _)) => transcript.file()).join("")
+  for words in ["CHILD", "Infant", "STILLBORN", "AGE <", "AGE >", "w\n", "D\n", "2 WIFE\n3 AGE"] {
+    expect files.contains(words)
+  }
+
+  added = drawn.flat_map(((transcript, limits)) => {
+    print(report_of(transcript, limits)).contradictions
+      .filter(each => cites_an_age(transcript, each))
+  })
+
+  expect added.size >= 50 and added.any(each => not each.facts[0].text.contains(" is dated "))
+  cited = added.flat_map(each => each.facts.map(fact => fact.text))
+  expect cited.any(text => text.contains("give or take"))
+  expect cited.any(text => text.contains("was aged") and text.contains("at the marriage"))
+  expect cited.any(text => text.contains("gives an age"))
 }

@@ -88,3 +88,43 @@ pub fn Scribe.write(self, edit rng: Rng, day: Int) -> Text {
     :between => one_of(edit rng, ["BET {earlier} AND {later}", "FROM {earlier} TO {later}"])
   }
 }
+
+// An AGE value, and its ends in days, before any slack or rounding.
+pub data WrittenAge { text: Text, start: F64?, end: F64?, is_in_years: Bool = false }
+
+pub const year_days = 365.25
+const month_days = year_days / 12.0
+
+fn rounded_down(take text: Text, start: F64, unit: F64) -> WrittenAge {
+  WrittenAge { text, start, end: start + unit, is_in_years: unit == year_days }
+}
+
+fn under(take text: Text, years: Int) -> WrittenAge {
+  WrittenAge { text, start: none, end: F64(years) * year_days, is_in_years: true }
+}
+
+// Returns an age that's true on this day. It's found by subtracting one written date from the
+// other, and a month that's borrowed for that may be taken to have any length.
+pub fn Scribe.write_age(self, edit rng: Rng, born: Int, day: Int) -> WrittenAge {
+  (from, to, years) = (@local_date(born), @local_date(day), @age(born, day))
+  is_borrowed = to.2 < from.2
+  months = 12 * (to.0 - from.0) + to.1 - from.1 - if is_borrowed { 1 } else { 0 }
+  days = to.2 - from.2 + if is_borrowed { max(rng.between(28, 31), from.2) } else { 0 }
+  (in_years, in_months, lived) = (F64(years) * year_days, F64(months) * month_days, day - born)
+  var ages: List<WrittenAge> = [
+    rounded_down("{years}y", in_years, year_days),
+    rounded_down("{years}", in_years, year_days),
+    rounded_down("{years}y {months % 12}m", in_months, month_days),
+    rounded_down("{years}y {months % 12}m {days / 7}w", in_months + F64(days / 7 * 7), 7.0),
+    rounded_down("{years}Y{months % 12}M{days}D", in_months + F64(days), 1.0),
+    WrittenAge { text: "> {years}y", start: in_years, end: none, is_in_years: true },
+    under("<{years + 1}y", years + 1),
+  ]
+
+  if months < 1000 { ages.push(rounded_down("{months}m", in_months, month_days)) }
+  if lived < 1000 { ages.push(rounded_down("{lived}d", F64(lived), 1.0)) }
+  if years < 8 { ages.push(under("CHILD", 8)) }
+  if years < 1 { ages.push(under("Infant", 1)) }
+  if lived == 0 { ages.push(rounded_down("STILLBORN", 0.0, 1.0)) }
+  one_of(edit rng, ages)
+}

@@ -3,10 +3,11 @@
 import ./chronology { Limits }
 import ./network { Fact, Gap, Network }
 import ./printed { Remark, read_span }
+import ./scribe { year_days }
 import ./span { Span }
-import ./transcript { Transcript, family_id, noun_of, person_id }
+import ./transcript { AgeEntry, Transcript, family_id, noun_of, person_id }
 
-// A gap's events are the transcript's entries.
+// A gap's events are the transcript's entries. An age with two ends makes two statements.
 pub data Statement { remark: Remark, gap: Gap }
 
 // The fewest days to an age, and the most at one, given up to 13 for a change of calendar.
@@ -117,10 +118,38 @@ fn Writer.add_family(edit self, family: Size) {
   }
 }
 
+fn whole_days(days: F64) -> Int { days.floor().to_int() else panic("an age is finite") }
+
+fn Writer.add_age(edit self, given: AgeEntry) {
+  ((birth, death), age) = (@birth_and_death(given.person), given.age)
+  tag = @transcript.entries[given.entry].tag
+  event = if tag is "BURI" | "CREM" | "PROB" { death } else { given.entry }
+  slack = F64(@limits.age_slack.months()) * year_days / 12.0 + F64(@limits.age_slack.days())
+  wider = if age.is_in_years { slack } else { 0.0 }
+  leeway = if wider > 0.0 { ", give or take {@limits.age_slack} (--age-slack)" } else { "" }
+  sentence =
+    "{person_id(given.person)} was aged {age.text} at the {event_name(@transcript, event)}{leeway}."
+  if age.start is some(start) {
+    @say(given.line, sentence, birth, event, whole_days(start - wider) - 20)
+  }
+
+  if age.end is some(end) {
+    @say(given.line, sentence, event, birth, -whole_days(end + wider) - 20)
+  }
+
+  if tag is "BURI" | "CREM" and @transcript.entries[death].date_lines.is_empty() {
+    prompt =
+      "The {event_name(@transcript, given.entry)} gives an age, so is at most 365 days after "
+        + "the death."
+    @say(given.line, prompt, given.entry, death, -365)
+  }
+}
+
 pub fn statements_of(transcript: Transcript, limits: Limits) -> List<Statement> {
   var writer = Writer { transcript, limits }
   for person in 0..transcript.history.people.size { writer.add_life(person) }
   for family in 0..transcript.history.families.size { writer.add_family(family) }
+  for age in transcript.ages { writer.add_age(age) }
   take writer.statements
 }
 
@@ -135,24 +164,32 @@ fn cited_date(transcript: Transcript, remark: Remark) -> (Size, Span)? {
   (at, span)
 }
 
-// Turns an explanation back into facts. Each sentence has to mean just one thing, at its own line.
+// Turns an explanation back into facts, with a list of them for each sentence. A sentence has to
+// mean just one thing, at its own line, though several lines may give the same age.
 pub fn read_back(
   transcript: Transcript,
   statements: [Statement],
   cited: [Remark],
-) -> (Network, List<Fact>) {
+) -> (Network, List<List<Fact>>) {
   var dates = List.filled(transcript.entries.size, Span {})
-  var gaps = List<Gap>(), facts = List<Fact>()
+  var gaps = List<Gap>(), facts = List<List<Fact>>()
   for remark in cited {
     if cited_date(transcript, remark) is some((event, span)) {
       dates[event] = span
-      facts.push(:date(event))
-    } else {
-      meant = statements.filter(statement => statement.remark.text == remark.text)
-      expect meant.map(statement => statement.remark) == [remark]
-      facts.push(:gap(gaps.size))
-      gaps.push(meant[0].gap)
+      facts.push([:date(event)])
+      continue
     }
+
+    meant = statements.filter(statement => statement.remark == remark)
+    if remark.text.contains(" was aged ") {
+      expect 1 <= meant.size <= 2
+    } else {
+      alike = statements.filter(statement => statement.remark.text == remark.text)
+      expect alike.map(statement => statement.remark) == [remark]
+    }
+
+    facts.push(List.filled_by(meant.size, at => Fact.gap(gaps.size + at)))
+    gaps.append(meant.map(statement => statement.gap))
   }
 
   (Network { dates, gaps }, facts)

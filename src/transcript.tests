@@ -1,15 +1,22 @@
 // Writes a made-up history as a GEDCOM file, and remembers what it put on which line.
 import random { Rng }
-import ./history { Happening, History }
-import ./scribe { one_of }
+import ./history { Happening, History, slip }
+import ./scribe { WrittenAge, one_of }
 
 // `line` is that of the event's tag. It has a DATE line for each opinion, and may have none.
 pub data Entry { owner: Text, tag: Text, day: Int, line: Size, date_lines: List<Size> }
 
+pub type Ages = left_out | truthful | misstated
+
+// An AGE line that should be used, and the position of the entry that it's written under.
+pub data AgeEntry { line: Size, person: Size, entry: Size, age: WrittenAge }
+
 pub data Transcript {
   history: History,
+  manner: Ages = :left_out,
   lines: List<Text> = [],
   entries: List<Entry> = [],
+  ages: List<AgeEntry> = [],
   // The line of each warning that's due, and words that it has.
   warnings: List<(Size, Text)> = [],
 }
@@ -44,7 +51,9 @@ fn Transcript.add(edit self, lines: Str) -> Size {
 }
 
 fn Transcript.add_event(edit self, edit rng: Rng, owner: Str, happening: Happening) {
-  var days: List<Int> = if rng.chance(0.2) { [] } else { [happening.day] }
+  // An age at a burial says most where the death has no date.
+  undated_share = if happening.tag == "DEAT" and @manner is not :left_out { 0.5 } else { 0.2 }
+  var days: List<Int> = if rng.chance(undated_share) { [] } else { [happening.day] }
   if happening.tag is "BIRT" | "DEAT" and not days.is_empty() and rng.chance(0.15) {
     rival = happening.day + one_of(edit rng, [-1, 1]) * rng.between(2500, 20_000)
     days.insert(rng.below(2), rival)
@@ -59,6 +68,28 @@ fn Transcript.add_event(edit self, edit rng: Rng, owner: Str, happening: Happeni
 
   if days.size > 1 { @warnings.push((date_lines[0], "has 2 dates")) }
   @entries.push(Entry { owner, tag: happening.tag, day: happening.day, line, date_lines })
+}
+
+// May add someone's age to the last entry. In a true file, only a prompt burial gives one.
+fn Transcript.add_age(edit self, edit rng: Rng, at: Size) {
+  if @manner is :left_out or rng.chance(0.4) { return }
+  (person, entry) = (@history.people[at], @entries[@entries.size - 1])
+  is_late = entry.tag is "BURI" | "CREM" and entry.day > person.died + 365
+  if is_late and @manner is :truthful { return }
+  var day = if entry.tag is "BURI" | "CREM" | "PROB" { person.died } else { entry.day }
+  if @manner is :misstated { day += slip(edit rng) }
+  age = @history.scribe.write_age(edit rng, person.born, max(day, person.born))
+  line = if entry.tag is "MARR" | "DIV" {
+    1 + @add("2 {if person.is_woman { "WIFE" } else { "HUSB" }}|3 AGE {age.text}")
+  } else {
+    @add("2 AGE {age.text}")
+  }
+
+  if entry.tag == "BIRT" or entry.date_lines.size > 1 {
+    @warnings.push((line, "the age \"{age.text}\" isn't used"))
+  } else {
+    @ages.push(AgeEntry { line, person: at, entry: @entries.size - 1, age })
+  }
 }
 
 // How a file says that a child belongs to a family: in the child's record, and in the family's.
@@ -116,7 +147,10 @@ fn Transcript.add_person(edit self, edit rng: Rng, at: Size, edit children: List
   var happenings = person.others
     + [Happening { tag: "BIRT", day: person.born }, Happening { tag: "DEAT", day: person.died }]
   rng.shuffle(edit happenings)
-  for happening in happenings { @add_event(edit rng, id, happening) }
+  for happening in happenings {
+    @add_event(edit rng, id, happening)
+    @add_age(edit rng, at)
+  }
 }
 
 fn Transcript.add_family(edit self, edit rng: Rng, at: Size, children: [Text]) {
@@ -128,11 +162,14 @@ fn Transcript.add_family(edit self, edit rng: Rng, at: Size, children: [Text]) {
   }
 
   for child in children { _ = @add(child) }
-  for happening in family.happenings { @add_event(edit rng, family_id(at), happening) }
+  for happening in family.happenings {
+    @add_event(edit rng, family_id(at), happening)
+    for partner in family.partners { @add_age(edit rng, partner) }
+  }
 }
 
-pub fn Transcript.of(edit rng: Rng, history: History) -> Transcript {
-  var transcript = Transcript { history }
+pub fn Transcript.of(edit rng: Rng, history: History, manner: Ages = :left_out) -> Transcript {
+  var transcript = Transcript { history, manner }
   var children = List.filled(history.families.size, List<Text>())
   _ = transcript.add("0 HEAD")
   for at in 0..history.people.size { transcript.add_person(edit rng, at, edit children) }
