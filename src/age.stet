@@ -1,4 +1,6 @@
 // The value of an AGE line, and how many days it may be since the birth.
+import ./calendar { could_be_months_old, could_be_under_months, months_are_near_their_average }
+import ./network { Day, is_within }
 import ./slack { Slack, no_slack }
 import ./span { Span }
 
@@ -73,6 +75,39 @@ pub fn Age.give_or_take(self, slack: Slack) -> Slack {
   if @last is :year { slack } else { no_slack }
 }
 
+// Whether someone could truly give this age on a day. They count its years and months by the
+// calendar, and then its weeks and days.
+pub spec fn Age.could_be(self, born: Int, day: Int) -> Bool {
+  opaque
+  match @sign {
+    :plain => could_be_months_old(@months, born, day - @days)
+      and could_be_under_months(@months + @last.months, born, day - @days - @last.days)
+    :under => could_be_under_months(@months, born, day - @days)
+    :over => could_be_months_old(@months, born, day - @days)
+  }
+}
+
+// This is in 48ths of a day, of which a month has 1,461.
+spec fn length(months: Int, days: Int) -> Int { 1461 * months + 48 * days }
+
+// Whether NOTES.md's rule allows this age to someone who has lived so many days.
+pub spec fn Age.allows(self, slack: Slack, lived: Int) -> Bool {
+  opaque
+  wider = if @last is :year { length(slack.months(), slack.days()) } else { 0 }
+  start = length(@months, @days)
+  end = if @sign is :under { start } else { start + length(@last.months, @last.days) }
+  (@sign is :under or start - wider < length(0, lived + 20 + 1))
+    and (@sign is :over or length(0, lived - 20) <= end + wider)
+}
+
+pub proof fn a_true_age_is_allowed(age: Age, slack: Slack, born: Int, day: Int) {
+  require age.could_be(born, day)
+  claim age.allows(slack, day - born)
+
+  months_are_near_their_average(age.months, born, day - age.days)
+  months_are_near_their_average(age.months + age.last.months, born, day - age.days - age.last.days)
+}
+
 // This allows for short months, and for a change of calendar.
 const spare_days = 20
 
@@ -81,6 +116,10 @@ fn whole_days(months: Int, days: Int) -> Int { (487 * months).floor_div(16) + da
 
 // Returns the days on which someone may have been this age, counting their birth as day 0.
 pub fn Age.span(self, slack: Slack) -> Span {
+  claim every lived: Day {
+    is_within(result, lived.number) == @allows(slack, lived.number)
+  }
+
   wider = @give_or_take(slack)
   (months, days) = match @sign {
     :plain => (@months + @last.months, @days + @last.days)

@@ -183,3 +183,26 @@ pub proof fn ages_allow_for_a_change_of_calendar(
     second.day_number(today) - first.day_number(born) <= most_days_at_age(limit)
   }
 }
+
+// The whole months from one date to the other, as they're written.
+spec fn Reckoning.months(self) -> Int {
+  is_short = @today.day < @born.day
+  12 * (@today.year - @born.year) + @today.month - @born.month - if is_short { 1 } else { 0 }
+}
+
+pub spec fn could_be_months_old(months: Int, born: Int, day: Int) -> Bool {
+  opaque
+  any dates: Reckoning { dates.is_of(born, day) and dates.months() >= months }
+}
+
+pub spec fn could_be_under_months(months: Int, born: Int, day: Int) -> Bool {
+  opaque
+  any dates: Reckoning { dates.is_of(born, day) and dates.months() < months }
+}
+
+// So many months are within 20 days of as many twelfths of 365¼ days, for up to 1,100 years.
+pub proof fn months_are_near_their_average(months: Int, born: Int, day: Int) {
+  require 0 <= months <= 1100 * 12
+  claim if could_be_months_old(months, born, day) { 48 * (day - born + 20) >= 1461 * months }
+  claim if could_be_under_months(months, born, day) { 48 * (day - born - 20) <= 1461 * months }
+}
