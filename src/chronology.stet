@@ -1,4 +1,5 @@
 // The rules of chronology, which turn a tree into a network of dates and gaps.
+import ./age { a_true_age_is_allowed }
 import ./calendar {
   Years, could_be_at_least, could_be_at_most, fewest_days_at_age, most_days_at_age,
 }
@@ -227,6 +228,10 @@ fn Builder.add_tree(edit self) {
 }
 
 fn Builder.add_age(edit self, at: Size) {
+  claim every timeline: Timeline {
+    @fits(timeline) == (old @fits(timeline) and @judge(timeline).allows_age(@tree.ages[at]))
+  }
+
   stated = @tree.ages[at]
   (person, event, line) = (@tree.people[stated.person], @tree.aged_at(stated), stated.line)
   span = stated.age.span(@limits.age_slack)
@@ -240,7 +245,19 @@ fn Builder.add_age(edit self, at: Size) {
 }
 
 fn Builder.add_ages(edit self) {
-  for at in 0..@tree.ages.size { @add_age(at) }
+  claim every timeline: Timeline {
+    @fits(timeline) == (old @fits(timeline) and @judge(timeline).allows_ages())
+  }
+
+  for at in 0..@tree.ages.size {
+    invariant every timeline: Timeline {
+      @fits(timeline)
+        == (old @fits(timeline)
+          and every done in @tree.ages[..at] { @judge(timeline).allows_age(done) })
+    }
+
+    @add_age(at)
+  }
 }
 
 fn spans_of(tree: Tree) -> List<Span> {
@@ -255,21 +272,26 @@ fn spans_of(tree: Tree) -> List<Span> {
 
 pub fn apply_rules(tree: Tree, limits: Limits) -> Chronology {
   claim every timeline: Timeline {
-    result.network.allows(timeline) == is_plausible(tree, limits, timeline)
+    result.network.allows(timeline)
+      == (is_plausible(tree, limits, timeline) and has_plausible_ages(tree, limits, timeline))
   }
 
-  // The claim above says little of a tree that's impossible, so these say what each fact is.
+  claim result.age_lines.size <= result.network.gaps.size
+  claim every timeline: Timeline {
+    result.network.without_last_gaps(result.age_lines.size).allows(timeline)
+      == is_plausible(tree, limits, timeline)
+  }
+
+  // The claims above say little of a tree that's impossible, so these say what each fact is.
   claim are_dates_of(result.network.dates, tree)
   claim each_explains(result.reasons, result.network.gaps, tree, limits)
 
-  var builder = Builder { tree, limits }
-  builder.add_tree()
-  first_age = builder.reasons.size
-  builder.add_ages()
-  age_lines = builder.reasons[first_age..].map(reason => reason.line)
+  var rules = Builder { tree, limits }, ages = Builder { tree, limits }
+  rules.add_tree()
+  ages.add_ages()
   Chronology {
-    network: Network { dates: spans_of(tree), gaps: take builder.gaps },
-    reasons: take builder.reasons,
-    age_lines,
+    network: Network { dates: spans_of(tree), gaps: (take rules.gaps) + ages.gaps },
+    reasons: (take rules.reasons) + ages.reasons,
+    age_lines: ages.reasons.map(reason => reason.line),
   }
 }

@@ -76,6 +76,12 @@ spec fn Judge.allows_family(self, family: Family) -> Bool {
     and @allows_divorces(family)
 }
 
+spec fn Judge.allows_all(self) -> Bool {
+  opaque
+  (every person in @tree.people { @allows_life(person) })
+    and every family in @tree.families { @allows_family(family) }
+}
+
 // At a burial, a cremation or a probate, an age is the age at death.
 spec fn event_of_age(tree: Tree, stated: AgeLine) -> Size {
   match tree.events.get(stated.event)?.kind {
@@ -90,13 +96,24 @@ spec fn is_taken_as_prompt(tree: Tree, stated: AgeLine) -> Bool {
     and tree.events.get(event_of_age(tree, stated))?.dates.size == 0
 }
 
-spec fn Judge.allows_all(self) -> Bool {
+spec fn Judge.allows_age(self, stated: AgeLine) -> Bool {
   opaque
-  (every person in @tree.people { @allows_life(person) })
-    and every family in @tree.families { @allows_family(family) }
+  (born, day) = (@born(stated.person), @day(event_of_age(@tree, stated)))
+  is_that_age = match @ages {
+    :by_birthdays => stated.age.could_be(born, day)
+    :in_days => stated.age.allows(@limits.age_slack, day - born)
+  }
+
+  is_that_age and (not is_taken_as_prompt(@tree, stated) or @day(stated.event) <= day + 365)
 }
 
-// The events are within the spans of their dates, and every rule is met with ages in days.
+spec fn Judge.allows_ages(self) -> Bool {
+  opaque
+  every stated in @tree.ages { @allows_age(stated) }
+}
+
+// The events are within the spans of their dates, and every rule is met with ages in days. The
+// ages that records give aren't part of this, or of `could_be_true`.
 pub spec fn is_plausible(tree: Tree, limits: Limits, timeline: Timeline) -> Bool {
   opaque
   tree.allows_dates(timeline.days)
@@ -113,6 +130,18 @@ pub spec fn could_be_true(
   opaque
   tree.is_true_of(timeline.days, style)
     and Judge { tree, limits, ages: :by_birthdays, days: timeline.days }.allows_all()
+}
+
+// Each age that's used fits, once it's turned into days and given its slack.
+pub spec fn has_plausible_ages(tree: Tree, limits: Limits, timeline: Timeline) -> Bool {
+  opaque
+  Judge { tree, limits, ages: :in_days, days: timeline.days }.allows_ages()
+}
+
+// Each age that's used is true by the calendar, and any burial that's taken to be prompt was.
+pub spec fn has_true_ages(tree: Tree, limits: Limits, timeline: Timeline) -> Bool {
+  opaque
+  Judge { tree, limits, ages: :by_birthdays, days: timeline.days }.allows_ages()
 }
 
 spec fn is_birth_of(tree: Tree, person: Size, event: Size) -> Bool {

@@ -43,3 +43,14 @@ pub proof fn what_could_be_true_is_plausible(
 
   prove every family in tree.families { loose.allows_family(family) }
 }
+
+pub proof fn true_ages_are_plausible(tree: Tree, limits: Limits, timeline: Timeline) {
+  require has_true_ages(tree, limits, timeline)
+  claim has_plausible_ages(tree, limits, timeline)
+
+  loose = Judge { tree, limits, ages: :in_days, days: timeline.days }
+  prove every stated in tree.ages { loose.allows_age(stated) } by {
+    (born, day) = (loose.born(stated.person), loose.day(event_of_age(tree, stated)))
+    a_true_age_is_allowed(stated.age, limits.age_slack, born, day)
+  }
+}

@@ -191,6 +191,8 @@ fn Links.parents_of(self, child: Size, edit tree: Tree) -> List<Candidate> {
   born_into = links.birth_family(child, edit tree)
   var own = List<Candidate>(), others = List<Candidate>()
   for link in links.child_in {
+    invariant are_partners(own, tree.families) and are_partners(others, tree.families)
+
     family = @family_ids.find(link.family, link.line, edit tree) else continue
     if born_into == link {
       own.append(link.candidates(family, tree.families[family].partners))

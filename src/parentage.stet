@@ -86,6 +86,12 @@ pub fn judge_each(candidates: [Candidate], is_adopted_by_unknown: Bool) -> Paren
 
 // Returns those of `others` who could be a parent that the child's own family lacks.
 pub fn lacking_from(own: [Candidate], others: [Candidate]) -> List<Candidate> {
+  claim every other in result { others.has(other) }
+  claim every other in others {
+    result.has(other)
+      == not any each in own { each.role == other.role or each.person == other.person }
+  }
+
   others.filter(other => own.all(each => each.role != other.role and each.person != other.person))
 }
 

@@ -2,8 +2,8 @@
 import printf
 import unicode
 import ./chronology {
-  Chronology, Limits, apply_rules, are_dates_of, could_be_true, each_explains, is_plausible,
-  what_could_be_true_is_plausible,
+  Chronology, Limits, apply_rules, are_dates_of, could_be_true, each_explains, has_plausible_ages,
+  has_true_ages, is_plausible, true_ages_are_plausible, what_could_be_true_is_plausible,
 }
 import ./date_value { DateStyle }
 import ./explain { Citation, cite, written_dates }
@@ -26,15 +26,29 @@ pub fn Report.of(file: [u8], style: DateStyle, limits: Limits) -> Report {
   // A tree that could be true isn't called impossible, and loses none of its days by narrowing.
   claim if succeeds {
     every timeline: Timeline {
-      if could_be_true(result.tree, style, limits, timeline) {
+      if could_be_true(result.tree, style, limits, timeline)
+          and has_true_ages(result.tree, limits, timeline) {
         result.solution.conflicts.is_empty() and are_within(result.solution.spans, timeline.days)
       }
     }
   }
 
-  // If there's no contradiction, then some days meet every date and every rule.
+  // If it could be true but for its ages, then each contradiction cites one, and only they're in
+  // doubt.
+  claim if succeeds {
+    every timeline: Timeline {
+      if could_be_true(result.tree, style, limits, timeline) {
+        result.solution.blames_only_ages(result.built.network, result.built.age_lines)
+      }
+    }
+  }
+
+  // If there's no contradiction, then some days meet every date, every rule and every age.
   claim if succeeds and result.solution.conflicts.is_empty() {
-    any timeline: Timeline { is_plausible(result.tree, limits, timeline) }
+    any timeline: Timeline {
+      is_plausible(result.tree, limits, timeline)
+        and has_plausible_ages(result.tree, limits, timeline)
+    }
   }
 
   // No child is checked against two mothers, or two fathers.
@@ -54,9 +68,15 @@ pub fn Report.of(file: [u8], style: DateStyle, limits: Limits) -> Report {
   built = apply_rules(tree, limits)
   solution = solve(built.network, built.age_lines)
   prove every timeline: Timeline {
-    if could_be_true(tree, style, limits, timeline) { built.network.allows(timeline) }
+    if could_be_true(tree, style, limits, timeline) { is_plausible(tree, limits, timeline) }
   } by {
     what_could_be_true_is_plausible(tree, style, limits, timeline)
+  }
+
+  prove every timeline: Timeline {
+    if has_true_ages(tree, limits, timeline) { has_plausible_ages(tree, limits, timeline) }
+  } by {
+    true_ages_are_plausible(tree, limits, timeline)
   }
 
   Report { tree, style, limits, built, solution }

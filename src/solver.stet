@@ -5,6 +5,8 @@ import ./network { Fact, Gap, Network, Timeline, are_within }
 import ./search { Findings, search }
 import ./span { Span }
 
+part solver_meaning
+
 // `spans` rests on the facts that aren't `in_doubt`. The conflicts that cite ages come last.
 pub data Solution { conflicts: List<List<Fact>>, in_doubt: Set<Fact>, spans: List<Span> }
 
@@ -63,13 +65,20 @@ fn find_conflicts(
   in_doubt: Set<Fact>,
   edit may_have_loops: Bool,
 ) -> List<List<Fact>> {
+  claim are_minimal(network, result)
+  claim if result.is_empty() and in_doubt.is_empty() {
+    any timeline: Timeline { network.allows(timeline) }
+  }
+
   rest = without(network, in_doubt)
   findings = search_loops_first(rest, edit may_have_loops)
   if findings.conflicts.is_empty() and not meets_every_fact(rest, findings.days) {
     panic("the search missed a conflict")
   }
 
-  for facts in findings.conflicts {
+  for at, facts in findings.conflicts {
+    invariant are_minimal(network, findings.conflicts[..at])
+
     if not is_minimal_conflict(network, facts) { panic("the search found a false conflict") }
   }
 
@@ -81,11 +90,29 @@ data Doubts { conflicts: List<List<Fact>> = [], facts: Set<Fact> = Set() }
 
 // The network has no ages in it.
 fn check_dates(network: Network) -> Doubts {
+  claim are_minimal(network, result.conflicts)
+  claim if result.conflicts.is_empty() {
+    any timeline: Timeline { network.allows(timeline) }
+  }
+
+  claim every timeline: Timeline {
+    if network.allows(timeline) { result.conflicts.is_empty() and result.facts.is_empty() }
+  }
+
+  claim every fact in result.facts {
+    any facts in result.conflicts { facts.has(fact) }
+  }
+
   var doubts = Doubts {}, may_have_loops = true
   loop {
     found = find_conflicts(network, doubts.facts, edit may_have_loops)
     if found.is_empty() { return doubts }
     for facts in found {
+      invariant are_minimal(network, doubts.conflicts)
+      invariant every fact in doubts.facts {
+        any cited in doubts.conflicts { cited.has(fact) }
+      }
+
       doubts.facts.extend(suspects(facts))
       doubts.conflicts.push(facts)
     }
@@ -100,8 +127,21 @@ pub fn age_line(network: Network, age_lines: [Size], fact: Fact) -> Size? {
 
 // Returns all that the AGE lines which these conflicts cite say.
 fn suspect_ages(network: Network, age_lines: [Size], conflicts: [List<Fact>]) -> List<Fact> {
+  claim every facts in conflicts { cites_an_age(network, age_lines, facts) }
+  claim every fact in result {
+    age_line(network, age_lines, fact) is some(line) and any facts in conflicts {
+      any other in facts { age_line(network, age_lines, other) == line }
+    }
+  }
+
   var cited = Set<Size>()
   for facts in conflicts {
+    invariant every line in cited {
+      any earlier in conflicts {
+        any fact in earlier { age_line(network, age_lines, fact) == line }
+      }
+    }
+
     lines = facts.filter_map(fact => age_line(network, age_lines, fact))
     if lines.is_empty() { panic("what isn't in doubt is compatible without the ages") }
     cited.extend(lines)
@@ -109,21 +149,45 @@ fn suspect_ages(network: Network, age_lines: [Size], conflicts: [List<Fact>]) ->
 
   var facts = List<Fact>()
   for at, line in age_lines {
+    invariant every fact in facts {
+      age_line(network, age_lines, fact) is some(known) and cited.has(known)
+    }
+
     if cited.has(line) { facts.push(:gap(network.gaps.size - age_lines.size + at)) }
   }
 
   facts
 }
 
-fn without_ages(network: Network, age_lines: [Size]) -> Network {
-  Network { dates: network.dates, gaps: network.gaps[..network.gaps.size - age_lines.size] }
-}
-
 // A date is trusted more than an age, so the ages are added only once the dates are settled.
 fn check_dates_then_ages(network: Network, age_lines: [Size]) -> Doubts {
+  require age_lines.size <= network.gaps.size
+  claim are_minimal(network, result.conflicts)
+  claim if result.conflicts.is_empty() {
+    any timeline: Timeline { network.allows(timeline) }
+  }
+
+  claim are_cited(result.facts, result.conflicts, network, age_lines)
+  claim result.only_add_ages_to(
+    check_dates(network.without_last_gaps(age_lines.size)),
+    network,
+    age_lines,
+  )
+
+  claim every timeline: Timeline {
+    if network.without_last_gaps(age_lines.size).allows(timeline) {
+      result.only_add_ages_to(Doubts {}, network, age_lines)
+    }
+  }
+
   if age_lines.is_empty() { return check_dates(network) }
-  var doubts = check_dates(without_ages(network, age_lines)), may_have_loops = true
+  var doubts = check_dates(network.without_last_gaps(age_lines.size)), may_have_loops = true
+  spec dated = doubts
   loop {
+    invariant are_minimal(network, doubts.conflicts)
+    invariant are_cited(doubts.facts, doubts.conflicts, network, age_lines)
+    invariant doubts.only_add_ages_to(dated, network, age_lines)
+
     found = find_conflicts(network, doubts.facts, edit may_have_loops)
     if found.is_empty() { return doubts }
     doubts.facts.extend(suspect_ages(network, age_lines, found))
@@ -146,8 +210,17 @@ pub fn solve(network: Network, age_lines: [Size] = []) -> Solution {
     if network.allows_except(result.in_doubt, timeline) { are_within(result.spans, timeline.days) }
   }
 
-  claim every fact in result.in_doubt {
-    any facts in result.conflicts { facts.has(fact) }
+  claim are_cited(result.in_doubt, result.conflicts, network, age_lines)
+
+  // Ages never put a date in doubt, or hide a conflict that the network has without them.
+  claim result.doubts()
+    .only_add_ages_to(check_dates(network.without_last_gaps(age_lines.size)), network, age_lines)
+
+  // If the rest could be true, ages that are wrong put nothing but ages in doubt.
+  claim every timeline: Timeline {
+    if network.without_last_gaps(age_lines.size).allows(timeline) {
+      result.blames_only_ages(network, age_lines)
+    }
   }
 
   doubts = check_dates_then_ages(network, age_lines)
