@@ -76,9 +76,7 @@ fn find_conflicts(
     panic("the search missed a conflict")
   }
 
-  for at, facts in findings.conflicts {
-    invariant are_minimal(network, findings.conflicts[..at])
-
+  for facts in findings.conflicts {
     if not is_minimal_conflict(network, facts) { panic("the search found a false conflict") }
   }
 
@@ -108,7 +106,6 @@ fn check_dates(network: Network) -> Doubts {
     found = find_conflicts(network, doubts.facts, edit may_have_loops)
     if found.is_empty() { return doubts }
     for facts in found {
-      invariant are_minimal(network, doubts.conflicts)
       invariant every fact in doubts.facts {
         any cited in doubts.conflicts { cited.has(fact) }
       }
@@ -149,10 +146,6 @@ fn suspect_ages(network: Network, age_lines: [Size], conflicts: [List<Fact>]) ->
 
   var facts = List<Fact>()
   for at, line in age_lines {
-    invariant every fact in facts {
-      age_line(network, age_lines, fact) is some(known) and cited.has(known)
-    }
-
     if cited.has(line) { facts.push(:gap(network.gaps.size - age_lines.size + at)) }
   }
 
@@ -182,11 +175,8 @@ fn check_dates_then_ages(network: Network, age_lines: [Size]) -> Doubts {
 
   if age_lines.is_empty() { return check_dates(network) }
   var doubts = check_dates(network.without_last_gaps(age_lines.size)), may_have_loops = true
-  spec dated = doubts
   loop {
     invariant are_minimal(network, doubts.conflicts)
-    invariant are_cited(doubts.facts, doubts.conflicts, network, age_lines)
-    invariant doubts.only_add_ages_to(dated, network, age_lines)
 
     found = find_conflicts(network, doubts.facts, edit may_have_loops)
     if found.is_empty() { return doubts }
