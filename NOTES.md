@@ -79,7 +79,7 @@ Ages that records give
   to whole days, slack included, and then moved outward by 20 days.
 - An AGE that's in another form, empty, or cut off as a date can be, gets "can't be read", in any
   kind of record. Any other that's unused in a person's or family's record gets "isn't used".
-- An age is cited as written, at its AGE line, with "give or take" if a slack that isn't zero applies.
+- An age is cited as written, at its AGE line, with "give or take" if any slack applies to it.
 
 Links and damage
 - The case of tags and of values such as SEX and PEDI doesn't matter, but that of ids does.

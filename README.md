@@ -30,6 +30,7 @@ quietly, with 141.
 | Option | Default | Meaning |
 |-|-|-|
 | `--about SLACK` | 5y | How far either way ABT, CAL, EST and INT reach, as in 5y, 18m or 30d |
+| `--age-slack SLACK` | 2y | How far either way a record's age may be off, if it's in years alone |
 | `--min-parent-age N` | 12 | The youngest age at a child's birth |
 | `--max-mother-age N` | 60 | A mother's oldest age at a birth |
 | `--max-father-age N` | 95 | A father's oldest age at a birth |
@@ -42,7 +43,8 @@ Besides the age limits, a life's events come between birth and death, and burial
 probate come after death. Both partners are alive at a marriage or a divorce, and a divorce follows
 the marriage. A mother is alive at a birth, and a father died at most 300 days before it. Events may
 share a day. If the file gives a child two mothers, or two fathers, neither is used and there's a
-warning. NOTES.md has the finer points.
+warning. If the family that it was born into lacks one, that parent may come from a stepfamily.
+NOTES.md has the finer points.
 
 A contradiction puts its two dates *in doubt*, or all its facts if it has no dates, as when someone
 is their own ancestor. The check goes on without those until nothing else conflicts, and what's left
@@ -55,6 +57,26 @@ Cited most often, so check these first
   line 16: 2 contradictions
 ```
 
+## Ages
+An AGE at a census, a marriage, a burial or another event narrows dates as any other fact does. It
+may be `72y 3m 1w 2d` or some of those parts, a number of years, `<40y`, `>21y`, CHILD, INFANT or
+STILLBORN. An age is taken to be rounded down, so `40y` lasts until the 41st birthday, with 20 days
+to spare at each end. One that's in years alone is widened by `--age-slack` too. **The British
+census of 1841, which rounds ages down to fives, needs `--age-slack 5y`.**
+
+At a burial, cremation or probate, it's the age at death. A partner's age at a marriage or a divorce
+goes under HUSB or WIFE. Any age of a person or a family that isn't used gets a warning.
+
+A date is trusted more than an age. The contradictions that a file has without its ages come first,
+and then those that the ages add. Each of those puts just its AGE lines in doubt, and no date:
+
+```
+Contradiction 1: these 3 facts can't all be true.
+  line 6: The census entry of @A@ is dated 6 JUN 1841.
+  line 7: @A@ was aged 30y at the census entry of @A@, give or take 2y (--age-slack).
+  line 4: The birth of @A@ is dated 1800, which is 1 JAN 1800 to 31 DEC 1800.
+```
+
 ## Limits
 - **A date with no calendar mark is Gregorian.** One that was copied unmarked from an old register
   can make a false contradiction, unless you give `--old-style-until`. A contradiction has a hint if
@@ -64,6 +86,10 @@ Cited most often, so check these first
   a correction.
 - **Any day between rival dates is allowed.** A birth in "1800 or 1900" to a mother who lived from
   1830 to 1860 is no contradiction, though neither year fits.
+- **A burial or cremation that gives an age is taken to be prompt,** if the death has no DATE line.
+  That's at most 365 days after the death, so give the death a date, even a vague one, if it wasn't.
+- **A true age is put in doubt along with a wrong one that it conflicts with.** Nothing says which
+  is right, though the wrong one is often the most cited.
 - **A pedigree of "unknown" rules out whoever it speaks for, without a warning.** Their dates aren't
   checked against the child's.
 
@@ -73,20 +99,21 @@ Cited most often, so check these first
   Julian calendars, and dual years. If a file has no TRLR and stops on a date with no line ending,
   that date is reported as unreadable.
 - BIRT, CHR, BAPM, CONF, CENS, EMIG, IMMI, NATU, RETI, DEAT, BURI, CREM, PROB, MARR and DIV.
+- AGE under each of those but BIRT. It's unreadable if the file stops on it, as a date is.
 - HUSB, WIFE, CHIL, FAMC and SEX. PEDI, STAT and ADOP say whether a child was born to a family.
   `_FREL` says that of the HUSB alone and `_MREL` of the WIFE, so a step-parent's partner is still
   checked.
 
 **Left out:** Hebrew and French Republican dates and date phrases, which are reported as unreadable.
-Other events and attributes, whose dates are only checked for being readable. AGE, TIME, ASSO, ALIA,
-negative assertions (NO) and zipped files. Accented letters in ANSEL or another old encoding, which
-show as `�` in names.
+Other events and attributes, whose dates are only checked for being readable, and whose ages are
+reported as unused. TIME, ASSO, ALIA, negative assertions (NO) and zipped files. Accented letters in
+ANSEL or another old encoding, which show as `�` in names.
 
 ## What's proved, and what's tested
-Most proofs start from the tree as it was read, with its people, links and parsed dates. They stop
-at the numbered facts and spans that the report is worded from, and they cover the runs that finish.
-src/written_date_meaning.stet, src/date_value.stet and src/chronology_meaning.stet say what a date
-and a rule are taken to mean.
+Most proofs start from the tree as it was read, with its people, links and parsed dates and ages.
+They stop at the numbered facts and spans that the report is worded from, and they cover the runs
+that finish. src/written_date_meaning.stet, src/date_value.stet, src/age.stet and
+src/chronology_meaning.stet say what a date, an age and a rule are taken to mean.
 
 **Proved**
 - A date's span has every day that it could mean: in either calendar, with a dual year, in the Old
@@ -97,32 +124,42 @@ and a rule are taken to mean.
 - The facts made from a tree ask just what the rules above do, with none missing and none stricter,
   once ages are turned into days. That never rules out someone who meets a limit by their birthdays,
   even if the calendar changed in their life (for a change, in the years 1 to 2099).
+- A record's age allows just the days that NOTES.md gives it. Those have every day on which it was
+  true by the calendar, with any slack or none, and across a change of calendar in those same years.
+- Ages never put a date in doubt or hide a contradiction. Those that are found without the ages'
+  facts come first, and put the same facts in doubt. Anything else that's in doubt comes from an
+  age.
 - The fact for a rule has the number of days that the rule gives. One about a parent or an age is
   also between the right events of the right people.
 - No child is checked against two mothers, or two fathers, whatever the file says.
 - The step that judges partners one by one keeps nobody whose link rules them out, and keeps all the
   others unless an adoption leaves them unclear. The step that picks a mother or a father takes the
-  only one, at the earliest link, and none of several.
+  only one, at the earliest link, and none of several. The step that fills in for a child's own
+  family takes just those who'd be a parent that it lacks, and who aren't in it already.
 - The step that reads a DATE line gives it no span if it's marked as cut off.
 - Given the lines that each contradiction cites, the list of the most cited has the right lines and
   counts, in the right order.
 - Narrowing never loses a day that's possible under the facts that aren't in doubt, and only cited
-  facts are put in doubt.
+  facts, and others on a cited AGE line, are put in doubt.
 - Each calendar numbers its days consecutively and in order, and a day's number turns back into the
   right Gregorian date.
 
 **Checked on every run, by a check that's proved right:** the facts in an explanation really
 conflict, and dropping any one leaves the rest compatible. A contradiction is reported if and only
-if the facts can't all be true. The search itself is only tested, and a wrong answer from it would
-stop the program.
+if the facts can't all be true, and each one that the ages add cites an age. The search itself is
+only tested, and a wrong answer from it would stop the program.
 
-Together these prove that a tree which could be true gets no contradiction and loses no true day. If
-there's no contradiction, some days meet every event's span and every rule, with each age limit
-loose by about two weeks. Where an event has rival dates, its day may fall between them.
+Together these prove that a tree which could be true, ages and all, gets no contradiction and loses
+no true day, if any burial that's taken to be prompt was. If only its ages are wrong, only ages are
+put in doubt. If there's no contradiction, some days meet every event's span, every rule and every
+age that's used, with each age limit loose by about two weeks. Where an event has rival dates, its
+day may fall between them.
 
 **Only tested**
 - Splitting the file into records, seeing that a date is cut off, parsing a date's words, and giving
   each date to its event.
+- Parsing an age, whose it is and at which event, and that each one is either used or reported.
+- That all that a cited AGE line says is put in doubt.
 - Whom a link rules out, which of a child's families are used, and the code that joins the steps
   above.
 - That each date which can't be read, and each parent who's unclear, gets its warning.
@@ -130,14 +167,17 @@ loose by about two weeks. Where an event has rival dates, its day may fall betwe
 - That a file isn't refused, or a run stopped, for no good reason.
 - The report's sentences, line numbers and table, the Old Style hint, the options and exit codes,
   and that no contradiction is given twice.
-- The lengths of the months, how the two calendars line up, the slack's units, and which kinds of
-  event come during a life or after it. The proofs take those from the code.
+- The lengths of the months, how the two calendars line up, the units of slacks and ages, and which
+  kinds of event come during a life or after it. The proofs take those from the code.
 - That an approximate date reaches no further than its slack, that narrowed spans are as tight as
   they can be, and that the program ends.
 
 The tests compare the solver with a slow model, and run made-up histories from the file to the
 printed report. Those have every kind of event, adoptions, rival dates and a change of calendar.
-- A true history is never called impossible, and each true day is in its printed span.
+- A true history is never called impossible, and each true day is in its printed span. That's so
+  with true ages of every form, and no slack for them.
+- With misstated ages, the report begins with the contradictions of the same file without ages, and
+  its table is that of the file without the cited AGE lines.
 - In one with mistakes, each explanation is read back from its sentences and line numbers, and has
   to be a minimal conflict. It has the hint just when `--old-style-until 1923` would remove it.
 - In one with spoiled dates, each is reported at its line, and the results are those with no date.
@@ -146,10 +186,13 @@ printed report. Those have every kind of event, adoptions, rival dates and a cha
 - Line endings don't change the report, and the case of letters changes no fact.
 
 Other drawn files have links that go anywhere, ids that are shared or missing, and damaged records.
-Each pointer there has to be reported unless it leads to one whole record. Drawn households, with
-step-parents and adoptions, have to give just the parents and warnings that a plain model does.
+Each pointer there has to be reported unless it leads to one whole record, and each age unless it's
+used. Drawn households, with step-parents and adoptions, have to give just the parents and warnings
+that a plain model does.
 
-A tree of 100,000 people takes about a second, and one of a million about 16 seconds and 2 GB.
-Time can grow with the square of the number of generations, or of one parent's children. It also
-grows with the number of people times the number of loops, such as someone who's their own ancestor.
-Among 100,000 people, 100 children in the wrong families take about 6 seconds, and 1,000 about 50.
+A tree of 100,000 people takes about a second, and one of a million about 16 seconds and 2 GB. With
+four ages for each person, one in a hundred of them wrong, those take about 4 seconds, and 40
+seconds and 4 GB. Time can grow with the square of the number of generations, of one parent's
+children or of one person's ages. It also grows with the number of people times the number of loops,
+such as someone who's their own ancestor. Among 100,000 people, 100 children in the wrong families
+take about 6 seconds, and 1,000 about 50.
