@@ -1,13 +1,11 @@
 # Notes
 
 ## Open questions about the spec
-- **Does a broken HUSB or WIFE pointer count as a partner, for an age at a marriage?** It does. With
-  `HUSB @A@` and a second HUSB that's missing or `@VOID@`, the age could be either man's, so it's
-  reported as unused. The alternative is to give it to @A@, which would be a guess (rule 12).
-- **Does a family that can't be found have "no mother"?** It does. If the family that's used is
-  missing, left out or `@VOID@`, or its pointer to a parent is, that parent is taken from the child's
-  families in which something is ruled out. The alternative is to use nobody, which for `@VOID@`
-  would drop a stated parent with no warning (rule 7).
+- **Is `1901-05` May 1901, or 1901 to 1905?** It fits both of the forms that people type, as does any
+  whole date whose last two digits are 01 to 12 and above the year's own. It's read as 1901 to 1905,
+  which has every day of both meanings. Taking May alone would be a guess, and could call a true tree
+  impossible (rules 1, 4 and 5). The cost is that a mistake in such a month may pass. The alternative
+  is to report it as unreadable, which would check nothing.
 
 ## Rules that must always hold
 1. A tree that could be true is never called impossible because of a vague date or a change of
@@ -27,6 +25,8 @@
     change of calendar, if any burial or cremation was prompt.
 11. Ages never put a date in doubt, or hide a contradiction that the file has without them.
 12. Every age of a person or family is used or reported, and none is guessed at.
+13. A date in one of GEDCOM's forms keeps its meaning, whatever typed forms are read too.
+14. A full stop after a short word never changes what a date means.
 
 ## Other rules
 Dates
@@ -44,6 +44,15 @@ Dates
   that date is unreadable, whatever it says. So is one that such a line continues, by CONC or CONT.
   The rest of the record is used.
 - Case doesn't matter, and months, ABOUT, BEFORE, AFTER and BETWEEN may be spelled out.
+- ABT, BEF, AFT, BET, CAL, EST, SEPT and a month's three letters may end in one full stop, before the
+  usual space. No other word may, so "June." and "Int." are unreadable. SEPT is SEP.
+- `1850-03-04` and `1850-03` have a year of four digits, a month from 01 to 12 and a day of two
+  digits. They may stand wherever `4 MAR 1850` may, but take no BCE or dual year.
+- `1914-1918` is `BET 1914 AND 1918`. Each year has four digits, but the second may drop its first
+  two if it's a later year that shares them, so `1899-00` is unreadable. This has to be the whole
+  date, so `BEF 1901-05` and `@#DJULIAN@ 1901-05` are about May.
+- A typed date means what its GEDCOM form does, or is unreadable for the same reason. It's shown as
+  it's written.
 - Several dates for one birth or death are rival opinions, and not a contradiction. Any day from the
   earliest to the latest is allowed, even one that none of them gives, with a warning, or any day at
   all if one is unreadable. Other events that are recorded twice happened twice, and an explanation
@@ -63,8 +72,8 @@ Age limits and events
 
 Ages that records give
 - An AGE is used under each of a person's checked events but birth, and under HUSB or WIFE in a
-  marriage or divorce, if the family has exactly one such partner. If there are several AGE lines in
-  one place, each is used.
+  marriage or divorce, if the family has exactly one such partner. A pointer that's broken or
+  `@VOID@` counts as a partner. If there are several AGE lines in one place, each is used.
 - At a burial, cremation or probate it's the age at death. If the death has no DATE line, a readable
   age at a burial or cremation also puts that event at most 365 days after the death. A DATE line
   that's unreadable or in doubt is still a DATE line.
@@ -99,7 +108,8 @@ Links and damage
   any others get that same warning, once.
 - If the family that a child was born into has no mother, or no father, that parent is taken from
   its families in which something is ruled out, by the rule above. Only someone who could be that
-  parent gets the warning, and nobody is taken who's already the other parent.
+  parent gets the warning, and nobody is taken who's already the other parent. A family that's
+  missing, left out or `@VOID@` has no mother or father, and a pointer like that gives none.
 - If those rules give a child two or more different mothers, none is used, even if one is stated to
   be by birth. There's one warning, at the earliest of their links. Fathers are treated likewise.
   The other parent is still used, and so are the partners' marriage and divorce.
