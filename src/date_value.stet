@@ -27,10 +27,11 @@ pub fn DateValue.parse(value: Str) -> DateValue {
   keyword = words.first() else fail Unreadable.not_a_date
   rest = words[1..]
   match keyword {
-    "ABT" | "ABOUT" | "CAL" | "EST" | "INT" => :about(WrittenDate.parse(rest))
-    "BEF" | "BEFORE" | "TO" => :before(WrittenDate.parse(rest))
-    "AFT" | "AFTER" => :after(WrittenDate.parse(rest))
-    "BET" | "BETWEEN" => {
+    "ABT" | "ABT." | "ABOUT" | "CAL" | "CAL." | "EST" | "EST." | "INT" =>
+      :about(WrittenDate.parse(rest))
+    "BEF" | "BEF." | "BEFORE" | "TO" => :before(WrittenDate.parse(rest))
+    "AFT" | "AFT." | "AFTER" => :after(WrittenDate.parse(rest))
+    "BET" | "BET." | "BETWEEN" => {
       at = rest.find("AND") else fail Unreadable.not_a_date
       parse_range(rest[..at], rest[at + 1..])
     }

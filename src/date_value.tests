@@ -152,3 +152,55 @@ test "a value with a word added, dropped or changed is read only if it's still G
   parsed: DateValue? = some(DateValue.parse(text)) catch _ { none }
   expect (parsed is not none) == grammatical.has(text)
 }
+
+// All that a user sees of how a value is read: its days, or why it has none.
+fn outcome(value: Str, old_style_until: Int? = none) -> Text {
+  style = DateStyle { about: Slack.read("18m") else panic("the slack is valid"), old_style_until }
+  style.read(value).text() catch reason { reason.name }
+}
+
+test "a full stop after a keyword never changes what a date means" {
+  keyword = each("ABT", "Bef", "aft", "CAL", "Est")
+  date = each("1699/00", "JULIAN 1700", "1 MAR 44 B.C.", "30 FEB 1850", "85", "HEBREW 5600", "")
+  expect outcome("{keyword}. {date}") == outcome("{keyword} {date}")
+}
+
+test "each month's three letters may end in a full stop, at either end of a range too" {
+  month = month_names[each(0..12)][..3]
+  (day, year, stop) = (each("", "31 "), each("1700", "1699/00", "44 B.C.", "85"), each("", "."))
+  (typed, plain) = ("{day}{month.lower_ascii()}. {year}", "{day}{month} {year}")
+  expect outcome(typed) == outcome(plain)
+  expect outcome("Bet{stop} {typed} and {typed}") == outcome("BET {plain} AND {plain}")
+}
+
+test "SEPT is September" {
+  expect days("14 {each("SEPT", "Sept.", "sep.", "September")} 1812") == "14 SEP 1812"
+}
+
+test "only a short word takes a full stop, and just one, before a space" {
+  expect days(
+    each(
+      "ABT.. 1850",
+      "ABT.1850",
+      "ABT . 1850",
+      "ABOUT. 1850",
+      "BEFORE. 1850",
+      "INT. 1850",
+      "TO. 1850",
+      "FROM. 1850",
+      "BET 1850 AND. 1860",
+      "JULIAN. 1850",
+      "MAR.. 1850",
+      "SEPT.. 1850",
+      "MAR.1850",
+      "JUNE. 1850",
+      "MARCH. 1850",
+      "SEPTE 1850",
+      "MA. 1850",
+      ". 1850",
+      "4. MAR 1850",
+      "1850.",
+      "ABT.",
+    )
+  ) fails :not_a_date
+}

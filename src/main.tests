@@ -699,3 +699,31 @@ test "an age in the census of 1841 fits with a slack of five years" with scenari
     expect run_command("--age-slack 5y", input: input).exit_code == 0
   })
 }
+
+test "a short word may end in a full stop, and is shown as it's written" with scenarios {
+  records: List<Str> = [
+    "0 @A@ INDI|1 BIRT|2 DATE Abt. 1812|1 CHR|2 DATE 14 Sept 1812|1 DEAT|2 DATE Aft. 2 Apr. 1871",
+    "1 BURI|2 DATE bef. SEPT. 1884",
+    "0 @B@ INDI|1 BIRT|2 DATE Cal. Jan. 1815|1 EMIG|2 DATE Est. 1850",
+    "1 DEAT|2 DATE Bet. May. 1851 and 7 Dec. 1853",
+  ]
+
+  report = """
+    Checked 2 people and 0 families: 0 contradictions, 0 warnings.
+
+    Dates as recorded, and the days that are possible (Gregorian)
+
+    @A@
+      birth        Abt. 1812         1 JAN 1807 to 14 SEP 1812  narrowed
+      christening  14 Sept 1812      14 SEP 1812
+      death        Aft. 2 Apr. 1871  2 APR 1871 to 30 SEP 1884  narrowed
+      burial       bef. SEPT. 1884   2 APR 1871 to 30 SEP 1884  narrowed
+
+    @B@
+      birth       Cal. Jan. 1815                  1 JAN 1810 to 31 JAN 1820
+      emigration  Est. 1850                       1 JAN 1845 to 7 DEC 1853   narrowed
+      death       Bet. May. 1851 and 7 Dec. 1853  1 MAY 1851 to 7 DEC 1853
+    """
+
+  expect_report(records, 0, report)
+}

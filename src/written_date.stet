@@ -37,7 +37,9 @@ table marked_calendar(word: Str) -> Calendar? {
 }
 
 fn parse_month(word: Str) -> Month? {
-  Month.of(1 + try month_names.find_where(name => word == name or word == name[..3]))
+  short = word.trim_suffix(".")
+  if short == "SEPT" { return 9 }
+  Month.of(1 + try month_names.find_where(name => word == name or short == name[..3]))
 }
 
 fn parse_number(digits: Str) -> Int {
