@@ -204,3 +204,59 @@ test "only a short word takes a full stop, and just one, before a space" {
     )
   ) fails :not_a_date
 }
+
+// Each place where a date can stand, with "_" for the date.
+const places: [Str] = [
+  "_", "JULIAN _", "@#DGREGORIAN@ _", "Abt. _", "BEF _", "AFT @#DJULIAN@ _", "INT _ (a guess)",
+  "BET _ AND 1800", "FROM 1700 TO _", "BET _ AND _", "HEBREW _",
+]
+
+test "a date with its year first means what its GEDCOM form does, wherever it stands" {
+  (place, until) = (places[each(0..places.size)], each(none, some(1752)))
+  year = each("0000", "0085", "1699", "1750", "1852", "9999")
+  for at, name in month_names {
+    (typed, plain) = ("{year}-{(at + 1).zero_pad(2)}", "{name[..3]} {year}")
+    expect outcome(place.replace("_", typed), until) == outcome(place.replace("_", plain), until)
+    for day in [0, 1, 24, 25, 29, 30, 31, 32] {
+      expect outcome(place.replace("_", "{typed}-{day.zero_pad(2)}"), until)
+        == outcome(place.replace("_", "{day} {plain}"), until)
+    }
+  }
+}
+
+test "what only looks like a date with its year first is unreadable, for the usual reason" {
+  expect days(
+    each(
+      "1850-3-4",
+      "1850-3",
+      "1850-03-4",
+      "1850-003",
+      "1850-03-004",
+      "850-03-04",
+      "85-03-04",
+      "01850-03",
+      "1850-00",
+      "1850-13",
+      "1850-13-01",
+      "1850-",
+      "1850-03-",
+      "1850--03",
+      "-1850-03",
+      "1850-03-04-05",
+      "+850-03",
+      "1850-+3",
+      "1850-03-+4",
+      "1_50-03",
+      "1850-MAR-04",
+      "04-03-1850",
+      "1850-03-04.",
+      "1850-03-04T10",
+      "1850 -03",
+      "4 1850-03",
+      "MAR 1850-03",
+      "1850-03 BC",
+    )
+  ) fails :not_a_date
+  expect days("1699/00-02") fails :bad_dual_year
+  expect days("1/02-03") fails :short_year
+}

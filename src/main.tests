@@ -727,3 +727,58 @@ test "a short word may end in a full stop, and is shown as it's written" with sc
 
   expect_report(records, 0, report)
 }
+
+test "a mistake is found in dates that put the year first" with scenarios {
+  records: List<Str> = [
+    "0 @M@ INDI|1 SEX F|1 BURI|2 DATE 1858-05-03",
+    "0 @K@ INDI|1 BIRT|2 DATE 1860-02",
+    "0 @F@ FAM|1 WIFE @M@|1 CHIL @K@",
+  ]
+
+  report = """
+    Checked 2 people and 1 family: 1 contradiction, 0 warnings.
+
+    Contradiction 1: these 4 facts can't all be true.
+      line 8: The birth of @K@ is dated 1860-02, which is 1 FEB 1860 to 29 FEB 1860.
+      line 11: @M@ is the mother of @K@, so didn't die before that birth.
+      line 4: The burial of @M@ isn't before the death of @M@.
+      line 5: The burial of @M@ is dated 1858-05-03, which is 3 MAY 1858.
+
+    Dates as recorded, and the days that are possible (Gregorian)
+    These ignore the dates that a contradiction cites, or all its facts if it cites no date.
+
+    @M@
+      birth   -           any time
+      death   -           any time
+      burial  1858-05-03  any time  in doubt
+
+    @K@
+      birth  1860-02  any time  in doubt
+      death  -        any time
+    """
+
+  expect_report(records, 1, report)
+}
+
+test "a year may come first after a calendar mark or a keyword, and in a range" with scenarios {
+  records: List<Str> = [
+    "0 @A@ INDI|1 BIRT|2 DATE @#DJULIAN@ 1700-02-29|1 EMIG|2 DATE Bet. 1720-05 and 1721-06-30",
+    "1 RETI|2 DATE FROM 1745-12-25 TO 1748|1 DEAT|2 DATE Abt. 1760-06",
+    "1 BURI|2 DATE BEF 1761-01-15",
+  ]
+
+  report = """
+    Checked 1 person and 0 families: 0 contradictions, 0 warnings.
+
+    Dates as recorded, and the days that are possible (Gregorian)
+
+    @A@
+      birth       @#DJULIAN@ 1700-02-29        11 MAR 1700
+      emigration  Bet. 1720-05 and 1721-06-30  1 MAY 1720 to 30 JUN 1721
+      retirement  FROM 1745-12-25 TO 1748      25 DEC 1745 to 31 DEC 1748
+      death       Abt. 1760-06                 1 DEC 1758 to 15 JAN 1761   narrowed
+      burial      BEF 1761-01-15               1 DEC 1758 to 15 JAN 1761   narrowed
+    """
+
+  expect_report(records, 0, report, "--about 18m")
+}

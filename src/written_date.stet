@@ -61,7 +61,24 @@ fn parse_year(word: Str, is_bce: Bool) -> (Int, Bool) {
   (year, true)
 }
 
-// Reads `[calendar] [[day] month] year [BCE]`, from words in upper case.
+// Returns none unless the text is just so many digits.
+pub fn fixed_number(text: Str, digits: Size) -> Int? {
+  if text.size == digits { text.parse_digits(10) } else { none }
+}
+
+// Turns "1850-03-04" or "1850-03" into GEDCOM's words. Returns none for any other form.
+fn year_first_words(word: Str) -> List<Str>? {
+  (year, rest) = word.cut('-')
+  (month, day) = (try rest).cut('-')
+  if fixed_number(year, 4) is none { return none }
+  name = month_names[(try Month.of(try fixed_number(month, 2))) - 1]
+  day_digits = day else return [name, year]
+  if fixed_number(day_digits, 2) is none { return none }
+  [day_digits, name, year]
+}
+
+// Reads `[calendar] [[day] month] year [BCE]` or `[calendar] year-month[-day]`, from words in upper
+// case.
 pub fn WrittenDate.parse(words: [Str]) -> WrittenDate {
   first = words.first() else fail Unreadable.not_a_date
   calendar = marked_calendar(first)
@@ -69,9 +86,17 @@ pub fn WrittenDate.parse(words: [Str]) -> WrittenDate {
     fail Unreadable.other_calendar
   }
 
-  var rest = if calendar is none { words } else { words[1..] }
-  is_bce = rest.last() is some("BCE" | "B.C." | "BC")
-  if is_bce { rest = rest[..rest.size - 1] }
+  rest = if calendar is none { words } else { words[1..] }
+  if rest is [word] and year_first_words(word) is some(reordered) {
+    return parse_year_last(calendar, reordered)
+  }
+
+  parse_year_last(calendar, rest)
+}
+
+fn parse_year_last(calendar: Calendar?, words: [Str]) -> WrittenDate {
+  is_bce = words.last() is some("BCE" | "B.C." | "BC")
+  rest = if is_bce { words[..words.size - 1] } else { words }
   if not (1 <= rest.size <= 3) { fail Unreadable.not_a_date }
 
   var month: Month? = none, day: DayOfMonth? = none

@@ -38,6 +38,6 @@ test "what can't be read fails, with the reason" {
   expect days(each("FEB 1699/01", "1699/", "1849/1850x")) fails :bad_dual_year
   expect days(each("@#DHEBREW@ 1 TSH 5600", "@#DFRENCH R@ 1 VEND 2")) fails :other_calendar
   expect days(
-    each("", "JULIAN", "BC", "0000", "18500", "1850?", "-850", "1850-03-04", "3 4 1850")
+    each("", "JULIAN", "BC", "0000", "18500", "1850?", "-850", "1850-3-4", "3 4 1850")
   ) fails :not_a_date
 }
