@@ -1,7 +1,7 @@
 // The value of a DATE line, which may be exact, approximate or a range.
 import ./slack { Slack, no_slack }
 import ./span { Span }
-import ./written_date { Unreadable, WrittenDate }
+import ./written_date { Unreadable, WrittenDate, fixed_number }
 
 pub type DateValue =
   | exact(WrittenDate)
@@ -17,9 +17,21 @@ fn parse_range(from: [Str], to: [Str]) -> DateValue {
   :between(WrittenDate.parse(from), WrittenDate.parse(to))
 }
 
+// Returns both years of "1914-1918" or "1914-18" in full, or none for any other form.
+fn two_years(text: Str) -> (Str, Text)? {
+  (first, some(second)) = text.cut('-') else return none
+  year = try fixed_number(first, 4)
+  if fixed_number(second, 4) is not none { return (first, second) }
+  if (try fixed_number(second, 2)) <= year % 100 { return none }
+  (first, "{first[..2]}{second}")
+}
+
 pub fn DateValue.parse(value: Str) -> DateValue {
   text = value.trim().upper_ascii()
   if text.starts_with("(") { fail Unreadable.only_words }
+
+  // "1901-05" could also be May 1901. The range has every day of that month, so it has to win.
+  if two_years(text) is some((first, last)) { return parse_range([first], [last]) }
 
   // Only an interpreted date may be followed by a phrase.
   has_phrase = text.starts_with("INT ") and text.ends_with(")")

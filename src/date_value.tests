@@ -260,3 +260,63 @@ test "what only looks like a date with its year first is unreadable, for the usu
   expect days("1699/00-02") fails :bad_dual_year
   expect days("1/02-03") fails :short_year
 }
+
+test "two years in full mean what BET and AND do" {
+  years = ["0000", "0085", "1699", "1700", "1751", "1914", "9999"]
+  (first, last) = (years[each(0..years.size)], years[each(0..years.size)])
+  until = each(none, some(1752))
+  expect outcome(" {first}-{last} ", until) == outcome("BET {first} AND {last}", until)
+}
+
+test "two digits after a year are a later year, or else a month, or else unreadable" {
+  (century, until) = (each("00", "17", "19", "99"), each(none, some(1752)))
+  for year in 0..100 {
+    for number in 0..100 {
+      (first, ending) = ("{century}{year.zero_pad(2)}", number.zero_pad(2))
+      expected: Text = if number > year {
+        outcome("BET {first} AND {century}{ending}", until)
+      } else if 1 <= number <= 12 {
+        outcome("{month_names[number - 1]} {first}", until)
+      } else {
+        "not_a_date"
+      }
+
+      expect outcome("{first}-{ending}", until) == expected
+    }
+  }
+}
+
+test "a year and a month keep every day of that month, even if they could be two years" {
+  style = DateStyle { about: no_slack, old_style_until: each(none, some(1705), some(1923)) }
+  for year in 1400..2100 {
+    for at, name in month_names {
+      typed = style.read("{year}-{(at + 1).zero_pad(2)}")
+      expect typed.cover(style.read("{name} {year}")) == typed
+    }
+  }
+}
+
+test "two years have to be the whole date" {
+  place = places[each(1..places.size - 1)]
+  expect days(place.replace("_", each("1714-18", "1714-1718"))) fails :not_a_date
+  expect outcome(place.replace("_", "1701-05")) == outcome(place.replace("_", "MAY 1701"))
+  expect days(
+    each(
+      "1914 - 1918",
+      "1914 -18",
+      "1914- 18",
+      "1914–1918",
+      "1914-8",
+      "1914-918",
+      "914-18",
+      "914-1918",
+      "1914-19180",
+      "1914-1918-1920",
+      "1914-18 BC",
+      "1914-18?",
+      "1914-+918",
+      "1914-é",
+      "191é-18",
+    )
+  ) fails :not_a_date
+}

@@ -782,3 +782,126 @@ test "a year may come first after a calendar mark or a keyword, and in a range" 
 
   expect_report(records, 0, report, "--about 18m")
 }
+
+test "two years are a range" with scenarios {
+  records: List<Str> = [
+    "0 @A@ INDI|1 BIRT|2 DATE 1899-1901|1 DEAT|2 DATE 1914-18|1 BURI|2 DATE 1917-11",
+    "0 @B@ INDI|1 BIRT|2 DATE 1850-1850|1 EMIG|2 DATE 1871-72|1 DEAT|2 DATE 1914-1918",
+  ]
+
+  report = """
+    Checked 2 people and 0 families: 0 contradictions, 0 warnings.
+
+    Dates as recorded, and the days that are possible (Gregorian)
+
+    @A@
+      birth   1899-1901  1 JAN 1899 to 31 DEC 1901
+      death   1914-18    1 JAN 1914 to 30 NOV 1917  narrowed
+      burial  1917-11    1 NOV 1917 to 30 NOV 1917
+
+    @B@
+      birth       1850-1850  1 JAN 1850 to 31 DEC 1850
+      emigration  1871-72    1 JAN 1871 to 31 DEC 1872
+      death       1914-1918  1 JAN 1914 to 31 DEC 1918
+    """
+
+  expect_report(records, 0, report)
+}
+
+test "typed dates may be in the Old Style" with scenarios {
+  records: List<Str> = [
+    "0 @A@ INDI|1 BIRT|2 DATE 1699-02-12|1 CONF|2 DATE 1714-16|1 DEAT|2 DATE 3 Sept. 1750",
+    "1 PROB|2 DATE 1753-01",
+  ]
+
+  report = """
+    Checked 1 person and 0 families: 0 contradictions, 0 warnings.
+
+    Dates as recorded, and the days that are possible (Gregorian)
+
+    @A@
+      birth         1699-02-12    12 FEB 1699 to 22 FEB 1700
+      confirmation  1714-16       1 JAN 1714 to 4 APR 1717
+      death         3 Sept. 1750  3 SEP 1750 to 14 SEP 1750
+      probate       1753-01       1 JAN 1753 to 31 JAN 1753
+    """
+
+  expect_report(records, 0, report, "--old-style-until 1752")
+}
+
+test "other typed forms are reported, as are days and ranges that can't be" with scenarios {
+  records: List<Str> = [
+    "0 @A@ INDI|1 BIRT|2 DATE 1850-02-30|1 CHR|2 DATE 1850-3-4|1 CONF|2 DATE 1850-13",
+    "1 EMIG|2 DATE Q1 1884|1 RETI|2 DATE 1914 - 1918|1 DEAT|2 DATE 1918-1914",
+    "1 BURI|2 DATE ABT 1914-18|1 PROB|2 DATE 1919-02-28",
+  ]
+
+  report = """
+    Checked 1 person and 0 families: 0 contradictions, 7 warnings.
+
+    Warnings
+      line 4: the date "1850-02-30" can't be read: its calendar has no such day
+      line 6: the date "1850-3-4" can't be read: it isn't in a form that GEDCOM gives for dates
+      line 8: the date "1850-13" can't be read: it isn't in a form that GEDCOM gives for dates
+      line 10: the date "Q1 1884" can't be read: it isn't in a form that GEDCOM gives for dates
+      line 12: the date "1914 - 1918" can't be read: it isn't in a form that GEDCOM gives for dates
+      line 14: the date "1918-1914" can't be read: it ends before it begins
+      line 16: the date "ABT 1914-18" can't be read: it isn't in a form that GEDCOM gives for dates
+
+    Dates as recorded, and the days that are possible (Gregorian)
+
+    @A@
+      birth         1850-02-30   28 FEB 1919 or earlier  unreadable
+      christening   1850-3-4     28 FEB 1919 or earlier  unreadable
+      confirmation  1850-13      28 FEB 1919 or earlier  unreadable
+      emigration    Q1 1884      28 FEB 1919 or earlier  unreadable
+      retirement    1914 - 1918  28 FEB 1919 or earlier  unreadable
+      death         1918-1914    28 FEB 1919 or earlier  unreadable
+      burial        ABT 1914-18  any time                unreadable
+      probate       1919-02-28   28 FEB 1919
+    """
+
+  expect_report(records, 0, report)
+}
+
+test "typed dates are cited as they're written" with scenarios {
+  records: List<Str> = ["0 @A@ INDI|1 BIRT|2 DATE 1820-21|1 CENS|2 DATE 30 Mar. 1851|2 AGE 40"]
+
+  report = """
+    Checked 1 person and 0 families: 1 contradiction, 0 warnings.
+
+    Contradiction 1: these 3 facts can't all be true.
+      line 4: The birth of @A@ is dated 1820-21, which is 1 JAN 1820 to 31 DEC 1821.
+      line 7: @A@ was aged 40 at the census entry of @A@, give or take 2y (--age-slack).
+      line 6: The census entry of @A@ is dated 30 Mar. 1851, which is 30 MAR 1851.
+
+    Dates as recorded, and the days that are possible (Gregorian)
+    These ignore the dates that a contradiction cites, or all its facts if it cites no date.
+    But where it cites ages, they ignore only those.
+
+    @A@
+      birth         1820-21       1 JAN 1820 to 31 DEC 1821
+      census entry  30 Mar. 1851  30 MAR 1851
+      death         -             30 MAR 1851 to 14 JAN 1945  inferred
+    """
+
+  expect_report(records, 1, report)
+}
+
+test "a date that may be a month or two years is never blamed for either meaning" with scenarios {
+  died = each("1 MAY 1901", "31 MAY 1901", "1 JAN 1901", "31 DEC 1905")
+  input = file_of(["0 @A@ INDI|1 BIRT|2 DATE {died}|1 CHR|2 DATE 1901-05|1 DEAT|2 DATE {died}"])
+  with_tool(() => {
+    expect run_command("", input: input).exit_code == 0
+    expect run_command("", input: input.replace(died, "1 JAN 1906")).exit_code == 1
+  })
+}
+
+test "a typed date that's cut off isn't read as a shorter one" with scenarios {
+  cut = each("1850-03", "1914-19", "1914")
+  with_tool(() => {
+    ran = run_command("", input: "0 HEAD\n0 @A@ INDI\n1 BIRT\n2 DATE {cut}")
+    expect ran.stdout.contains("\"{cut}\" can't be read: the file may end in the middle of it")
+    expect ran.stdout.contains("any time  unreadable")
+  })
+}
