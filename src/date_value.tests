@@ -82,7 +82,7 @@ test "however a day is truthfully written, its span has that day" (
 
 const fragments: [Str] = [
   "ABT", "BET", "AND", "FROM", "TO", "INT", "(", ")", "JULIAN", "29", "FEB", "1699/00", "9999", "1",
-  "BC", "/", "é",
+  "BC", "/", "é", "-", ".", "Bet.", "SEPT.", "1700-02-29", "9999-12", "9998-99", "é-é", "éé-05",
 ]
 
 test "no mix of words makes the reader panic" (picks: List<u8>, about: Slack) {

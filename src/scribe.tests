@@ -6,7 +6,7 @@ import time
 // A country's first Gregorian day, and whether its earlier dates may have been copied unmarked.
 pub data Scribe { changeover: Int, copies_old_style: Bool }
 
-type Manner = exact | month | year | about | before | after | between
+type Manner = exact | month | year | about | before | after | between | two_years
 type Style = gregorian | marked_gregorian | julian | dual_year | unmarked_julian | march_year
 
 // An "about" is never further than this from the truth.
@@ -46,8 +46,12 @@ pub fn Scribe.old_style_until(self) -> Int? {
 
 pub fn month_word(month: Int) -> Text { time.month_names[month - 1][..3].upper_ascii() }
 
-// Writes the last `parts` of the day, the month and the year.
-fn words_for(day: Int, style: Style, parts: Int) -> Text {
+fn maybe_stopped(edit rng: Rng, word: Str) -> Text {
+  if rng.chance(0.3) { "{word}." } else { word }
+}
+
+// Writes the last `parts` of the day, the month and the year, sometimes with the year first.
+fn words_for(edit rng: Rng, day: Int, style: Style, parts: Int) -> Text {
   is_gregorian = style is :gregorian | :marked_gregorian
   (year, month, day_of_month) = if is_gregorian { gregorian_of(day) } else { julian_of(day) }
   is_early = (month, day_of_month) < (3, 25)
@@ -59,7 +63,13 @@ fn words_for(day: Int, style: Style, parts: Int) -> Text {
     :gregorian | :unmarked_julian | :march_year => ("", "{year}")
   }
 
-  words: List<Text> = ["{day_of_month}", month_word(month), written_year]
+  if not written_year.has('/') and rng.chance(0.25) {
+    numbers: List<Text> = [written_year, month.zero_pad(2), day_of_month.zero_pad(2)]
+    return mark + numbers.first_items(parts).join("-")
+  }
+
+  name: Text = if month == 9 and rng.chance(0.5) { "SEPT" } else { month_word(month) }
+  words: List<Text> = ["{day_of_month}", maybe_stopped(edit rng, name), written_year]
   mark + words.last_items(parts).join(" ")
 }
 
@@ -70,7 +80,12 @@ fn Scribe.words(self, edit rng: Rng, day: Int, parts: Int) -> Text {
   }
 
   style = one_of(edit rng, styles)
-  words_for(day, style, parts)
+  words_for(edit rng, day, style, parts)
+}
+
+fn two_years(edit rng: Rng, first: Int, last: Int) -> Text {
+  is_short = first < last and first / 100 == last / 100 and rng.chance(0.5)
+  if is_short { "{first}-{(last % 100).zero_pad(2)}" } else { "{first}-{last}" }
 }
 
 // Returns a value for a DATE line that's true of this day.
@@ -82,10 +97,17 @@ pub fn Scribe.write(self, edit rng: Rng, day: Int) -> Text {
     :exact => @words(edit rng, day, 3)
     :month => @words(edit rng, day, 2)
     :year => @words(edit rng, day, 1)
-    :about => "{one_of(edit rng, ["ABT", "CAL", "EST"])} {one_of(edit rng, [earlier, later])}"
-    :before => "{one_of(edit rng, ["BEF", "TO"])} {later}"
-    :after => "{one_of(edit rng, ["AFT", "FROM"])} {earlier}"
-    :between => one_of(edit rng, ["BET {earlier} AND {later}", "FROM {earlier} TO {later}"])
+    :about => {
+      keyword = one_of(edit rng, ["ABT", "CAL", "EST"])
+      "{maybe_stopped(edit rng, keyword)} {one_of(edit rng, [earlier, later])}"
+    }
+    :before => "{one_of(edit rng, ["BEF", "BEF.", "TO"])} {later}"
+    :after => "{one_of(edit rng, ["AFT", "AFT.", "FROM"])} {earlier}"
+    :between => {
+      (opening, joint) = one_of(edit rng, [("BET", "AND"), ("BET.", "AND"), ("FROM", "TO")])
+      "{opening} {earlier} {joint} {later}"
+    }
+    :two_years => two_years(edit rng, gregorian_of(day - wobble).0, gregorian_of(day + wobble).0)
   }
 }
 
