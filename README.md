@@ -77,10 +77,27 @@ Contradiction 1: these 3 facts can't all be true.
   line 4: The birth of @A@ is dated 1800, which is 1 JAN 1800 to 31 DEC 1800.
 ```
 
+## Dates as people type them
+These are read too, in upper or lower case. Each means what its GEDCOM form does, also under
+`--about` and `--old-style-until`, and the report shows it as it's written.
+
+| Typed | Read as | Rule |
+|-|-|-|
+| `Abt. 2 Apr. 1812` | `ABT 2 APR 1812` | ABT, BEF, AFT, BET, CAL, EST and a month's three letters may end in one full stop, before the usual space |
+| `14 Sept 1812` | `14 SEP 1812` | With or without a full stop |
+| `1850-03-04`, `1850-03` | `4 MAR 1850`, `MAR 1850` | The year has four digits, the month two (01 to 12) and the day two. It may follow a calendar mark or a word such as BEF, or be either end of a range |
+| `1914-1918`, `1914-18` | `BET 1914 AND 1918` | Each year has four digits. The second may drop its first two if it's a later year that shares them. It has to be the whole date |
+
+Other forms, such as `1850-3-4`, `1850-13`, `1914 - 1918`, `ABT 1914-18` and `Q1 1884`, are reported
+as unreadable.
+
 ## Limits
 - **A date with no calendar mark is Gregorian.** One that was copied unmarked from an old register
   can make a false contradiction, unless you give `--old-style-until`. A contradiction has a hint if
   `--old-style-until 1923` would remove it, so there's none for later dates.
+- **`1901-05` is read as 1901 to 1905, without a warning.** It could also be May 1901, and the range
+  has every day of both. So a mistake in that month may pass unless you write `MAY 1901`. This only
+  affects a whole date whose last two digits are 01 to 12, and above the year's own.
 - **A date in doubt may hide further conflicts until the next run.** A father who's buried in 1800,
   with children born in 1805, 1807 and 1809, is reported for the last alone. So run it again after
   a correction.
@@ -158,6 +175,8 @@ day may fall between them.
 **Only tested**
 - Splitting the file into records, seeing that a date is cut off, parsing a date's words, and giving
   each date to its event.
+- That a typed date means what its GEDCOM form does, that a full stop after a short word changes
+  nothing, and that a date such as `1901-05` keeps every day of both its meanings.
 - Parsing an age, whose it is and at which event, and that each one is either used or reported.
 - That all that a cited AGE line says is put in doubt.
 - Whom a link rules out, which of a child's families are used, and the code that joins the steps
@@ -173,7 +192,8 @@ day may fall between them.
   they can be, and that the program ends.
 
 The tests compare the solver with a slow model, and run made-up histories from the file to the
-printed report. Those have every kind of event, adoptions, rival dates and a change of calendar.
+printed report. Those have every kind of event, adoptions, rival dates, typed dates and a change of
+calendar.
 - A true history is never called impossible, and each true day is in its printed span. That's so
   with true ages of every form, and no slack for them.
 - With misstated ages, the report begins with the contradictions of the same file without ages, and
