@@ -40,11 +40,12 @@ quietly, with 141.
 
 ## The rules
 Besides the age limits, a life's events come between birth and death, and burial, cremation and
-probate come after death. Both partners are alive at a marriage or a divorce, and a divorce follows
-the marriage. A mother is alive at a birth, and a father died at most 300 days before it. Events may
-share a day. If the file gives a child two mothers, or two fathers, neither is used and there's a
-warning. If the family that it was born into lacks one, that parent may come from a stepfamily.
-NOTES.md has the finer points.
+probate come after death. Both partners are alive and old enough to marry at a marriage or a divorce.
+A divorce follows the marriage, but that's checked only if the family records exactly one. A mother
+is alive at a birth, and a father died at most 300 days before it. Events may share a day. If the
+file gives a child two mothers, or two fathers, neither is used and there's a warning. If the family
+that it was born into lacks one, that parent may come from a stepfamily. NOTES.md has the finer
+points.
 
 A contradiction puts its two dates *in doubt*, or all its facts if it has no dates, as when someone
 is their own ancestor. The check goes on without those until nothing else conflicts, and what's left
@@ -127,10 +128,14 @@ reported as unused. TIME, ASSO, ALIA, negative assertions (NO) and zipped files.
 ANSEL or another old encoding, which show as `�` in names.
 
 ## What's proved, and what's tested
-Most proofs start from the tree as it was read, with its people, links and parsed dates and ages.
-They stop at the numbered facts and spans that the report is worded from, and they cover the runs
-that finish. src/written_date_meaning.stet, src/date_value.stet, src/age.stet and
-src/chronology_meaning.stet say what a date, an age and a rule are taken to mean.
+The proofs cover the reasoning, in any run that finishes. Reading the file and wording the report
+are only tested, apart from the few steps that are named here. A *span* is the days from an event's
+earliest to its latest, and a *fact* is a date or a rule, as a contradiction cites it.
+
+"True" means true as the program reads the file, under your options: the links are right, "about" is
+within its slack, and an unmarked date is Gregorian unless `--old-style-until` covers it.
+src/written_date_meaning.stet, src/date_value.stet, src/age.stet and src/chronology_meaning.stet
+have the exact meanings.
 
 **Proved**
 - A date's span has every day that it could mean: in either calendar, with a dual year, in the Old
@@ -138,39 +143,38 @@ src/chronology_meaning.stet say what a date, an age and a rule are taken to mean
   Unless it's approximate, a span begins and ends on days that the date could mean.
 - An event keeps every day from its earliest date to its latest, and no others. With no date, or
   with one that can't be read, it may be on any day. That's the span that an explanation cites.
-- The facts made from a tree ask just what the rules above do, with none missing and none stricter,
-  once ages are turned into days. That never rules out someone who meets a limit by their birthdays,
-  even if the calendar changed in their life (for a change, in the years 1 to 2099).
+- A tree is held to the rules above, with none missing and none stricter. An age limit is loose by
+  about two weeks, and never rules out someone who meets it by their birthdays. That's so even if
+  the calendar changed in their life, in the years 1 to 2099.
 - A record's age allows just the days that NOTES.md gives it. Those have every day on which it was
   true by the calendar, with any slack or none, and across a change of calendar in those same years.
-- Ages never put a date in doubt or hide a contradiction. Those that are found without the ages'
-  facts come first, and put the same facts in doubt. Anything else that's in doubt comes from an
-  age.
+- Ages never put a date in doubt or hide a contradiction. The contradictions that a tree has without
+  its ages come first, and any others put only ages in doubt.
 - The fact for a rule has the number of days that the rule gives. One about a parent or an age is
   also between the right events of the right people.
 - No child is checked against two mothers, or two fathers, whatever the file says.
-- The step that judges partners one by one keeps nobody whose link rules them out, and keeps all the
-  others unless an adoption leaves them unclear. The step that picks a mother or a father takes the
-  only one, at the earliest link, and none of several. The step that fills in for a child's own
-  family takes just those who'd be a parent that it lacks, and who aren't in it already.
-- The step that reads a DATE line gives it no span if it's marked as cut off.
+- Three steps in choosing a child's parents are right, each taken by itself:
+  - In a stepfamily, a partner who's ruled out is dropped. The others are kept, unless an adoption
+    leaves them unclear.
+  - A stepfamily supplies only a parent that the child's own family lacks.
+  - A sole mother or father is taken, at the earliest link. Of several, none is.
+- Once a DATE line is seen to be cut off, it gets no span.
 - Given the lines that each contradiction cites, the list of the most cited has the right lines and
   counts, in the right order.
-- Narrowing never loses a day that's possible under the facts that aren't in doubt, and only cited
-  facts, and others on a cited AGE line, are put in doubt.
+- Narrowing never loses a day that's possible under the facts that aren't in doubt. Apart from ages,
+  only facts that a contradiction cites are put in doubt.
 - Each calendar numbers its days consecutively and in order, and a day's number turns back into the
   right Gregorian date.
 
 **Checked on every run, by a check that's proved right:** the facts in an explanation really
-conflict, and dropping any one leaves the rest compatible. A contradiction is reported if and only
-if the facts can't all be true, and each one that the ages add cites an age. The search itself is
-only tested, and a wrong answer from it would stop the program.
+conflict, and dropping any one leaves the rest compatible. If the tree's facts can't all be true, at
+least one contradiction is reported, though maybe not all. Each one that the ages add cites an age.
+The search itself is only tested, and a wrong answer from it would stop the program.
 
 Together these prove that a tree which could be true, ages and all, gets no contradiction and loses
 no true day, if any burial that's taken to be prompt was. If only its ages are wrong, only ages are
 put in doubt. If there's no contradiction, some days meet every event's span, every rule and every
-age that's used, with each age limit loose by about two weeks. Where an event has rival dates, its
-day may fall between them.
+age that's used. Where an event has rival dates, its day may fall between them.
 
 **Only tested**
 - Splitting the file into records, seeing that a date is cut off, parsing a date's words, and giving
@@ -178,7 +182,7 @@ day may fall between them.
 - That a typed date means what its GEDCOM form does, that a full stop after a short word changes
   nothing, and that a date such as `1901-05` keeps every day of both its meanings.
 - Parsing an age, whose it is and at which event, and that each one is either used or reported.
-- That all that a cited AGE line says is put in doubt.
+- Which ages are put in doubt: all that the cited AGE lines say, and no others.
 - Whom a link rules out, which of a child's families are used, and the code that joins the steps
   above.
 - That each date which can't be read, and each parent who's unclear, gets its warning.
@@ -215,4 +219,5 @@ four ages for each person, one in a hundred of them wrong, those take about 4 se
 seconds and 4 GB. Time can grow with the square of the number of generations, of one parent's
 children or of one person's ages. It also grows with the number of people times the number of loops,
 such as someone who's their own ancestor. Among 100,000 people, 100 children in the wrong families
-take about 6 seconds, and 1,000 about 50.
+take about 6 seconds, and 1,000 about 50. If the tree has ages too, that can take several times as
+long, and the report can run to gigabytes.
