@@ -59,3 +59,101 @@ These follow the rules as they're written, or no rule covers them, but each coul
 7. **Should an unknown kind of record get a warning?** If a note has a raw line break and goes on
    `0 children living`, that begins a record. The rest of the person is then dropped silently, so a
    birth in 1850 above it and a death in 1840 below it pass.
+
+## 2027-01-06, a second review, at 1f62c7a
+Two more small bugs were found. No run panicked, and the slowest took 18 s.
+
+### What was tried
+- 100,000 drawn households with step-parents, adoptions and missing families, in shuffled order. The
+  parents that were used agreed with a model written from NOTES.md.
+- 20,000 tangled trees with ages. Each of their 65,783 explanations was read back from its words, and
+  was a minimal conflict. Shuffling the records changed no exit code, and no possible tree's table.
+- 115,000 drawn dates, against the program from before typed dates, with and without the Old Style.
+  Each of the 25,000 that it read has kept its span.
+- About 50 large files, with mistyped years, tight limits, long chains of in-laws, a note of 50 MB,
+  or one "Unknown" spouse in 20,000 families.
+- About 45 files by hand, with `@VOID@`, other programs' tags, GEDCOM inside a source's text, Asian
+  encodings, odd spaces, and the gaps that README.md and NOTES.md name.
+
+### Bug 1: a foster family that's `@VOID@` cancels a birth family that's `@VOID@`
+It's rare, but a tree that could be true is called impossible.
+
+    0 HEAD
+    0 @M@ INDI
+    1 BIRT
+    2 DATE 1790
+    0 @F@ FAM
+    1 WIFE @M@
+    1 CHIL @C@
+    0 @C@ INDI
+    1 BIRT
+    2 DATE 1860
+    1 FAMC @F@
+    1 FAMC @VOID@
+    2 PEDI BIRTH
+    1 FAMC @VOID@
+    2 PEDI FOSTER
+    0 TRLR
+
+- **The right answer** is no contradiction and exit code 0, as without lines 14 and 15. The child was
+  born into one family that isn't in the file, and fostered by another. By NOTES.md, it was born into
+  "the one that's stated to be by birth", even if that's `@VOID@`, and "a line speaks for its own
+  family alone" (rule 7).
+- **The program** says "@M@ is the mother of @C@, so was at most 60 at that birth", and exits with 1
+  and no warning. It does the same with `1 ADOP` and `2 FAMC @VOID@` at lines 14 and 15. Without line
+  13 it does so too, where it should warn that the family isn't clear.
+
+### Bug 2: a date with two readings passes when neither fits
+
+    0 HEAD
+    0 @A@ INDI
+    1 BIRT
+    2 DATE 1 JUN 1699
+    1 CHR
+    2 DATE 10 FEB 1699
+    1 DEAT
+    2 DATE 1 DEC 1699
+    0 TRLR
+
+- **The right answer** with `--old-style-until 1752` is a contradiction and exit code 1. The
+  christening is in February 1699, before the birth, or in February 1700, after the death. The
+  program finds the contradiction in each of those readings alone. Rule 6 says that the facts can all
+  be true if none is reported. Its one exception is for rival dates, and this event has one date.
+- **The program** exits with 0 and no warning, and shows the christening as "narrowed" to "1 JUN 1699
+  to 11 DEC 1699", which has no day that the date could mean. With no option, `15 APR 1699/00` at
+  line 6 passes likewise.
+
+SPEC.md does treat dates as spans. So if the owner wants every day between two readings allowed, it's
+rule 6 and README.md's limits that are wrong.
+
+**The first review's bug has a twin.** `1 BIRT N` with `2 FAMC @F@` under it isn't ignored either. In
+place of lines 10 and 11 of that review's file, it makes @M@ the mother.
+
+### For the owner to decide
+These follow the rules as they're written, or no rule covers them. Their numbers go on from above.
+
+8. **Should one mistyped year put nearly every date in doubt?** In 100,000 people with about 44,000
+   true dates, one father's 1703 was typed as 2703. That gave 40,629 contradictions and 97 MB, and put
+   40,630 dates in doubt. "Cited most often" did put the right line first. A year that had lost its
+   last digit gave six contradictions at most. README.md warns of this only for wrong links.
+9. **Should a `MARR` in a person's record be checked, or get a warning?** GEDCOM keeps it for
+   families, but README.md just says that it's read. With `BIRT` in 1850 and `MARR` in 1840 in one
+   INDI, there's no contradiction, no warning and no row for the marriage.
+10. **Should a father who's stated to be natural beat one who isn't?** A child is a plain CHIL in one
+    family, and has `_FREL Natural` and `_MREL Step` in another. The first family's HUSB is taken for
+    the father, silently, and there's a contradiction if he's too young. Without the `_MREL Step`,
+    there's none. So a line about the wife changes who the father is.
+11. **Should `PEDI sealing` rule out the parents?** A child may be sealed to its own. With one FAMC
+    that has `PEDI birth`, and another to the same family with `PEDI sealing`, they're dropped
+    silently, and a mother of 70 passes.
+12. **Should a record's bad first line cost the person before it?** `0 @I2@INDI` or `0 @I 2@ INDI`
+    leaves out the sound record above it too, with a warning. A birth in 1850 and a death in 1840
+    there then pass.
+13. **Should "no parents are used" be said when one is?** Take a child with an `ADOP` that names no
+    family, a stated birth family with only a mother, and a HUSB in a family with `_MREL Step`. The
+    report gives that warning, and also a contradiction that cites the mother.
+14. **Should two SEX lines that disagree get a warning?** The last one wins. A HUSB with `SEX M` and
+    then `SEX F`, as after a merge, is called a mother who's too old at 70. The other order passes.
+15. **Should `--old-style-until` allow a March new year after 1751?** Venice kept one until 1797. A
+    birth on `1 DEC 1780` and a death on `10 FEB 1780`, ten weeks later there, are a contradiction
+    with no hint, even with `--old-style-until 1797`.
