@@ -905,3 +905,44 @@ test "a typed date that's cut off isn't read as a shorter one" with scenarios {
     expect ran.stdout.contains("any time  unreadable")
   })
 }
+
+test "a stepmother doesn't hide the natural father" with scenarios {
+  records: List<Str> = [
+    "0 @H@ INDI|1 BIRT|2 DATE 1855",
+    "0 @M@ INDI|0 @N@ INDI|0 @W@ INDI",
+    "0 @C@ INDI|1 BIRT|2 DATE 1860",
+    "0 @F@ FAM|1 HUSB @H@|1 WIFE @M@|1 CHIL @C@",
+    "0 @G@ FAM|1 HUSB @N@|1 WIFE @W@|1 CHIL @C@|2 _FREL Natural|2 _MREL Step",
+  ]
+
+  report = """
+    Checked 5 people and 2 families: 0 contradictions, 1 warning.
+
+    Warnings
+      line 14: it isn't clear who the father of @C@ is, so no father is used
+
+    Dates as recorded, and the days that are possible (Gregorian)
+
+    @H@
+      birth  1855  1 JAN 1855 to 31 DEC 1855
+      death  -     1 JAN 1855 to 14 JAN 1979  inferred
+
+    @M@
+      birth  -  17 DEC 1798 to 15 JAN 1849  inferred
+      death  -  1 JAN 1860 to 30 JAN 1972   inferred
+
+    @N@
+      birth  -  any time
+      death  -  any time
+
+    @W@
+      birth  -  any time
+      death  -  any time
+
+    @C@
+      birth  1860  1 JAN 1860 to 31 DEC 1860
+      death  -     1 JAN 1860 to 15 JAN 1984  inferred
+    """
+
+  expect_report(records, 0, report)
+}
