@@ -156,6 +156,18 @@ fn Household.given_by(self, link: Link) -> List<Parent> {
   })
 }
 
+// Each child, with each adult who's stated to be its birth parent and isn't ruled out there.
+pub fn Household.stated_parents(self) -> List<(Text, Text)> {
+  var stated = List<(Text, Text)>()
+  for child in 0..children {
+    for parent in @links_of(child).flat_map(link => @given_by(link)) {
+      if parent.is_stated { stated.push(("@C{child}@", "@A{parent.adult}@")) }
+    }
+  }
+
+  stated
+}
+
 // What the program should say. Each begins with its line, as in "16: @A0@ is the mother of @C0@".
 pub data Due { parents: Set<Text> = Set(), warnings: List<Text> = [] }
 
@@ -185,7 +197,9 @@ fn Household.parents_of(self, child: Size, edit due: Due) -> List<Parent> {
     parent => given.all(other => other.adult != parent.adult or other.line >= parent.line)
   )
   (own_roles, own_adults) = (own.map(parent => parent.role), own.map(parent => parent.adult))
-  taken = once.filter(parent => not own_roles.has(parent.role) and not own_adults.has(parent.adult))
+  taken = once
+    .filter(parent => not own_adults.has(parent.adult))
+    .filter(parent => stated_adults.has(parent.adult) or not own_roles.has(parent.role))
   unclear = taken.filter(parent => is_adopted and not stated_adults.has(parent.adult))
   if unclear.map(parent => parent.line).min() is some(line) { due.warn_of_family(line, child) }
   own + taken.filter(parent => not unclear.has(parent))

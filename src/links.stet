@@ -1,6 +1,6 @@
 // Works out who belongs to each family, from pointers that may come before what they point to.
 import ./gedcom { Node }
-import ./parentage { Candidate, Pedigree, Pedigrees, choose, judge_each, lacking_from }
+import ./parentage { Candidate, Pedigree, Pedigrees, choose, gather }
 import ./tree {
   Child, Family, Partner, Role, Side, Tree, are_childless, have_no_rival_parents, is_parent,
 }
@@ -203,10 +203,10 @@ fn Links.parents_of(self, child: Size, edit tree: Tree) -> List<Candidate> {
 
   // If it isn't clear which family the child was born into, it isn't clear which parent is lacking.
   if others.is_empty() or (born_into is none and not is_blended) { return own }
-  judged = judge_each(others, links.is_adopted_by_unknown)
-  unclear_line = lacking_from(own, judged.unclear).map(each => each.line).min()
+  gathered = gather(own, others, links.is_adopted_by_unknown)
+  unclear_line = gathered.unclear.map(each => each.line).min()
   if unclear_line is some(line) { warn_of_unclear_family(edit tree, child, line) }
-  own + lacking_from(own, judged.parents)
+  gathered.parents
 }
 
 fn add_parent(edit tree: Tree, child: Size, parents: [Candidate], role: Role) {

@@ -58,7 +58,7 @@ fn earliest_links(candidates: [Candidate]) -> Map<Size, Size> {
 }
 
 // Judges each partner separately, in those of a child's families that have something ruled out.
-pub fn judge_each(candidates: [Candidate], is_adopted_by_unknown: Bool) -> Parentage {
+fn judge_each(candidates: [Candidate], is_adopted_by_unknown: Bool) -> Parentage {
   claim every parent in result.parents {
     candidates.has(parent) and parent.pedigree is not :not_by_birth
   }
@@ -85,7 +85,7 @@ pub fn judge_each(candidates: [Candidate], is_adopted_by_unknown: Bool) -> Paren
 }
 
 // Returns those of `others` who could be a parent that the child's own family lacks.
-pub fn lacking_from(own: [Candidate], others: [Candidate]) -> List<Candidate> {
+fn lacking_from(own: [Candidate], others: [Candidate]) -> List<Candidate> {
   claim every other in result { others.has(other) }
   claim every other in others {
     result.has(other)
@@ -93,6 +93,26 @@ pub fn lacking_from(own: [Candidate], others: [Candidate]) -> List<Candidate> {
   }
 
   others.filter(other => own.all(each => each.role != other.role and each.person != other.person))
+}
+
+// Adds those who count in a child's other families to the partners of the one it was born into.
+pub fn gather(own: [Candidate], others: [Candidate], is_adopted_by_unknown: Bool) -> Parentage {
+  claim every parent in result.parents { own.has(parent) or others.has(parent) }
+  claim every each in own { result.parents.has(each) }
+
+  // Whoever is stated to be a birth parent counts, no matter who else is given.
+  claim every each in others {
+    if each.pedigree is :by_birth {
+      any parent in result.parents { parent.person == each.person and parent.line <= each.line }
+        or any known in own { known.person == each.person }
+    }
+  }
+
+  judged = judge_each(others, is_adopted_by_unknown)
+  Parentage {
+    parents: own + lacking_from(own, judged.parents),
+    unclear: lacking_from(own, judged.unclear),
+  }
 }
 
 // `several` has the line of the earliest link to any of them.

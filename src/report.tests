@@ -319,6 +319,17 @@ test "no child is checked against two mothers, or two fathers" (seeds: [u64; 20]
   }
 }
 
+test "a stated birth parent is checked, or else a warning names the child" (seeds: [u64; 50]) {
+  for seed in seeds {
+    household = Household.draw(seed)
+    checked = Report.of(household.file(), DateStyle { about: no_slack }, Limits {})
+    for (child, adult) in household.stated_parents() {
+      expect checked_parents(checked).any(each => each.contains(adult) and each.ends_with(child))
+        or warnings_of(checked.tree).any(warning => warning.contains(child))
+    }
+  }
+}
+
 // Some dates go on in a CONC line. Each cut is in a date, or at the end of one of its lines.
 test "a file that's cut short has each date in full, or else reports it and doesn't use it" (
   seed: u64,
