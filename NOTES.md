@@ -27,6 +27,8 @@
 12. Every age of a person or family is used or reported, and none is guessed at.
 13. A date in one of GEDCOM's forms keeps its meaning, whatever typed forms are read too.
 14. A full stop after a short word never changes what a date means.
+15. A stated birth parent is never silently replaced by someone else because their partner is ruled
+    out.
 
 ## Other rules
 Dates
@@ -110,6 +112,9 @@ Links and damage
   its families in which something is ruled out, by the rule above. Only someone who could be that
   parent gets the warning, and nobody is taken who's already the other parent. A family that's
   missing, left out or `@VOID@` has no mother or father, and a pointer like that gives none.
+- Someone who's stated to be a birth parent, in a family with something ruled out, counts even if the
+  family that the child was born into gives a different one, unless it gives them too. They have the
+  role and the line of their earliest link, even if it's a later one that states it.
 - If those rules give a child two or more different mothers, none is used, even if one is stated to
   be by birth. There's one warning, at the earliest of their links. Fathers are treated likewise.
   The other parent is still used, and so are the partners' marriage and divorce.

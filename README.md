@@ -44,7 +44,8 @@ probate come after death. Both partners are alive and old enough to marry at a m
 A divorce follows the marriage, but that's checked only if the family records exactly one. A mother
 is alive at a birth, and a father died at most 300 days before it. Events may share a day. If the
 file gives a child two mothers, or two fathers, neither is used and there's a warning. If the family
-that it was born into lacks one, that parent may come from a stepfamily. NOTES.md has the finer
+that it was born into lacks one, that parent may come from a stepfamily. Someone who's stated there
+to be a birth parent counts even if it has a different one, which makes two. NOTES.md has the finer
 points.
 
 A contradiction puts its two dates *in doubt*, or all its facts if it has no dates, as when someone
@@ -156,7 +157,8 @@ have the exact meanings.
 - Three steps in choosing a child's parents are right, each taken by itself:
   - In a stepfamily, a partner who's ruled out is dropped. The others are kept, unless an adoption
     leaves them unclear.
-  - A stepfamily supplies only a parent that the child's own family lacks.
+  - Beside the child's own family, someone who's stated to be a birth parent in a stepfamily always
+    counts. Anyone else there counts only as a parent that the child's own family lacks.
   - A sole mother or father is taken, at the earliest link. Of several, none is.
 - Once a DATE line is seen to be cut off, it gets no span.
 - Given the lines that each contradiction cites, the list of the most cited has the right lines and

@@ -93,6 +93,21 @@ test "a stepfamily doesn't make the child's father its mother too" {
     == ["mother @W@", "father @W@ of @A@"]
 }
 
+const own_family = "0 @A@ INDI|0 FAM|1 HUSB @H@|1 WIFE @W@|1 CHIL @A@|0 @X@ INDI"
+
+test "a mother who's stated in a stepfamily is a rival, from her earliest link" {
+  unstated = "0 FAM|1 WIFE @X@|1 CHIL @A@|2 _FREL Step"
+  tree = tree_of([unstated, own_family, unstated, "2 _MREL Natural", couple])
+  expect members(tree) == ["mother @X@", "father @H@ of @A@, mother @W@", "mother @X@"]
+  expect warnings_of(tree) == ["3: it isn't clear who the mother of @A@ is, so no mother is used"]
+}
+
+test "someone whom the child's own family gives is no rival" {
+  stated = "0 FAM|1 WIFE {each("@W@", "@H@")}|1 CHIL @A@|2 _FREL Step|2 _MREL Natural"
+  tree = tree_of([stated, own_family, couple])
+  expect members(tree)[1] == "father @H@ of @A@, mother @W@ of @A@" and warnings_of(tree) == []
+}
+
 test "a family that can't be found has no mother" {
   own = each("@VOID@", "@MISSING@")
   tree = tree_of(["0 @G@ FAM|1 WIFE @W@|1 CHIL @A@|2 _FREL Step|0 @A@ INDI|1 FAMC {own}", couple])

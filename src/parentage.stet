@@ -57,6 +57,10 @@ fn earliest_links(candidates: [Candidate]) -> Map<Size, Size> {
   earliest
 }
 
+fn stated_among(candidates: [Candidate]) -> Set<Size> {
+  Set.of(candidates.filter(each => each.pedigree is :by_birth).map(each => each.person))
+}
+
 // Judges each partner separately, in those of a child's families that have something ruled out.
 fn judge_each(candidates: [Candidate], is_adopted_by_unknown: Bool) -> Parentage {
   claim every parent in result.parents {
@@ -76,7 +80,7 @@ fn judge_each(candidates: [Candidate], is_adopted_by_unknown: Bool) -> Parentage
 
   given = candidates.filter(each => each.pedigree is not :not_by_birth)
   earliest = earliest_links(given)
-  stated = Set.of(given.filter(each => each.pedigree is :by_birth).map(each => each.person))
+  stated = stated_among(given)
   once = given.filter(each => earliest.get(each.person) == each.line)
   Parentage {
     parents: once.filter(each => not is_adopted_by_unknown or stated.has(each.person)),
@@ -108,9 +112,26 @@ pub fn gather(own: [Candidate], others: [Candidate], is_adopted_by_unknown: Bool
     }
   }
 
+  // Nobody is added who's ruled out or given already, and only a stated parent can be a rival.
+  claim every parent in result.parents {
+    own.has(parent)
+      or (parent.pedigree is not :not_by_birth and every known in own {
+        known.person != parent.person
+          and (known.role != parent.role
+            or any each in others { each.person == parent.person and each.pedigree is :by_birth })
+      })
+  }
+
   judged = judge_each(others, is_adopted_by_unknown)
+  stated = stated_among(others)
+  rivals = judged.parents.filter(other => {
+    stated.has(other.person)
+      and own.any(each => each.role == other.role)
+      and own.all(each => each.person != other.person)
+  })
+
   Parentage {
-    parents: own + lacking_from(own, judged.parents),
+    parents: own + lacking_from(own, judged.parents) + rivals,
     unclear: lacking_from(own, judged.unclear),
   }
 }
