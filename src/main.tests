@@ -946,3 +946,54 @@ test "a stepmother doesn't hide the natural father" with scenarios {
 
   expect_report(records, 0, report)
 }
+
+test "a foster family that's @VOID@ doesn't cancel a birth family that's @VOID@" with scenarios {
+  records: List<Str> = [
+    "0 @M@ INDI|1 BIRT|2 DATE 1790",
+    "0 @F@ FAM|1 WIFE @M@|1 CHIL @C@",
+    "0 @C@ INDI|1 BIRT|2 DATE 1860|1 FAMC @F@|1 FAMC @VOID@|2 PEDI BIRTH|1 FAMC @VOID@|2 PEDI FOSTER",
+  ]
+
+  report = """
+    Checked 2 people and 1 family: 0 contradictions, 0 warnings.
+
+    Dates as recorded, and the days that are possible (Gregorian)
+
+    @M@
+      birth  1790  1 JAN 1790 to 31 DEC 1790
+      death  -     1 JAN 1790 to 15 JAN 1914  inferred
+
+    @C@
+      birth  1860  1 JAN 1860 to 31 DEC 1860
+      death  -     1 JAN 1860 to 15 JAN 1984  inferred
+    """
+
+  expect_report(records, 0, report)
+}
+
+test "an adoption by @VOID@ doesn't rule out another family that's @VOID@" with scenarios {
+  records: List<Str> = [
+    "0 @M@ INDI|1 BIRT|2 DATE 1790",
+    "0 @F@ FAM|1 WIFE @M@|1 CHIL @C@",
+    "0 @C@ INDI|1 BIRT|2 DATE 1860|1 FAMC @F@|1 FAMC @VOID@|1 ADOP|2 FAMC @VOID@",
+  ]
+
+  report = """
+    Checked 2 people and 1 family: 0 contradictions, 1 warning.
+
+    Warnings
+      line 11: it isn't clear which family @C@ was born into, so no parents are used
+
+    Dates as recorded, and the days that are possible (Gregorian)
+
+    @M@
+      birth  1790  1 JAN 1790 to 31 DEC 1790
+      death  -     1 JAN 1790 to 15 JAN 1914  inferred
+
+    @C@
+      birth  1860  1 JAN 1860 to 31 DEC 1860
+      death  -     1 JAN 1860 to 15 JAN 1984  inferred
+    """
+
+  expect_report(records, 0, report)
+}
