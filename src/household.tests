@@ -39,6 +39,7 @@ pub data Household {
   famc_links: List<Link> = [],
   chil_links: List<Link> = [],
   adopted_by_unknown: List<Size> = [],
+  empty_pointer_lines: List<Size> = [],
 }
 
 const adults = 4
@@ -58,18 +59,30 @@ fn Household.add_link(edit self, edit rng: Rng, text: Str, child: Size, family: 
   link
 }
 
+// Draws a family, and a pointer to it for the next line. One that the pointer doesn't name gets a
+// number of its own, and has no partners.
+fn Household.draw_pointer(edit self, edit rng: Rng) -> (Size, Text) {
+  family = rng.below(families)
+  if rng.chance(0.7) { return (family, "@F{family}@") }
+  is_empty = rng.chance(0.3)
+  if is_empty { @empty_pointer_lines.push(@lines.size + 1) }
+  (families + @lines.size, if is_empty { "" } else { "@VOID@" })
+}
+
 fn Household.add_child(edit self, edit rng: Rng, child: Size) {
   @lines.push("0 @C{child}@ INDI")
-  for _ in 0..rng.below(3) {
-    family = rng.below(families)
+  for _ in 0..rng.below(4) {
     if rng.chance(0.75) {
-      link = @add_link(edit rng, "1 FAMC @F{family}@", child, family)
+      (family, pointer) = @draw_pointer(edit rng)
+      link = @add_link(edit rng, "1 FAMC {pointer}", child, family)
       @famc_links.push(link)
       continue
     }
 
     (tag, verdict) = one_of(edit rng, [("BIRT", Verdict.born), ("ADOP", Verdict.ruled_out)])
-    @lines.append(["1 {tag}", "2 FAMC @F{family}@"])
+    @lines.push("1 {tag}")
+    (family, pointer) = @draw_pointer(edit rng)
+    @lines.push("2 FAMC {pointer}")
     @famc_links.push(Link {
       child,
       family,
@@ -207,6 +220,10 @@ fn Household.parents_of(self, child: Size, edit due: Due) -> List<Parent> {
 
 pub fn Household.due(self) -> Due {
   var due = Due {}
+  for line in @empty_pointer_lines {
+    due.warnings.push("{line}: \"\" points to no record of the right kind, so this link isn't used")
+  }
+
   for child in 0..children {
     parents = @parents_of(child, edit due)
     for role in ["mother", "father"] {
