@@ -118,6 +118,8 @@ Links and damage
 - If those rules give a child two or more different mothers, none is used, even if one is stated to
   be by birth. There's one warning, at the earliest of their links. Fathers are treated likewise.
   The other parent is still used, and so are the partners' marriage and divorce.
+- Each FAMC that's `@VOID@` stands for a different family, also under BIRT or ADOP. So does each one
+  that's empty, though that gets a warning.
 - A child's link to a family is cited at its first FAMC, or else at its first CHIL.
 - A pedigree of "unknown" rules out whoever it speaks for, without a warning.
 - CHIL or FAMC alone is enough for a child, but FAMS alone isn't for a partner. That, and a pointer

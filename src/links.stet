@@ -5,7 +5,8 @@ import ./tree {
   Child, Family, Partner, Role, Side, Tree, are_childless, have_no_rival_parents, is_parent,
 }
 
-data Membership { family: Text, line: Size, pedigrees: Pedigrees }
+// `family` is none if the pointer is @VOID@.
+data Membership { family: Text?, line: Size, pedigrees: Pedigrees }
 data PartnerLink { person: Text, family: Size, side: Side, line: Size }
 data ChildLink { person: Text, membership: Membership }
 
@@ -84,16 +85,21 @@ fn stated_pedigrees(link: Node) -> Pedigrees {
   pedigrees
 }
 
+// Links that name the same family are merged. One that names none is to a family of its own.
 fn PersonLinks.join(edit self, take membership: Membership) {
-  if edit @child_in.first_where(known => known.family == membership.family) is some(known) {
-    known.pedigrees.add(membership.pedigrees)
+  if membership.family is some(id)
+      and not id.is_empty()
+      and @child_in.find_where(known => known.family == id) is some(at) {
+    @child_in[at].pedigrees.add(membership.pedigrees)
   } else {
     @child_in.push(membership)
   }
 }
 
 fn PersonLinks.join_by(edit self, link: Node, pedigrees: Pedigrees) {
-  @join(Membership { family: link.value(), line: link.number(), pedigrees })
+  id = link.value()
+  family: Text? = if id == void { none } else { id }
+  @join(Membership { family, line: link.number(), pedigrees })
 }
 
 // Call this for each person, in the tree's order.
@@ -193,7 +199,8 @@ fn Links.parents_of(self, child: Size, edit tree: Tree) -> List<Candidate> {
   for link in links.child_in {
     invariant are_partners(own, tree.families) and are_partners(others, tree.families)
 
-    family = @family_ids.find(link.family, link.line, edit tree) else continue
+    id = link.family else continue
+    family = @family_ids.find(id, link.line, edit tree) else continue
     if born_into == link {
       own.append(link.candidates(family, tree.families[family].partners))
     } else if link.pedigrees.on(:both) is :not_by_birth {
