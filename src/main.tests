@@ -997,3 +997,92 @@ test "an adoption by @VOID@ doesn't rule out another family that's @VOID@" with 
 
   expect_report(records, 0, report)
 }
+
+test "a denied adoption doesn't hide the mother" with scenarios {
+  records: List<Str> = [
+    "0 @M@ INDI|1 BURI|2 DATE 1858",
+    "0 @F@ FAM|1 WIFE @M@",
+    "0 @C@ INDI|1 BIRT|2 DATE 1860|1 FAMC @F@|1 ADOP N",
+  ]
+
+  report = """
+    Checked 2 people and 1 family: 1 contradiction, 0 warnings.
+
+    Contradiction 1: these 4 facts can't all be true.
+      line 9: The birth of @C@ is dated 1860, which is 1 JAN 1860 to 31 DEC 1860.
+      line 10: @M@ is the mother of @C@, so didn't die before that birth.
+      line 3: The burial of @M@ isn't before the death of @M@.
+      line 4: The burial of @M@ is dated 1858, which is 1 JAN 1858 to 31 DEC 1858.
+
+    Dates as recorded, and the days that are possible (Gregorian)
+    These ignore the dates that a contradiction cites, or all its facts if it cites no date.
+
+    @M@
+      birth   -     any time
+      death   -     any time
+      burial  1858  any time  in doubt
+
+    @C@
+      birth  1860  any time  in doubt
+      death  -     any time
+    """
+
+  expect_report(records, 1, report)
+}
+
+test "a denied adoption doesn't rule out the family under it" with scenarios {
+  records: List<Str> = [
+    "0 @M@ INDI|1 BURI|2 DATE 1858",
+    "0 @F@ FAM|1 WIFE @M@",
+    "0 @C@ INDI|1 BIRT|2 DATE 1860|1 ADOP N|2 FAMC @F@|1 FAMC @F@",
+  ]
+
+  report = """
+    Checked 2 people and 1 family: 1 contradiction, 0 warnings.
+
+    Contradiction 1: these 4 facts can't all be true.
+      line 9: The birth of @C@ is dated 1860, which is 1 JAN 1860 to 31 DEC 1860.
+      line 12: @M@ is the mother of @C@, so didn't die before that birth.
+      line 3: The burial of @M@ isn't before the death of @M@.
+      line 4: The burial of @M@ is dated 1858, which is 1 JAN 1858 to 31 DEC 1858.
+
+    Dates as recorded, and the days that are possible (Gregorian)
+    These ignore the dates that a contradiction cites, or all its facts if it cites no date.
+
+    @M@
+      birth   -     any time
+      death   -     any time
+      burial  1858  any time  in doubt
+
+    @C@
+      birth  1860  any time  in doubt
+      death  -     any time
+    """
+
+  expect_report(records, 1, report)
+}
+
+test "a denied birth doesn't give the child the family under it" with scenarios {
+  records: List<Str> = [
+    "0 @M@ INDI|1 BURI|2 DATE 1858",
+    "0 @F@ FAM|1 WIFE @M@",
+    "0 @C@ INDI|1 BIRT|2 DATE 1860|1 BIRT N|2 FAMC @F@",
+  ]
+
+  report = """
+    Checked 2 people and 1 family: 0 contradictions, 0 warnings.
+
+    Dates as recorded, and the days that are possible (Gregorian)
+
+    @M@
+      birth   -     31 DEC 1858 or earlier     inferred
+      death   -     31 DEC 1858 or earlier     inferred
+      burial  1858  1 JAN 1858 to 31 DEC 1858
+
+    @C@
+      birth  1860  1 JAN 1860 to 31 DEC 1860
+      death  -     1 JAN 1860 to 15 JAN 1984  inferred
+    """
+
+  expect_report(records, 0, report)
+}
