@@ -330,6 +330,28 @@ test "a stated birth parent is checked, or else a warning names the child" (seed
   }
 }
 
+// The two files have the same lines, but for a note in one wherever the other has a denied event.
+test "a denied event says no more than a note does" (seeds: [u64; 20]) {
+  for seed in seeds {
+    var rng = random.stream(seed, 1), denied = "0 HEAD\n", noted = "0 HEAD\n"
+    for line in Household.draw(seed).file().lines() {
+      if not line.starts_with("2 ") and rng.chance(0.2) {
+        tag = one_of(edit rng, ["BIRT", "ADOP", one_of(edit rng, Kind.all).tag])
+        pointer = one_of(edit rng, ["@F0@", "@F1@", "@F2@", "@VOID@", "@MISSING@"])
+        below: Text = one_of(edit rng, ["", "2 FAMC {pointer}\n"])
+        denied.add("1 {tag} {one_of(edit rng, ["N", "n"])}\n{below}")
+        noted.add("1 NOTE\n{below}")
+      }
+
+      denied.add("{line}\n")
+      noted.add("{line}\n")
+    }
+
+    style = DateStyle { about: no_slack }
+    expect reader.read(denied, style) == reader.read(noted, style)
+  }
+}
+
 // Some dates go on in a CONC line. Each cut is in a date, or at the end of one of its lines.
 test "a file that's cut short has each date in full, or else reports it and doesn't use it" (
   seed: u64,
