@@ -29,6 +29,7 @@
 14. A full stop after a short word never changes what a date means.
 15. A stated birth parent is never silently replaced by someone else because their partner is ruled
     out.
+16. An event whose value is N changes nobody's parents.
 
 ## Other rules
 Dates
@@ -67,7 +68,9 @@ Age limits and events
   older than the child.
 - Everyone has a birth and a death, recorded or not. Today's date isn't used, so a living person's
   death is shown as a span that runs into the future.
-- No marriage is assumed, and a child may be born before one. An event whose value is N is ignored.
+- No marriage is assumed, and a child may be born before one.
+- An event whose value is N is ignored, and so is any FAMC under it, even a broken one. A DATE or an
+  AGE under it still gets its warning.
 - A family's CENS isn't used, since it doesn't show that both partners were alive.
 - A divorce has the same youngest age as a marriage. It has to follow the marriage only if the
   family has exactly one.

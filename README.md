@@ -214,7 +214,8 @@ calendar.
 Other drawn files have links that go anywhere, ids that are shared or missing, and damaged records.
 Each pointer there has to be reported unless it leads to one whole record, and each age unless it's
 used. Drawn households, with step-parents, adoptions and `@VOID@` families, have to give just the
-parents and warnings that a plain model does.
+parents and warnings that a plain model does. A denied event in one, such as `ADOP N`, has to change
+nothing.
 
 A tree of 100,000 people takes about a second, and one of a million about 16 seconds and 2 GB. With
 four ages for each person, one in a hundred of them wrong, those take about 4 seconds, and 40

@@ -71,6 +71,9 @@ pub fn Node.may_be_cut(self) -> Bool {
 // Returns a value that's one of a fixed set of words, whose case doesn't matter, in upper case.
 pub fn Node.keyword(self) -> Text { @value().upper_ascii() }
 
+// Whether an event didn't happen. Some programs write "1 MARR N" to say that there was no marriage.
+pub fn Node.is_denied(self) -> Bool { @keyword() == "N" }
+
 fn from_utf16(bytes: [u8], is_big_endian: Bool) -> Text {
   units =
     bytes.chunks(2).filter_map(pair => if is_big_endian { pair.be16(0) } else { pair.le16(0) })

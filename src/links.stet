@@ -112,6 +112,7 @@ pub fn Links.add_person(edit self, record: Node) {
       "SEX" if node.keyword() == "M" => person.role = :father
       "FAMS" => person.partner_in.push((node.value(), node.number()))
       "FAMC" => person.join_by(node, stated_pedigrees(node))
+      "BIRT" | "ADOP" if node.is_denied() => {}
       "BIRT" => for link in node.tagged("FAMC") { person.join_by(link, Pedigrees.both(:by_birth)) }
       "ADOP" => {
         links = node.tagged("FAMC")

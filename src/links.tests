@@ -123,6 +123,11 @@ test "after an adoption that names no family, a step-parent's partner has to be 
   expect members(stated) == ["father @H@, mother @W@ of @A@"] and warnings_of(stated) == []
 }
 
+test "a date or an age under a denied event still gets its warning" {
+  tree = tree_of(["0 @A@ INDI|1 {each("BIRT", "ADOP")} N|2 DATE soon|2 AGE 3y|2 AGE young"])
+  expect tree.warnings.map(warning => warning.line) == [3, 4, 5]
+}
+
 test "with two fathers, the mother and the marriage are still used" {
   tree = tree_of([
     "0 @F@ FAM|1 HUSB @H@|1 WIFE @X@|1 CHIL @A@|2 _FREL Natural|1 WIFE @W@|1 MARR Y",

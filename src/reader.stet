@@ -57,9 +57,7 @@ fn read_dates(event: Node, style: DateStyle) -> List<DateLine> {
 
 fn event_kind(node: Node) -> Kind? {
   kind = try Kind.all.first_where(kind => kind.tag == node.tag())
-
-  // Some programs write "1 MARR N" to say that there was no marriage.
-  if node.keyword() == "N" { none } else { kind }
+  if node.is_denied() { none } else { kind }
 }
 
 fn add_event(edit tree: Tree, take event: Event) -> Size {
