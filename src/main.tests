@@ -1086,3 +1086,30 @@ test "a denied birth doesn't give the child the family under it" with scenarios 
 
   expect_report(records, 0, report)
 }
+
+test "a disproven mother isn't used if the file stops in the middle of saying so" with scenarios {
+  input = "0 HEAD|0 @M@ INDI|1 BURI|2 DATE 1858|0 @F@ FAM|1 WIFE @M@|0 @C@ INDI|1 BIRT|2 DATE 1860"
+    + "|1 FAMC @F@|2 STAT dispr"
+  report = """
+    Checked 2 people and 1 family: 0 contradictions, 1 warning.
+
+    Warnings
+      line 7: no TRLR follows this record, so the file may have been cut short
+
+    Dates as recorded, and the days that are possible (Gregorian)
+
+    @M@
+      birth   -     31 DEC 1858 or earlier     inferred
+      death   -     31 DEC 1858 or earlier     inferred
+      burial  1858  1 JAN 1858 to 31 DEC 1858
+
+    @C@
+      birth  1860  1 JAN 1860 to 31 DEC 1860
+      death  -     1 JAN 1860 to 15 JAN 1984  inferred
+    """
+
+  with_tool(() => {
+    expect run_command("", input: input.replace("|", "\n"))
+      == CommandResult { exit_code: 0, stdout: report + "\n" }
+  })
+}
