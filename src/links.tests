@@ -158,6 +158,43 @@ test "a link's other details leave the child in its family" {
     == ["mother @W@ of @A@"]
 }
 
+// Begins a file whose last line so far links a child to a couple, from either end.
+fn each_link() -> Text {
+  family = "0 @F@ FAM|1 HUSB @H@|1 WIFE @W@"
+  each("{couple}|{family}|0 @A@ INDI|1 FAMC @F@", "{couple}|0 @A@ INDI|{family}|1 CHIL @A@")
+}
+
+// Unlike tree_of, this adds no line ending and no TRLR.
+fn tree_as_written(lines: Str) -> Tree {
+  reader.read(lines.replace("|", "\n"), DateStyle { about: no_slack })
+}
+
+fn parents_in(tree: Tree) -> Set<Size> {
+  partners = tree.families.flat_map(family => family.partners)
+  Set.of(partners.filter(partner => not partner.children.is_empty()).map(partner => partner.person))
+}
+
+test "wherever a link's detail is cut off, nobody is used whom the whole line rules out" {
+  start = "{each_link()}{each("", "|2 PEDI birth")}|2 {each("PEDI", "STAT", "_FREL", "_MREL")} "
+  value = each("birth", "Natural", "foster", "Step", "proven", "disproven", "challenged")
+  allowed = parents_in(tree_as_written("{start}{value}|"))
+  for size in 0..=value.size {
+    for cut in [Text(value[..size]), "{value[..size]}|3 CONC"] {
+      expect allowed.has_all(parents_in(tree_as_written("{start}{cut}")))
+    }
+  }
+}
+
+test "a STAT rules out both partners if it's cut off, whatever it says" {
+  status = each("STAT", "stat p", "STAT proven", "STAT pro|3 CONC ven")
+  lines = "{each_link()}|2 PEDI birth|2 {status}"
+  cut = tree_as_written(lines)
+  expect parents_in(cut).is_empty()
+  expect cut.warnings.map(warning => warning.message)
+    == ["no TRLR follows this record, so the file may have been cut short"]
+  expect parents_in(tree_as_written(lines + each("|", "|2 NOTE cut", "|0 TRLR"))).size == 2
+}
+
 test "of two families, only the one that's known to be by birth is used" {
   families = "0 @F@ FAM|1 HUSB @H@|1 CHIL @A@|0 @G@ FAM|1 WIFE @W@|1 CHIL @A@|0 @A@ INDI"
   which = each("1 FAMC @G@|2 PEDI birth", "1 BIRT|2 FAMC @G@", "1 FAMC @F@|2 PEDI adopted")
