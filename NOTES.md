@@ -124,6 +124,8 @@ Links and damage
 - Each FAMC that's `@VOID@` stands for a different family, also under BIRT or ADOP. So does each one
   that's empty, though that gets a warning.
 - A child's link to a family is cited at its first FAMC, or else at its first CHIL.
+- A STAT under a child's FAMC or a family's CHIL that's cut off, as a date can be, rules out both
+  partners, whatever it says. It gets no warning but the one about the TRLR.
 - A pedigree of "unknown" rules out whoever it speaks for, without a warning.
 - CHIL or FAMC alone is enough for a child, but FAMS alone isn't for a partner. That, and a pointer
   to a missing or duplicated id or to a record that's left out, gets a warning and isn't used.

@@ -111,6 +111,8 @@ as unreadable.
   is right, though the wrong one is often the most cited.
 - **A pedigree of "unknown" rules out whoever it speaks for, without a warning.** Their dates aren't
   checked against the child's.
+- **Lines that a cut loses can't be allowed for.** A file with no TRLR gets a warning, and is checked
+  as it stands. If a lost line ruled out a parent, there may be a false contradiction.
 
 ## The GEDCOM that it reads
 - Versions 5.5, 5.5.1 and 7, in UTF-8, ASCII or UTF-16.
@@ -121,7 +123,7 @@ as unreadable.
 - AGE under each of those but BIRT. It's unreadable if the file stops on it, as a date is.
 - HUSB, WIFE, CHIL, FAMC and SEX. PEDI, STAT and ADOP say whether a child was born to a family.
   `_FREL` says that of the HUSB alone and `_MREL` of the WIFE, so a step-parent's partner is still
-  checked.
+  checked. If the file stops on a link's STAT, as it can on a date, both partners are ruled out.
 
 **Left out:** Hebrew and French Republican dates and date phrases, which are reported as unreadable.
 Other events and attributes, whose dates are only checked for being readable, and whose ages are
@@ -179,7 +181,7 @@ put in doubt. If there's no contradiction, some days meet every event's span, ev
 age that's used. Where an event has rival dates, its day may fall between them.
 
 **Only tested**
-- Splitting the file into records, seeing that a date is cut off, parsing a date's words, and giving
+- Splitting the file into records, seeing that a line is cut off, parsing a date's words, and giving
   each date to its event.
 - That a typed date means what its GEDCOM form does, that a full stop after a short word changes
   nothing, and that a date such as `1901-05` keeps every day of both its meanings.

@@ -64,17 +64,18 @@ pub fn Links.person_with(self, id: Str) -> Size? {
 }
 
 // _FREL and _MREL are Family Tree Maker's tags for how a child is related to each parent.
-table pedigree_of(tag: Str, value: Str) -> Pedigree {
-  "PEDI" or "_FREL" or "_MREL" | "BIRTH" or "NATURAL" or "BIOLOGICAL" => :by_birth
-  "PEDI" or "_FREL" or "_MREL" | _                                    => :not_by_birth
-  "STAT"                       | "CHALLENGED" or "DISPROVEN"          => :not_by_birth
-  _                            | _                                    => :unstated
+table pedigree_of(tag: Str, value: Str, may_be_cut: Bool) -> Pedigree {
+  "PEDI" or "_FREL" or "_MREL" | "BIRTH" or "NATURAL" or "BIOLOGICAL" | _    => :by_birth
+  "PEDI" or "_FREL" or "_MREL" | _                                    | _    => :not_by_birth
+  "STAT"                       | "CHALLENGED" or "DISPROVEN"          | _    => :not_by_birth
+  "STAT"                       | _                                    | true => :not_by_birth
+  _                            | _                                    | _    => :unstated
 }
 
 fn stated_pedigrees(link: Node) -> Pedigrees {
   var pedigrees = Pedigrees {}
   for detail in link.children() {
-    pedigree = pedigree_of(detail.tag(), detail.keyword())
+    pedigree = pedigree_of(detail.tag(), detail.keyword(), detail.may_be_cut())
     pedigrees.add(match detail.tag() {
       "_FREL" => Pedigrees { husband: pedigree }
       "_MREL" => Pedigrees { wife: pedigree }
