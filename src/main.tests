@@ -1113,3 +1113,44 @@ test "a disproven mother isn't used if the file stops in the middle of saying so
       == CommandResult { exit_code: 0, stdout: report + "\n" }
   })
 }
+
+test "a warning doesn't say that no parents are used when the mother is" with scenarios {
+  records: List<Str> = [
+    "0 @M@ INDI|1 BURI|2 DATE 1858",
+    "0 @F@ FAM|1 WIFE @M@",
+    "0 @C@ INDI|1 BIRT|2 DATE 1860|1 FAMC @F@|2 PEDI birth|1 ADOP",
+    "0 @H@ INDI",
+    "0 @G@ FAM|1 HUSB @H@|1 CHIL @C@|2 _MREL Step",
+  ]
+
+  report = """
+    Checked 3 people and 2 families: 1 contradiction, 1 warning.
+
+    Contradiction 1: these 4 facts can't all be true.
+      line 9: The birth of @C@ is dated 1860, which is 1 JAN 1860 to 31 DEC 1860.
+      line 10: @M@ is the mother of @C@, so didn't die before that birth.
+      line 3: The burial of @M@ isn't before the death of @M@.
+      line 4: The burial of @M@ is dated 1858, which is 1 JAN 1858 to 31 DEC 1858.
+
+    Warnings
+      line 16: it isn't clear which family @C@ was born into, so some possible parents aren't used
+
+    Dates as recorded, and the days that are possible (Gregorian)
+    These ignore the dates that a contradiction cites, or all its facts if it cites no date.
+
+    @M@
+      birth   -     any time
+      death   -     any time
+      burial  1858  any time  in doubt
+
+    @C@
+      birth  1860  any time  in doubt
+      death  -     any time
+
+    @H@
+      birth  -  any time
+      death  -  any time
+    """
+
+  expect_report(records, 1, report)
+}
