@@ -184,13 +184,15 @@ pub fn Household.stated_parents(self) -> List<(Text, Text)> {
 // What the program should say. Each begins with its line, as in "16: @A0@ is the mother of @C0@".
 pub data Due { parents: Set<Text> = Set(), warnings: List<Text> = [] }
 
+// Call this once the child's parents are in.
 fn Due.warn_of_family(edit self, line: Size, child: Size) {
-  @warnings.push(
-    "{line}: it isn't clear which family @C{child}@ was born into, so no parents are used"
-  )
+  has_parent = @parents.any(parent => parent.ends_with("@C{child}@"))
+  outcome = if has_parent { "some possible parents aren't used" } else { "no parents are used" }
+  @warnings.push("{line}: it isn't clear which family @C{child}@ was born into, so {outcome}")
 }
 
-fn Household.parents_of(self, child: Size, edit due: Due) -> List<Parent> {
+// Also returns the line of any warning that the child's family isn't clear.
+fn Household.parents_of(self, child: Size) -> (List<Parent>, Size?) {
   (links, is_adopted) = (@links_of(child), @adopted_by_unknown.has(child))
   whole = links.filter(link => not (link.of_husband + link.of_wife).has(:ruled_out))
   stated = whole.filter(link => (link.of_husband + link.of_wife).has(:born))
@@ -200,8 +202,7 @@ fn Household.parents_of(self, child: Size, edit due: Due) -> List<Parent> {
   } else if whole is [only] and not is_adopted {
     own = @given_by(only)
   } else if (stated + whole).first() is some(first) {
-    due.warn_of_family(first.line, child)
-    return []
+    return ([], first.line)
   }
 
   given = links.filter(link => not whole.has(link)).flat_map(link => @given_by(link))
@@ -214,8 +215,7 @@ fn Household.parents_of(self, child: Size, edit due: Due) -> List<Parent> {
     .filter(parent => not own_adults.has(parent.adult))
     .filter(parent => stated_adults.has(parent.adult) or not own_roles.has(parent.role))
   unclear = taken.filter(parent => is_adopted and not stated_adults.has(parent.adult))
-  if unclear.map(parent => parent.line).min() is some(line) { due.warn_of_family(line, child) }
-  own + taken.filter(parent => not unclear.has(parent))
+  (own + taken.filter(parent => not unclear.has(parent)), unclear.map(parent => parent.line).min())
 }
 
 pub fn Household.due(self) -> Due {
@@ -225,7 +225,7 @@ pub fn Household.due(self) -> Due {
   }
 
   for child in 0..children {
-    parents = @parents_of(child, edit due)
+    (parents, unclear_line) = @parents_of(child)
     for role in ["mother", "father"] {
       alike = parents.filter(parent => parent.role == role)
       first = alike.min_by(parent => parent.line) else continue
@@ -237,6 +237,8 @@ pub fn Household.due(self) -> Due {
         )
       }
     }
+
+    if unclear_line is some(line) { due.warn_of_family(line, child) }
   }
 
   due

@@ -330,6 +330,24 @@ test "a stated birth parent is checked, or else a warning names the child" (seed
   }
 }
 
+test "what a warning says of a child's parents is true of those that are checked" (
+  seeds: [u64; 50],
+) {
+  for seed in seeds {
+    checked = Report.of(Household.draw(seed).file(), DateStyle { about: no_slack }, Limits {})
+    for child in checked.tree.people.map(person => person.label) {
+      used = checked_parents(checked).filter(parent => parent.ends_with(child))
+      for warning in warnings_of(checked.tree).filter(warning => warning.contains(child)) {
+        if warning.contains("no parents") { expect used == [] }
+        if warning.contains("some possible parents") { expect used != [] }
+        for role in ["mother", "father"] {
+          if warning.contains("no {role}") { expect not used.any(parent => parent.contains(role)) }
+        }
+      }
+    }
+  }
+}
+
 // The two files have the same lines, but for a note in one wherever the other has a denied event.
 test "a denied event says no more than a note does" (seeds: [u64; 20]) {
   for seed in seeds {
