@@ -30,6 +30,7 @@
 15. A stated birth parent is never silently replaced by someone else because their partner is ruled
     out.
 16. An event whose value is N changes nobody's parents.
+17. A warning never says that no parent is used when one is.
 
 ## Other rules
 Dates
@@ -121,6 +122,8 @@ Links and damage
 - If those rules give a child two or more different mothers, none is used, even if one is stated to
   be by birth. There's one warning, at the earliest of their links. Fathers are treated likewise.
   The other parent is still used, and so are the partners' marriage and divorce.
+- The warning that a child's family isn't clear ends "so some possible parents aren't used" if a
+  parent of that child is used in the end, and otherwise "so no parents are used".
 - Each FAMC that's `@VOID@` stands for a different family, also under BIRT or ADOP. So does each one
   that's empty, though that gets a warning.
 - A child's link to a family is cited at its first FAMC, or else at its first CHIL.

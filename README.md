@@ -189,7 +189,8 @@ age that's used. Where an event has rival dates, its day may fall between them.
 - Which ages are put in doubt: all that the cited AGE lines say, and no others.
 - Whom a link rules out, which of a child's families are used, and the code that joins the steps
   above.
-- That each date which can't be read, and each parent who's unclear, gets its warning.
+- That each date which can't be read, and each parent who's unclear, gets its warning, and that a
+  warning is right about which parents are used.
 - That the lines which are counted as cited are the ones that are printed.
 - That a file isn't refused, or a run stopped, for no good reason.
 - The report's sentences, line numbers and table, the Old Style hint, the options and exit codes,

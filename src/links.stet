@@ -149,9 +149,12 @@ pub fn Links.add_damaged(edit self, first: Node) {
   if first.tag() == "FAM" { @family_ids.add(first, :damaged) }
 }
 
-fn warn_of_unclear_family(edit tree: Tree, child: Size, line: Size) {
+// `parents` has those who count anyway, though rivals among them won't be used.
+fn warn_of_unclear_family(edit tree: Tree, child: Size, line: Size, parents: [Candidate]) {
   name = tree.people[child].label
-  tree.warn(line, "it isn't clear which family {name} was born into, so no parents are used")
+  is_any_used = Role.all.any(role => choose(parents, role) is :one(_))
+  outcome = if is_any_used { "some possible parents aren't used" } else { "no parents are used" }
+  tree.warn(line, "it isn't clear which family {name} was born into, so {outcome}")
 }
 
 // Of the families in which nothing is ruled out, returns the one that the child was born into, if
@@ -169,7 +172,7 @@ fn PersonLinks.birth_family(self, child: Size, edit tree: Tree) -> Membership? {
     return first
   }
 
-  warn_of_unclear_family(edit tree, child, first.line)
+  warn_of_unclear_family(edit tree, child, first.line, parents: [])
   none
 }
 
@@ -214,7 +217,10 @@ fn Links.parents_of(self, child: Size, edit tree: Tree) -> List<Candidate> {
   if others.is_empty() or (born_into is none and not is_blended) { return own }
   gathered = gather(own, others, links.is_adopted_by_unknown)
   unclear_line = gathered.unclear.map(each => each.line).min()
-  if unclear_line is some(line) { warn_of_unclear_family(edit tree, child, line) }
+  if unclear_line is some(line) {
+    warn_of_unclear_family(edit tree, child, line, gathered.parents)
+  }
+
   gathered.parents
 }
 

@@ -123,6 +123,19 @@ test "after an adoption that names no family, a step-parent's partner has to be 
   expect members(stated) == ["father @H@, mother @W@ of @A@"] and warnings_of(stated) == []
 }
 
+test "if the only stated parents are rivals, the warning says that none is used" {
+  tree = tree_of([
+    "0 @A@ INDI|1 ADOP Y|0 FAM|1 HUSB @H@|1 CHIL @A@|2 _MREL Step",
+    "0 FAM|1 WIFE @W@|1 WIFE @X@|1 CHIL @A@|2 _MREL Natural|0 @X@ INDI",
+    couple,
+  ])
+
+  expect warnings_of(tree) == [
+    "5: it isn't clear which family @A@ was born into, so no parents are used",
+    "10: it isn't clear who the mother of @A@ is, so no mother is used",
+  ]
+}
+
 test "a date or an age under a denied event still gets its warning" {
   tree = tree_of(["0 @A@ INDI|1 {each("BIRT", "ADOP")} N|2 DATE soon|2 AGE 3y|2 AGE young"])
   expect tree.warnings.map(warning => warning.line) == [3, 4, 5]
