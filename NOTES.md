@@ -1,11 +1,13 @@
 # Notes
 
 ## Open questions about the spec
-- **Is `1901-05` May 1901, or 1901 to 1905?** It fits both of the forms that people type, as does any
-  whole date whose last two digits are 01 to 12 and above the year's own. It's read as 1901 to 1905,
-  which has every day of both meanings. Taking May alone would be a guess, and could call a true tree
-  impossible (rules 1, 4 and 5). The cost is that a mistake in such a month may pass. The alternative
-  is to report it as unreadable, which would check nothing.
+- **Should a stated birth parent who isn't in the file be a rival?** With `WIFE @VOID@`,
+  `_MREL Natural` and `_FREL Step` in one family, the WIFE of the child's plain family is still taken
+  for its mother, with no warning. A pointer that leads to nobody gives no parent, so rule 15 is read
+  as being about people who are in the file.
+- **Should families that share an id be told apart?** A child's links to one id count as one, even if
+  several records have it. That link gets a warning and isn't used. But if one record says birth and
+  another foster, the birth is canceled, and a third, plain family is taken for the child's own.
 
 ## Rules that must always hold
 1. A tree that could be true is never called impossible because of a vague date or a change of
@@ -15,8 +17,8 @@
 4. A date that can't be read is reported, and is never guessed at.
 5. A narrowed date never rules out a day on which the event could have happened, taking the ages
    that are used as rule 10 does.
-6. If no contradiction is reported, the facts that were read can all be true together, taking an
-   event's rival dates as one span.
+6. If no contradiction is reported, the facts that were read can all be true together, taking each
+   date as a span that has every day between its readings, and an event's rival dates as one span.
 7. Nobody is checked as a birth parent where the file rules that out, and ruling out one partner
    never silently drops the other. A line speaks for its own family alone.
 8. No child is checked against two mothers, or two fathers.
@@ -55,6 +57,8 @@ Dates
 - `1914-1918` is `BET 1914 AND 1918`. Each year has four digits, but the second may drop its first
   two if it's a later year that shares them, so `1899-00` is unreadable. This has to be the whole
   date, so `BEF 1901-05` and `@#DJULIAN@ 1901-05` are about May.
+- A whole date that fits both forms, as `1901-05` does, is read as the two years, which have every day
+  of the month too.
 - A typed date means what its GEDCOM form does, or is unreadable for the same reason. It's shown as
   it's written.
 - Several dates for one birth or death are rival opinions, and not a contradiction. Any day from the

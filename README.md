@@ -97,20 +97,28 @@ as unreadable.
 - **A date with no calendar mark is Gregorian.** One that was copied unmarked from an old register
   can make a false contradiction, unless you give `--old-style-until`. A contradiction has a hint if
   `--old-style-until 1923` would remove it, so there's none for later dates.
+- **After 1751, a year that began in March needs a dual year,** as in `10 FEB 1780/81`.
+  `--old-style-until` doesn't allow for one that late.
 - **`1901-05` is read as 1901 to 1905, without a warning.** It could also be May 1901, and the range
   has every day of both. So a mistake in that month may pass unless you write `MAY 1901`. This only
   affects a whole date whose last two digits are 01 to 12, and above the year's own.
 - **A date in doubt may hide further conflicts until the next run.** A father who's buried in 1800,
   with children born in 1805, 1807 and 1809, is reported for the last alone. So run it again after
   a correction.
+- **One mistyped year can put most dates in doubt,** so correct the most cited line first.
 - **Any day between rival dates is allowed.** A birth in "1800 or 1900" to a mother who lived from
   1830 to 1860 is no contradiction, though neither year fits.
+- **Any day between a date's two readings is allowed,** since a date is a span. A christening on
+  `15 APR 1699/00` is no contradiction in a life from June to December 1699, though neither April
+  fits. The same goes for a date that `--old-style-until` gives a second reading.
 - **A burial or cremation that gives an age is taken to be prompt,** if the death has no DATE line.
   That's at most 365 days after the death, so give the death a date, even a vague one, if it wasn't.
 - **A true age is put in doubt along with a wrong one that it conflicts with.** Nothing says which
   is right, though the wrong one is often the most cited.
-- **A pedigree of "unknown" rules out whoever it speaks for, without a warning.** Their dates aren't
-  checked against the child's.
+- **A MARR or DIV in a person's record isn't checked.** Only those in a family's record are.
+- **Any pedigree but birth silently rules out whoever it speaks for,** even one that's "unknown",
+  empty, misspelled or a sealing. Their dates aren't checked against the child's. "Natural" and
+  "biological" count as birth. `ADOP HUSB` rules out both partners.
 - **Lines that a cut loses can't be allowed for.** A file with no TRLR gets a warning, and is checked
   as it stands. If a lost line ruled out a parent, there may be a false contradiction.
 
@@ -178,7 +186,8 @@ The search itself is only tested, and a wrong answer from it would stop the prog
 Together these prove that a tree which could be true, ages and all, gets no contradiction and loses
 no true day, if any burial that's taken to be prompt was. If only its ages are wrong, only ages are
 put in doubt. If there's no contradiction, some days meet every event's span, every rule and every
-age that's used. Where an event has rival dates, its day may fall between them.
+age that's used. Where an event has rival dates, or a date has two readings, its day may fall between
+them.
 
 **Only tested**
 - Splitting the file into records, seeing that a line is cut off, parsing a date's words, and giving
