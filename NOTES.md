@@ -1,14 +1,5 @@
 # Notes
 
-## Open questions about the spec
-- **Should a stated birth parent who isn't in the file be a rival?** With `WIFE @VOID@`,
-  `_MREL Natural` and `_FREL Step` in one family, the WIFE of the child's plain family is still taken
-  for its mother, with no warning. A pointer that leads to nobody gives no parent, so rule 15 is read
-  as being about people who are in the file.
-- **Should families that share an id be told apart?** A child's links to one id count as one, even if
-  several records have it. That link gets a warning and isn't used. But if one record says birth and
-  another foster, the birth is canceled, and a third, plain family is taken for the child's own.
-
 ## Rules that must always hold
 1. A tree that could be true is never called impossible because of a vague date or a change of
    calendar.
@@ -20,7 +11,8 @@
 6. If no contradiction is reported, the facts that were read can all be true together, taking each
    date as a span that has every day between its readings, and an event's rival dates as one span.
 7. Nobody is checked as a birth parent where the file rules that out, and ruling out one partner
-   never silently drops the other. A line speaks for its own family alone.
+   never silently drops the other. A line speaks for its own family alone, but a child's links to one
+   id count as one link, even if several records share that id.
 8. No child is checked against two mothers, or two fathers.
 9. Each count under "Cited most often" is the number of printed contradictions that cite that line.
 10. A true age never causes a contradiction or rules out a true day, even with no slack or across a
@@ -29,8 +21,8 @@
 12. Every age of a person or family is used or reported, and none is guessed at.
 13. A date in one of GEDCOM's forms keeps its meaning, whatever typed forms are read too.
 14. A full stop after a short word never changes what a date means.
-15. A stated birth parent is never silently replaced by someone else because their partner is ruled
-    out.
+15. A stated birth parent who's in the file is never silently replaced by someone else because their
+    partner is ruled out.
 16. An event whose value is N changes nobody's parents.
 17. A warning never says that no parent is used when one is.
 
@@ -119,7 +111,9 @@ Links and damage
 - If the family that a child was born into has no mother, or no father, that parent is taken from
   its families in which something is ruled out, by the rule above. Only someone who could be that
   parent gets the warning, and nobody is taken who's already the other parent. A family that's
-  missing, left out or `@VOID@` has no mother or father, and a pointer like that gives none.
+  missing, left out or `@VOID@` has no mother or father.
+- A HUSB or WIFE that leads to nobody gives no parent, and so no rival, even if it's stated to be a
+  birth parent. One that's `@VOID@` does lead to a person who has that very id.
 - Someone who's stated to be a birth parent, in a family with something ruled out, counts even if the
   family that the child was born into gives a different one, unless it gives them too. They have the
   role and the line of their earliest link, even if it's a later one that states it.

@@ -119,6 +119,12 @@ as unreadable.
 - **Any pedigree but birth silently rules out whoever it speaks for,** even one that's "unknown",
   empty, misspelled or a sealing. Their dates aren't checked against the child's. "Natural" and
   "biological" count as birth. `ADOP HUSB` rules out both partners.
+- **A stated birth parent who isn't in the file is no rival.** If a stepfamily has `WIFE @VOID@`,
+  `_MREL Natural` and `_FREL Step`, the mother in the child's plain family is still used, without a
+  warning. That can give a false contradiction.
+- **A child's links to one shared id count as one.** If two families have that id, a foster link to
+  one cancels a birth link to the other. The id gets a warning, but a plain family's parents are
+  then used, which can give a false contradiction.
 - **Lines that a cut loses can't be allowed for.** A file with no TRLR gets a warning, and is checked
   as it stands. If a lost line ruled out a parent, there may be a false contradiction.
 
