@@ -1,7 +1,5 @@
-import ./date_value { DateStyle }
 import ./reader
-import ./samples { tree_of, warnings_of }
-import ./slack { no_slack }
+import ./samples { exact_style, tree_as_written, tree_of, warnings_of }
 import ./tangle { Sketch, draw_broken_tangle, file_of_tangle }
 
 // Describes each family by its partners, and the children who were born to each.
@@ -177,11 +175,6 @@ fn each_link() -> Text {
   each("{couple}|{family}|0 @A@ INDI|1 FAMC @F@", "{couple}|0 @A@ INDI|{family}|1 CHIL @A@")
 }
 
-// Unlike tree_of, this adds no line ending and no TRLR.
-fn tree_as_written(lines: Str) -> Tree {
-  reader.read(lines.replace("|", "\n"), DateStyle { about: no_slack })
-}
-
 fn parents_in(tree: Tree) -> Set<Size> {
   partners = tree.families.flat_map(family => family.partners)
   Set.of(partners.filter(partner => not partner.children.is_empty()).map(partner => partner.person))
@@ -271,7 +264,7 @@ test "a pointer is reported and unused just when it doesn't lead to one whole re
 ) {
   for seed in seeds {
     records = draw_broken_tangle(seed)
-    tree = reader.read(file_of_tangle(records), DateStyle { about: no_slack })
+    tree = reader.read(file_of_tangle(records), exact_style)
     var first_line = 1
     for record in records {
       end = first_line + record.lines().size

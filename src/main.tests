@@ -1,7 +1,7 @@
 // These tests run the real main on a simulated machine.
 import tasks
 import server/scenarios { CommandResult, run_command, start_command }
-import ./samples { file_of }
+import ./samples { as_written, file_of }
 
 const hale: Str = embed "../examples/hale.ged"
 const hale_report: Str = embed "../examples/hale.txt"
@@ -105,19 +105,24 @@ test "a conflict that the Old Style would explain says so" with scenarios {
   baptized = each("10 FEB 1699", "12 DEC 1699")
   input = file_of(["0 @A@ INDI|1 BIRT|2 DATE 20 DEC 1699|1 CHR|2 DATE {baptized}"])
   with_tool(() => {
-    as_written = run_command("", input: input)
-    expect as_written.exit_code == 1 and as_written.stdout.contains("See --old-style-until.")
+    plain = run_command("", input: input)
+    expect plain.exit_code == 1 and plain.stdout.contains("See --old-style-until.")
     expect run_command("--old-style-until {each(1699, 1752)}", input: input).exit_code == 0
-    expect run_command("--old-style-until 1698", input: input) == as_written
+    expect run_command("--old-style-until 1698", input: input) == plain
+  })
+}
+
+// Checks the whole report on a file of just these lines, which "|" separates.
+fn expect_report_as_written(lines: Str, exit_code: u8, report: Str, options: Str = "") {
+  with_tool(() => {
+    expect run_command(options, input: as_written(lines))
+      == CommandResult { exit_code, stdout: report + "\n" }
   })
 }
 
 // Checks the whole report on a file of these records, which has a HEAD and a TRLR too.
 fn expect_report(records: [Str], exit_code: u8, report: Str, options: Str = "") {
-  with_tool(() => {
-    expect run_command(options, input: "0 HEAD\n" + file_of(records))
-      == CommandResult { exit_code, stdout: report + "\n" }
-  })
+  expect_report_as_written("0 HEAD|{file_of(records)}", exit_code, report, options)
 }
 
 test "a stepfather doesn't hide the mother" with scenarios {
@@ -468,10 +473,7 @@ test "each age that can't be read, or isn't used, gets its warning" with scenari
       marriage  1825  1 JAN 1825 to 31 DEC 1825
     """
 
-  input = "0 HEAD\n" + records.join("\n").replace("|", "\n")
-  with_tool(() => {
-    expect run_command("", input: input) == CommandResult { exit_code: 0, stdout: report + "\n" }
-  })
+  expect_report_as_written("0 HEAD|{records.join("|")}", 0, report)
 }
 
 test "the ages at two censuses narrow a birth" with scenarios {
@@ -1108,10 +1110,7 @@ test "a disproven mother isn't used if the file stops in the middle of saying so
       death  -     1 JAN 1860 to 15 JAN 1984  inferred
     """
 
-  with_tool(() => {
-    expect run_command("", input: input.replace("|", "\n"))
-      == CommandResult { exit_code: 0, stdout: report + "\n" }
-  })
+  expect_report_as_written(input, 0, report)
 }
 
 test "a warning doesn't say that no parents are used when the mother is" with scenarios {

@@ -1,5 +1,4 @@
-import ./samples { tree_of, warnings_of }
-import ./slack { no_slack }
+import ./samples { tree_as_written, tree_of, warnings_of }
 
 fn life(tree: Tree) -> List<Text> {
   tree.people[0].events.map(at => "{tree.events[at].kind.noun} {tree.events[at].span().text()}")
@@ -51,17 +50,13 @@ test "a damaged record is left out, and reported" {
 }
 
 test "a file that's cut short is reported" {
-  expect warnings_of(read("0 HEAD\n0 @I1@ INDI\n1 BIRT", DateStyle { about: no_slack }))
+  expect warnings_of(tree_as_written("0 HEAD|0 @I1@ INDI|1 BIRT"))
     == ["2: no TRLR follows this record, so the file may have been cut short"]
-}
-
-fn read_cut(lines: Str) -> Tree {
-  read(lines.replace("|", "\n"), DateStyle { about: no_slack })
 }
 
 test "the date that a file stops on is unreadable whatever it says, and wherever it is" {
   (tag, value) = (each("DEAT", "OCCU"), each("12 MAR 1850", "12 MA", ""))
-  tree = read_cut("0 @I1@ INDI|1 BIRT|2 DATE 1 MAY 1790|1 {tag}|2 DATE {value}")
+  tree = tree_as_written("0 @I1@ INDI|1 BIRT|2 DATE 1 MAY 1790|1 {tag}|2 DATE {value}")
   expect life(tree) == ["birth 1 MAY 1790", "death any time"]
   expect warnings_of(tree) == [
     "1: no TRLR follows this record, so the file may have been cut short",
@@ -71,7 +66,7 @@ test "the date that a file stops on is unreadable whatever it says, and wherever
 
 test "a date is read if its line has an ending, or it comes after TRLR" {
   rest = each("|", "\r", "| ", "|3 TIME 12:", "|2 PLAC Yo", "|0 TRLR", "|0 TRLR|1 DATE 1850")
-  tree = read_cut("0 @I1@ INDI|1 BIRT|2 DATE 1 MAY 1790{rest}")
+  tree = tree_as_written("0 @I1@ INDI|1 BIRT|2 DATE 1 MAY 1790{rest}")
   expect life(tree)[0] == "birth 1 MAY 1790"
   expect warnings_of(tree).filter(warning => not warning.contains("no TRLR")) == []
 }
@@ -151,7 +146,7 @@ test "a partner's age isn't used unless it can only be one person's" {
 
 test "the age that a file stops on is unreadable" {
   start = "0 @A@ INDI|1 DEAT|2 AGE {each("7", "|3 CONC 7")}"
-  expect ages_of(read_cut(start)) == []
-  expect warnings_of(read_cut(start))[1..] == [`3: the age "7" can't be read`]
-  expect ages_of(read_cut(start + "|")) == ["3: @A@ 7 at death"]
+  expect ages_of(tree_as_written(start)) == []
+  expect warnings_of(tree_as_written(start))[1..] == [`3: the age "7" can't be read`]
+  expect ages_of(tree_as_written(start + "|")) == ["3: @A@ 7 at death"]
 }

@@ -4,7 +4,7 @@ import ./history { History }
 import ./household { Household }
 import ./model { all_facts, exact_spans, expect_minimal_conflict }
 import ./printed { Contradiction, Printed, Remark, Row, read_span }
-import ./samples { file_of, warnings_of }
+import ./samples { exact_style, file_of, warnings_of }
 import ./scribe { one_of, slack_years }
 import ./slack { Slack, no_slack }
 import ./spoiled { Spoiled }
@@ -239,7 +239,7 @@ test "the mistakes make contradictions with and without the hint, and loops" {
 }
 
 fn print_file(file: Str, limits: Limits = Limits {}) -> Printed {
-  print(Report.of(file, DateStyle { about: no_slack }, limits))
+  print(Report.of(file, exact_style, limits))
 }
 
 test "someone who's their own mother is told so once" {
@@ -301,7 +301,7 @@ test "a child is checked against just the parents that its links give, once each
 ) {
   for seed in seeds {
     household = Household.draw(seed)
-    checked = Report.of(household.file(), DateStyle { about: no_slack }, Limits {})
+    checked = Report.of(household.file(), exact_style, Limits {})
     due = household.due()
     expect checked_parents(checked).sorted() == due.parents.keys().sorted()
     expect warnings_of(checked.tree).sorted() == due.warnings.sorted()
@@ -311,7 +311,7 @@ test "a child is checked against just the parents that its links give, once each
 test "no child is checked against two mothers, or two fathers" (seeds: [u64; 20]) {
   for seed in seeds {
     for file in [Household.draw(seed).file(), file_of_tangle(draw_tangle(seed))] {
-      checked = Report.of(file, DateStyle { about: no_slack }, Limits {})
+      checked = Report.of(file, exact_style, Limits {})
       roles = checked_parents(checked)
         .map(parent => Text(parent.cut_text(" is the ").1 else panic("a parent has a role")))
       expect Set.of(roles).size == roles.size
@@ -322,7 +322,7 @@ test "no child is checked against two mothers, or two fathers" (seeds: [u64; 20]
 test "a stated birth parent is checked, or else a warning names the child" (seeds: [u64; 50]) {
   for seed in seeds {
     household = Household.draw(seed)
-    checked = Report.of(household.file(), DateStyle { about: no_slack }, Limits {})
+    checked = Report.of(household.file(), exact_style, Limits {})
     for (child, adult) in household.stated_parents() {
       expect checked_parents(checked).any(each => each.contains(adult) and each.ends_with(child))
         or warnings_of(checked.tree).any(warning => warning.contains(child))
@@ -334,7 +334,7 @@ test "what a warning says of a child's parents is true of those that are checked
   seeds: [u64; 50],
 ) {
   for seed in seeds {
-    checked = Report.of(Household.draw(seed).file(), DateStyle { about: no_slack }, Limits {})
+    checked = Report.of(Household.draw(seed).file(), exact_style, Limits {})
     for child in checked.tree.people.map(person => person.label) {
       used = checked_parents(checked).filter(parent => parent.ends_with(child))
       for warning in warnings_of(checked.tree).filter(warning => warning.contains(child)) {
@@ -365,8 +365,7 @@ test "a denied event says no more than a note does" (seeds: [u64; 20]) {
       noted.add("{line}\n")
     }
 
-    style = DateStyle { about: no_slack }
-    expect reader.read(denied, style) == reader.read(noted, style)
+    expect reader.read(denied, exact_style) == reader.read(noted, exact_style)
   }
 }
 
@@ -391,10 +390,9 @@ test "a file that's cut short has each date in full, or else reports it and does
     number += parts.size
   }
 
-  style = DateStyle { about: no_slack }
-  whole = reader.read(file, style).events.flat_map(event => event.dates)
+  whole = reader.read(file, exact_style).events.flat_map(event => event.dates)
   for (size, line, is_ended) in cuts {
-    tree = reader.read(file[..size], style)
+    tree = reader.read(file[..size], exact_style)
     dates = tree.events.flat_map(event => event.dates)
     expect dates.any(date => date.line == line)
     for date in dates {
@@ -499,7 +497,7 @@ test "wherever an age is put, it's either used or reported" (seeds: [u64; 20]) {
       }
     }
 
-    checked = Report.of(file_of([lines.join("|")]), DateStyle { about: no_slack }, Limits {})
+    checked = Report.of(file_of([lines.join("|")]), exact_style, Limits {})
     reported = checked.tree.warnings.filter(warning => warning.message.starts_with("the age "))
     used = Set.of(checked.built.age_lines).keys()
     expect (used + reported.map(warning => warning.line)).sorted() == due
