@@ -6,8 +6,21 @@ import ./samples { as_written, file_of }
 const hale: Str = embed "../examples/hale.ged"
 const hale_report: Str = embed "../examples/hale.txt"
 
-fn with_tool(scene: fn()) {
+pub fn with_tool(scene: fn()) {
   scenarios.run(main, autostart: false, files: [("hale.ged", hale)], scene)
+}
+
+// Checks the whole report on a file of just these lines, which "|" separates.
+pub fn expect_report_as_written(lines: Str, exit_code: u8, report: Str, options: Str = "") {
+  with_tool(() => {
+    expect run_command(options, input: as_written(lines))
+      == CommandResult { exit_code, stdout: report + "\n" }
+  })
+}
+
+// Checks the whole report on a file of these records, which has a HEAD and a TRLR too.
+pub fn expect_report(records: [Str], exit_code: u8, report: Str, options: Str = "") {
+  expect_report_as_written("0 HEAD|{file_of(records)}", exit_code, report, options)
 }
 
 test "the example's whole report, from a file or from standard input" with scenarios {
@@ -110,19 +123,6 @@ test "a conflict that the Old Style would explain says so" with scenarios {
     expect run_command("--old-style-until {each(1699, 1752)}", input: input).exit_code == 0
     expect run_command("--old-style-until 1698", input: input) == plain
   })
-}
-
-// Checks the whole report on a file of just these lines, which "|" separates.
-fn expect_report_as_written(lines: Str, exit_code: u8, report: Str, options: Str = "") {
-  with_tool(() => {
-    expect run_command(options, input: as_written(lines))
-      == CommandResult { exit_code, stdout: report + "\n" }
-  })
-}
-
-// Checks the whole report on a file of these records, which has a HEAD and a TRLR too.
-fn expect_report(records: [Str], exit_code: u8, report: Str, options: Str = "") {
-  expect_report_as_written("0 HEAD|{file_of(records)}", exit_code, report, options)
 }
 
 test "a stepfather doesn't hide the mother" with scenarios {

@@ -15,10 +15,10 @@ import ./tally { most_cited }
 import ./tree { Event, Owner, Tree, have_no_rival_parents }
 
 pub type Report {
-  tree: Tree,
+  pub readonly tree: Tree,
   style: DateStyle,
-  limits: Limits,
-  built: Chronology,
+  pub readonly limits: Limits,
+  pub readonly built: Chronology,
   pub readonly solution: Solution,
 }
 

@@ -1,6 +1,5 @@
-// These check made-up histories from end to end. A seed draws a history and how it's written down.
+// These check made-up histories from end to end.
 import random
-import ./history { History }
 import ./household { Household }
 import ./model { all_facts, exact_spans, expect_minimal_conflict }
 import ./printed { Contradiction, Printed, Remark, Row, read_span }
@@ -12,52 +11,9 @@ import ./statements { read_back, statements_of }
 import ./tangle { draw_broken_tangle, draw_tangle, file_of_tangle }
 import ./transcript { Ages, Entry, Transcript, noun_of }
 import ./tree { Kind }
-
-type FamilyCount = Int where 1 <= it <= 6
-
-fn true_transcript(seed: u64, families: FamilyCount, ages: Ages = :left_out) -> Transcript {
-  var rng = random.new(seed)
-  history = History.draw(edit rng, families)
-  Transcript.of(edit rng, history, ages)
-}
-
-// The limits are the tightest that the history met before its mistakes were put in.
-fn mistaken_transcript(
-  seed: u64,
-  families: FamilyCount,
-  ages: Ages = :left_out,
-) -> (Transcript, Limits) {
-  var rng = random.new(seed)
-  var history = History.draw(edit rng, families)
-  limits = history.limits()
-  history.garble(edit rng)
-  (Transcript.of(edit rng, history, ages), limits)
-}
-
-fn report_of(transcript: Transcript, limits: Limits) -> Report {
-  report_until(transcript, limits, transcript.history.scribe.old_style_until())
-}
-
-fn report_until(transcript: Transcript, limits: Limits, old_style_until: Int?) -> Report {
-  Report.of(
-    transcript.file(),
-    DateStyle { about: Slack.of_years(slack_years), old_style_until },
-    limits,
-  )
-}
-
-fn print(report: Report) -> Printed {
-  var bytes = List<u8>()
-  report.write(piece => bytes.extend(piece))
-  Printed.read(bytes.utf8() else panic("the report is text"))
-}
-
-// Events of one kind are listed in the file's order.
-fn row_of(printed: Printed, transcript: Transcript, entry: Entry) -> Row {
-  rows = printed.rows.filter(
-    row => row.heading.ends_with(entry.owner) and row.noun == noun_of(entry.tag)
-  )
-  rows[transcript.alike(entry).find(entry) else panic("an entry is like itself")]
+import ./trials {
+  FamilyCount, mistaken_transcript, print, print_file, report_of, report_until, row_of,
+  true_transcript,
 }
 
 test "a true history is never impossible, and no true day is narrowed away" (
@@ -236,10 +192,6 @@ test "the mistakes make contradictions with and without the hint, and loops" {
   expect found.count(each => each.has_hint) >= 10 and found.count(each => not each.has_hint) >= 10
   expect found.any(each => not each.facts[0].text.contains(" is dated "))
   expect found.any(each => each.facts.size >= 5)
-}
-
-fn print_file(file: Str, limits: Limits = Limits {}) -> Printed {
-  print(Report.of(file, exact_style, limits))
 }
 
 test "someone who's their own mother is told so once" {
