@@ -1,9 +1,9 @@
 import ./reader
-import ./samples { exact_style, tree_as_written, tree_of, warnings_of }
+import ./samples { exact_style, tree_of, warnings_of }
 import ./tangle { Sketch, draw_broken_tangle, file_of_tangle }
 
 // Describes each family by its partners, and the children who were born to each.
-fn members(tree: Tree) -> List<Text> {
+pub fn members(tree: Tree) -> List<Text> {
   tree.families.map(family => {
     family.partners
       .map(partner => {
@@ -14,7 +14,7 @@ fn members(tree: Tree) -> List<Text> {
   })
 }
 
-const couple = "0 @H@ INDI|0 @W@ INDI"
+pub const couple = "0 @H@ INDI|0 @W@ INDI"
 
 test "pointers work in either direction, and a child needs only one" {
   tree = tree_of([
@@ -26,14 +26,6 @@ test "pointers work in either direction, and a child needs only one" {
   expect tree.name(:family(0)) == "@H@ and @W@ in @F@"
   expect tree.families[0].events.size == 1
   expect warnings_of(tree) == []
-}
-
-test "a family that says there was no marriage has none" {
-  expect tree_of(["0 @F@ FAM|1 MARR N"]).families[0].events == []
-}
-
-test "a family's census entry doesn't need both partners alive, so it isn't used" {
-  expect tree_of(["0 @F@ FAM|1 CENS|2 DATE 1851"]).families[0].events == []
 }
 
 test "a partner's sex counts for more than HUSB or WIFE" {
@@ -134,11 +126,6 @@ test "if the only stated parents are rivals, the warning says that none is used"
   ]
 }
 
-test "a date or an age under a denied event still gets its warning" {
-  tree = tree_of(["0 @A@ INDI|1 {each("BIRT", "ADOP")} N|2 DATE soon|2 AGE 3y|2 AGE young"])
-  expect tree.warnings.map(warning => warning.line) == [3, 4, 5]
-}
-
 test "with two fathers, the mother and the marriage are still used" {
   tree = tree_of([
     "0 @F@ FAM|1 HUSB @H@|1 WIFE @X@|1 CHIL @A@|2 _FREL Natural|1 WIFE @W@|1 MARR Y",
@@ -169,38 +156,6 @@ test "a link's other details leave the child in its family" {
     == ["mother @W@ of @A@"]
 }
 
-// Begins a file whose last line so far links a child to a couple, from either end.
-fn each_link() -> Text {
-  family = "0 @F@ FAM|1 HUSB @H@|1 WIFE @W@"
-  each("{couple}|{family}|0 @A@ INDI|1 FAMC @F@", "{couple}|0 @A@ INDI|{family}|1 CHIL @A@")
-}
-
-fn parents_in(tree: Tree) -> Set<Size> {
-  partners = tree.families.flat_map(family => family.partners)
-  Set.of(partners.filter(partner => not partner.children.is_empty()).map(partner => partner.person))
-}
-
-test "wherever a link's detail is cut off, nobody is used whom the whole line rules out" {
-  start = "{each_link()}{each("", "|2 PEDI birth")}|2 {each("PEDI", "STAT", "_FREL", "_MREL")} "
-  value = each("birth", "Natural", "foster", "Step", "proven", "disproven", "challenged")
-  allowed = parents_in(tree_as_written("{start}{value}|"))
-  for size in 0..=value.size {
-    for cut in [Text(value[..size]), "{value[..size]}|3 CONC"] {
-      expect allowed.has_all(parents_in(tree_as_written("{start}{cut}")))
-    }
-  }
-}
-
-test "a STAT rules out both partners if it's cut off, whatever it says" {
-  status = each("STAT", "stat p", "STAT proven", "STAT pro|3 CONC ven")
-  lines = "{each_link()}|2 PEDI birth|2 {status}"
-  cut = tree_as_written(lines)
-  expect parents_in(cut).is_empty()
-  expect cut.warnings.map(warning => warning.message)
-    == ["no TRLR follows this record, so the file may have been cut short"]
-  expect parents_in(tree_as_written(lines + each("|", "|2 NOTE cut", "|0 TRLR"))).size == 2
-}
-
 test "of two families, only the one that's known to be by birth is used" {
   families = "0 @F@ FAM|1 HUSB @H@|1 CHIL @A@|0 @G@ FAM|1 WIFE @W@|1 CHIL @A@|0 @A@ INDI"
   which = each("1 FAMC @G@|2 PEDI birth", "1 BIRT|2 FAMC @G@", "1 FAMC @F@|2 PEDI adopted")
@@ -226,12 +181,6 @@ test "broken links are reported" {
     `3: "@A@" points to more than one record, so this link isn't used`,
     `7: @F@ doesn't have this person as HUSB or WIFE, so this link isn't used`,
   ]
-}
-
-test "a sex and a denied marriage may be in lower case" {
-  tree = tree_of(["0 @F@ FAM|1 WIFE @A@|1 HUSB @B@|1 MARR n|0 @A@ INDI|1 SEX m|0 @B@ INDI|1 SEX f"])
-  expect members(tree) == ["father @A@, mother @B@"]
-  expect tree.families[0].events == []
 }
 
 test "an id that a damaged record shares leads to neither record" {

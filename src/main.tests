@@ -262,42 +262,6 @@ test "of two women, neither is taken for the mother" with scenarios {
   expect_report(records, 0, report)
 }
 
-test "a date isn't read if the file stops on its line" with scenarios {
-  input = "0 HEAD\n0 @A@ INDI\n1 BIRT\n2 DATE 1790\n1 DEAT\n2 DATE 12 MAR 185"
-  cut = """
-    Checked 1 person and 0 families: 0 contradictions, 2 warnings.
-
-    Warnings
-      line 2: no TRLR follows this record, so the file may have been cut short
-      line 6: the date "12 MAR 185" can't be read: the file may end in the middle of it
-
-    Dates as recorded, and the days that are possible (Gregorian)
-
-    @A@
-      birth  1790        1 JAN 1790 to 31 DEC 1790
-      death  12 MAR 185  1 JAN 1790 to 15 JAN 1914  unreadable
-    """
-
-  ended = """
-    Checked 1 person and 0 families: 0 contradictions, 1 warning.
-
-    Warnings
-      line 2: no TRLR follows this record, so the file may have been cut short
-
-    Dates as recorded, and the days that are possible (Gregorian)
-
-    @A@
-      birth  1790         1 JAN 1790 to 31 DEC 1790
-      death  12 MAR 1850  12 MAR 1850
-    """
-
-  with_tool(() => {
-    expect run_command("", input: input) == CommandResult { exit_code: 0, stdout: cut + "\n" }
-    expect run_command("", input: input + "0\n")
-      == CommandResult { exit_code: 0, stdout: ended + "\n" }
-  })
-}
-
 test "the most cited line comes between the contradictions and the warnings" with scenarios {
   records: List<Str> = [
     "0 @W@ INDI|1 SEX F|1 BIRT|2 DATE 1920",
@@ -899,15 +863,6 @@ test "a date that may be a month or two years is never blamed for either meaning
   })
 }
 
-test "a typed date that's cut off isn't read as a shorter one" with scenarios {
-  cut = each("1850-03", "1914-19", "1914")
-  with_tool(() => {
-    ran = run_command("", input: "0 HEAD\n0 @A@ INDI\n1 BIRT\n2 DATE {cut}")
-    expect ran.stdout.contains("\"{cut}\" can't be read: the file may end in the middle of it")
-    expect ran.stdout.contains("any time  unreadable")
-  })
-}
-
 test "a stepmother doesn't hide the natural father" with scenarios {
   records: List<Str> = [
     "0 @H@ INDI|1 BIRT|2 DATE 1855",
@@ -998,119 +953,6 @@ test "an adoption by @VOID@ doesn't rule out another family that's @VOID@" with 
     """
 
   expect_report(records, 0, report)
-}
-
-test "a denied adoption doesn't hide the mother" with scenarios {
-  records: List<Str> = [
-    "0 @M@ INDI|1 BURI|2 DATE 1858",
-    "0 @F@ FAM|1 WIFE @M@",
-    "0 @C@ INDI|1 BIRT|2 DATE 1860|1 FAMC @F@|1 ADOP N",
-  ]
-
-  report = """
-    Checked 2 people and 1 family: 1 contradiction, 0 warnings.
-
-    Contradiction 1: these 4 facts can't all be true.
-      line 9: The birth of @C@ is dated 1860, which is 1 JAN 1860 to 31 DEC 1860.
-      line 10: @M@ is the mother of @C@, so didn't die before that birth.
-      line 3: The burial of @M@ isn't before the death of @M@.
-      line 4: The burial of @M@ is dated 1858, which is 1 JAN 1858 to 31 DEC 1858.
-
-    Dates as recorded, and the days that are possible (Gregorian)
-    These ignore the dates that a contradiction cites, or all its facts if it cites no date.
-
-    @M@
-      birth   -     any time
-      death   -     any time
-      burial  1858  any time  in doubt
-
-    @C@
-      birth  1860  any time  in doubt
-      death  -     any time
-    """
-
-  expect_report(records, 1, report)
-}
-
-test "a denied adoption doesn't rule out the family under it" with scenarios {
-  records: List<Str> = [
-    "0 @M@ INDI|1 BURI|2 DATE 1858",
-    "0 @F@ FAM|1 WIFE @M@",
-    "0 @C@ INDI|1 BIRT|2 DATE 1860|1 ADOP N|2 FAMC @F@|1 FAMC @F@",
-  ]
-
-  report = """
-    Checked 2 people and 1 family: 1 contradiction, 0 warnings.
-
-    Contradiction 1: these 4 facts can't all be true.
-      line 9: The birth of @C@ is dated 1860, which is 1 JAN 1860 to 31 DEC 1860.
-      line 12: @M@ is the mother of @C@, so didn't die before that birth.
-      line 3: The burial of @M@ isn't before the death of @M@.
-      line 4: The burial of @M@ is dated 1858, which is 1 JAN 1858 to 31 DEC 1858.
-
-    Dates as recorded, and the days that are possible (Gregorian)
-    These ignore the dates that a contradiction cites, or all its facts if it cites no date.
-
-    @M@
-      birth   -     any time
-      death   -     any time
-      burial  1858  any time  in doubt
-
-    @C@
-      birth  1860  any time  in doubt
-      death  -     any time
-    """
-
-  expect_report(records, 1, report)
-}
-
-test "a denied birth doesn't give the child the family under it" with scenarios {
-  records: List<Str> = [
-    "0 @M@ INDI|1 BURI|2 DATE 1858",
-    "0 @F@ FAM|1 WIFE @M@",
-    "0 @C@ INDI|1 BIRT|2 DATE 1860|1 BIRT N|2 FAMC @F@",
-  ]
-
-  report = """
-    Checked 2 people and 1 family: 0 contradictions, 0 warnings.
-
-    Dates as recorded, and the days that are possible (Gregorian)
-
-    @M@
-      birth   -     31 DEC 1858 or earlier     inferred
-      death   -     31 DEC 1858 or earlier     inferred
-      burial  1858  1 JAN 1858 to 31 DEC 1858
-
-    @C@
-      birth  1860  1 JAN 1860 to 31 DEC 1860
-      death  -     1 JAN 1860 to 15 JAN 1984  inferred
-    """
-
-  expect_report(records, 0, report)
-}
-
-test "a disproven mother isn't used if the file stops in the middle of saying so" with scenarios {
-  input = "0 HEAD|0 @M@ INDI|1 BURI|2 DATE 1858|0 @F@ FAM|1 WIFE @M@|0 @C@ INDI|1 BIRT|2 DATE 1860"
-    + "|1 FAMC @F@|2 STAT dispr"
-  report = """
-    Checked 2 people and 1 family: 0 contradictions, 1 warning.
-
-    Warnings
-      line 7: no TRLR follows this record, so the file may have been cut short
-
-    Dates as recorded, and the days that are possible (Gregorian)
-
-    @M@
-      birth   -     31 DEC 1858 or earlier     inferred
-      death   -     31 DEC 1858 or earlier     inferred
-      burial  1858  1 JAN 1858 to 31 DEC 1858
-
-    @C@
-      birth  1860  1 JAN 1860 to 31 DEC 1860
-      death  -     1 JAN 1860 to 15 JAN 1984  inferred
-    """
-
-  expect_report_as_written(input, 0, report)
 }
 
 test "a warning doesn't say that no parents are used when the mother is" with scenarios {

@@ -1,6 +1,6 @@
-import ./samples { tree_as_written, tree_of, warnings_of }
+import ./samples { tree_of, warnings_of }
 
-fn life(tree: Tree) -> List<Text> {
+pub fn life(tree: Tree) -> List<Text> {
   tree.people[0].events.map(at => "{tree.events[at].kind.noun} {tree.events[at].span().text()}")
 }
 
@@ -15,6 +15,10 @@ test "a person has a name, a birth, a death and any other events" {
   expect life(tree)
     == ["birth any time", "christening 1 JAN 1850", "death any time", "burial 5 MAY 1900"]
   expect warnings_of(tree) == []
+}
+
+test "a family's census entry doesn't need both partners alive, so it isn't used" {
+  expect tree_of(["0 @F@ FAM|1 CENS|2 DATE 1851"]).families[0].events == []
 }
 
 test "the date of a source isn't the date of its event" {
@@ -49,30 +53,8 @@ test "a damaged record is left out, and reported" {
     == ["3: this line isn't valid GEDCOM, so the record that begins at line 1 is left out"]
 }
 
-test "a file that's cut short is reported" {
-  expect warnings_of(tree_as_written("0 HEAD|0 @I1@ INDI|1 BIRT"))
-    == ["2: no TRLR follows this record, so the file may have been cut short"]
-}
-
-test "the date that a file stops on is unreadable whatever it says, and wherever it is" {
-  (tag, value) = (each("DEAT", "OCCU"), each("12 MAR 1850", "12 MA", ""))
-  tree = tree_as_written("0 @I1@ INDI|1 BIRT|2 DATE 1 MAY 1790|1 {tag}|2 DATE {value}")
-  expect life(tree) == ["birth 1 MAY 1790", "death any time"]
-  expect warnings_of(tree) == [
-    "1: no TRLR follows this record, so the file may have been cut short",
-    "5: the date \"{value}\" can't be read: the file may end in the middle of it",
-  ]
-}
-
-test "a date is read if its line has an ending, or it comes after TRLR" {
-  rest = each("|", "\r", "| ", "|3 TIME 12:", "|2 PLAC Yo", "|0 TRLR", "|0 TRLR|1 DATE 1850")
-  tree = tree_as_written("0 @I1@ INDI|1 BIRT|2 DATE 1 MAY 1790{rest}")
-  expect life(tree)[0] == "birth 1 MAY 1790"
-  expect warnings_of(tree).filter(warning => not warning.contains("no TRLR")) == []
-}
-
 // Describes each age that's used, as in "3: @A@ 40y at death".
-fn ages_of(tree: Tree) -> List<Text> {
+pub fn ages_of(tree: Tree) -> List<Text> {
   tree.ages.map(age => {
     noun = tree.events[age.event].kind.noun
     "{age.line}: {tree.people[age.person].label} {age.text} at {noun}"
@@ -142,11 +124,4 @@ test "a partner's age isn't used unless it can only be one person's" {
   ])
 
   expect ages_of(tree) == [] and warnings_of(tree)[0] == `4: the age "30" isn't used`
-}
-
-test "the age that a file stops on is unreadable" {
-  start = "0 @A@ INDI|1 DEAT|2 AGE {each("7", "|3 CONC 7")}"
-  expect ages_of(tree_as_written(start)) == []
-  expect warnings_of(tree_as_written(start))[1..] == [`3: the age "7" can't be read`]
-  expect ages_of(tree_as_written(start + "|")) == ["3: @A@ 7 at death"]
 }

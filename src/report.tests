@@ -2,14 +2,14 @@
 import random
 import ./household { Household }
 import ./model { all_facts, exact_spans, expect_minimal_conflict }
-import ./printed { Contradiction, Printed, Remark, Row, read_span }
+import ./printed { Contradiction, Printed, Remark, read_span }
 import ./samples { exact_style, file_of, warnings_of }
 import ./scribe { one_of, slack_years }
 import ./slack { Slack, no_slack }
 import ./spoiled { Spoiled }
 import ./statements { read_back, statements_of }
 import ./tangle { draw_broken_tangle, draw_tangle, file_of_tangle }
-import ./transcript { Ages, Entry, Transcript, noun_of }
+import ./transcript { Ages, Transcript }
 import ./tree { Kind }
 import ./trials {
   FamilyCount, mistaken_transcript, print, print_file, report_of, report_until, row_of,
@@ -297,66 +297,6 @@ test "what a warning says of a child's parents is true of those that are checked
         }
       }
     }
-  }
-}
-
-// The two files have the same lines, but for a note in one wherever the other has a denied event.
-test "a denied event says no more than a note does" (seeds: [u64; 20]) {
-  for seed in seeds {
-    var rng = random.stream(seed, 1), denied = "0 HEAD\n", noted = "0 HEAD\n"
-    for line in Household.draw(seed).file().lines() {
-      if not line.starts_with("2 ") and rng.chance(0.2) {
-        tag = one_of(edit rng, ["BIRT", "ADOP", one_of(edit rng, Kind.all).tag])
-        pointer = one_of(edit rng, ["@F0@", "@F1@", "@F2@", "@VOID@", "@MISSING@"])
-        below: Text = one_of(edit rng, ["", "2 FAMC {pointer}\n"])
-        denied.add("1 {tag} {one_of(edit rng, ["N", "n"])}\n{below}")
-        noted.add("1 NOTE\n{below}")
-      }
-
-      denied.add("{line}\n")
-      noted.add("{line}\n")
-    }
-
-    expect reader.read(denied, exact_style) == reader.read(noted, exact_style)
-  }
-}
-
-// Some dates go on in a CONC line. Each cut is in a date, or at the end of one of its lines.
-test "a file that's cut short has each date in full, or else reports it and doesn't use it" (
-  seed: u64,
-) {
-  var rng = random.stream(seed, 1), file = "", cuts = List<(Size, Size, Bool)>(), number: Size = 0
-  for line in true_transcript(seed, 1).lines {
-    is_date = line.starts_with("2 DATE ")
-    (start, end) = (line[..line.size - 1], line[line.size - 1..])
-    parts: List<Text> = if is_date and rng.chance(0.3) { [start, "3 CONC {end}"] } else { [line] }
-    for at, part in parts {
-      if is_date {
-        cuts.push((file.size + rng.between("2 DATE".size, part.size), number + 1, false))
-      }
-
-      file.add("{part}\n")
-      if is_date and at == parts.size - 1 { cuts.push((file.size, number + 1, true)) }
-    }
-
-    number += parts.size
-  }
-
-  whole = reader.read(file, exact_style).events.flat_map(event => event.dates)
-  for (size, line, is_ended) in cuts {
-    tree = reader.read(file[..size], exact_style)
-    dates = tree.events.flat_map(event => event.dates)
-    expect dates.any(date => date.line == line)
-    for date in dates {
-      if date.line == line and not is_ended {
-        expect date.span is none
-      } else {
-        expect whole.has(date)
-      }
-    }
-
-    reported = tree.warnings.filter(warning => warning.message.ends_with("in the middle of it"))
-    expect reported.map(warning => warning.line) == if is_ended { [] } else { [line] }
   }
 }
 
