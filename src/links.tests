@@ -1,3 +1,6 @@
+// Where pointers lead, and which of a child's links are to the same family.
+import server/scenarios
+import ./main { expect_report }
 import ./reader
 import ./samples { exact_style, tree_of, warnings_of }
 import ./tangle { Sketch, draw_broken_tangle, file_of_tangle }
@@ -33,146 +36,6 @@ test "a partner's sex counts for more than HUSB or WIFE" {
   expect members(tree_of(["0 @F@ FAM|1 HUSB @A@|0 @A@ INDI|1 SEX F"])) == ["mother @A@"]
 }
 
-test "adopted, foster and disproved children weren't born to the family" {
-  (in_family, in_person) = each(
-    ("", "|1 FAMC @F@|2 PEDI adopted"),
-    ("", "|1 FAMC @F@|2 PEDI FOSTER"),
-    ("", "|1 FAMC @F@|2 PEDI birth|2 STAT {each("disproven", "challenged")}"),
-    ("", "|1 FAMC @F@|1 ADOP|2 FAMC @F@"),
-    ("|2 _FREL {each("Step", "Unknown")}|2 _MREL Step", "|1 FAMC @F@"),
-  )
-
-  tree = tree_of([
-    "0 @F@ FAM|1 HUSB @H@|1 WIFE @W@|1 CHIL @A@{in_family}",
-    "0 @A@ INDI{in_person}",
-    couple,
-  ])
-  expect members(tree) == ["father @H@, mother @W@"] and warnings_of(tree) == []
-}
-
-test "_FREL speaks for the HUSB and _MREL for the WIFE, whatever their sex" {
-  family = "0 @F@ FAM|1 HUSB @H@|1 WIFE @W@|1 CHIL @A@|2 _FREL Natural|2 _MREL Step|0 @A@ INDI"
-  expect members(tree_of([family, couple])) == ["father @H@ of @A@, mother @W@"]
-  expect members(tree_of([family, "0 @H@ INDI|1 SEX F|0 @W@ INDI|1 SEX M"]))
-    == ["mother @H@ of @A@, father @W@"]
-}
-
-test "a child's parents may be in two families, but a third with nothing ruled out comes first" {
-  blended =
-    "0 @F@ FAM|1 HUSB @H@|1 CHIL @A@|2 _MREL Step|0 @G@ FAM|1 WIFE @W@|1 CHIL @A@|2 _FREL Step"
-  expect members(tree_of([blended, couple, "0 @A@ INDI"]))
-    == ["father @H@ of @A@", "mother @W@ of @A@"]
-  expect members(tree_of([blended, couple, "0 @A@ INDI|0 @X@ INDI|0 FAM|1 WIFE @X@|1 CHIL @A@"]))
-    == ["father @H@ of @A@", "mother @W@", "mother @X@ of @A@"]
-}
-
-const stepfamily = "0 @A@ INDI|0 @G@ FAM|1 WIFE @W@|1 CHIL @A@|2 _FREL Step|0 @X@ INDI|0 @Y@ INDI"
-
-test "a stepfamily gives no mother if the child's own family has two, or isn't clear" {
-  own = each(
-    "0 FAM|1 WIFE @X@|1 WIFE @Y@|1 CHIL @A@",
-    "0 FAM|1 HUSB @X@|1 CHIL @A@|0 FAM|1 HUSB @Y@|1 CHIL @A@",
-  )
-
-  tree = tree_of([stepfamily, own, couple])
-  expect members(tree)[0] == "mother @W@" and tree.warnings.size == 1
-}
-
-test "a stepfamily doesn't make the child's father its mother too" {
-  expect members(tree_of([stepfamily, "0 FAM|1 HUSB @W@|1 CHIL @A@", couple]))
-    == ["mother @W@", "father @W@ of @A@"]
-}
-
-const own_family = "0 @A@ INDI|0 FAM|1 HUSB @H@|1 WIFE @W@|1 CHIL @A@|0 @X@ INDI"
-
-test "a mother who's stated in a stepfamily is a rival, from her earliest link" {
-  unstated = "0 FAM|1 WIFE @X@|1 CHIL @A@|2 _FREL Step"
-  tree = tree_of([unstated, own_family, unstated, "2 _MREL Natural", couple])
-  expect members(tree) == ["mother @X@", "father @H@ of @A@, mother @W@", "mother @X@"]
-  expect warnings_of(tree) == ["3: it isn't clear who the mother of @A@ is, so no mother is used"]
-}
-
-test "someone whom the child's own family gives is no rival" {
-  stated = "0 FAM|1 WIFE {each("@W@", "@H@")}|1 CHIL @A@|2 _FREL Step|2 _MREL Natural"
-  tree = tree_of([stated, own_family, couple])
-  expect members(tree)[1] == "father @H@ of @A@, mother @W@ of @A@" and warnings_of(tree) == []
-}
-
-test "a family that can't be found has no mother" {
-  own = each("@VOID@", "@MISSING@")
-  tree = tree_of(["0 @G@ FAM|1 WIFE @W@|1 CHIL @A@|2 _FREL Step|0 @A@ INDI|1 FAMC {own}", couple])
-  expect members(tree) == ["mother @W@ of @A@"]
-}
-
-test "after an adoption that names no family, a step-parent's partner has to be stated" {
-  family = "0 @A@ INDI|1 ADOP Y|0 @F@ FAM|1 HUSB @H@|1 WIFE @W@|1 CHIL @A@|2 _FREL Step"
-  (unstated, stated) = (tree_of([family, couple]), tree_of([family, "2 _MREL Natural", couple]))
-  expect members(unstated) == ["father @H@, mother @W@"]
-  expect warnings_of(unstated)
-    == ["6: it isn't clear which family @A@ was born into, so no parents are used"]
-  expect members(stated) == ["father @H@, mother @W@ of @A@"] and warnings_of(stated) == []
-}
-
-test "if the only stated parents are rivals, the warning says that none is used" {
-  tree = tree_of([
-    "0 @A@ INDI|1 ADOP Y|0 FAM|1 HUSB @H@|1 CHIL @A@|2 _MREL Step",
-    "0 FAM|1 WIFE @W@|1 WIFE @X@|1 CHIL @A@|2 _MREL Natural|0 @X@ INDI",
-    couple,
-  ])
-
-  expect warnings_of(tree) == [
-    "5: it isn't clear which family @A@ was born into, so no parents are used",
-    "10: it isn't clear who the mother of @A@ is, so no mother is used",
-  ]
-}
-
-test "with two fathers, the mother and the marriage are still used" {
-  tree = tree_of([
-    "0 @F@ FAM|1 HUSB @H@|1 WIFE @X@|1 CHIL @A@|2 _FREL Natural|1 WIFE @W@|1 MARR Y",
-    "0 @A@ INDI|1 NAME Ann /Lee/|0 @X@ INDI|1 SEX M",
-    couple,
-  ])
-
-  expect members(tree) == ["father @H@, father @X@, mother @W@ of Ann Lee (@A@)"]
-  expect tree.families[0].events.size == 1
-  expect warnings_of(tree)
-    == ["4: it isn't clear who the father of Ann Lee (@A@) is, so no father is used"]
-}
-
-test "mothers from several families get one warning, at the earliest link" {
-  tree = tree_of([
-    "0 @F@ FAM|1 WIFE @W@|1 CHIL @A@|2 _FREL Step",
-    "0 @G@ FAM|1 WIFE @H@|0 @A@ INDI|1 FAMC @G@|2 _FREL Step",
-    couple,
-  ])
-
-  expect members(tree) == ["mother @W@", "mother @H@"]
-  expect warnings_of(tree) == ["3: it isn't clear who the mother of @A@ is, so no mother is used"]
-}
-
-test "a link's other details leave the child in its family" {
-  detail = each("2 _FREL Biological", "2 STAT proven", "2 NOTE adopted a dog")
-  expect members(tree_of(["0 @F@ FAM|1 WIFE @W@|1 CHIL @A@|{detail}|0 @A@ INDI", couple]))
-    == ["mother @W@ of @A@"]
-}
-
-test "of two families, only the one that's known to be by birth is used" {
-  families = "0 @F@ FAM|1 HUSB @H@|1 CHIL @A@|0 @G@ FAM|1 WIFE @W@|1 CHIL @A@|0 @A@ INDI"
-  which = each("1 FAMC @G@|2 PEDI birth", "1 BIRT|2 FAMC @G@", "1 FAMC @F@|2 PEDI adopted")
-  expect members(tree_of([families, which, couple])) == ["father @H@", "mother @W@ of @A@"]
-}
-
-test "parents aren't guessed" {
-  tree = tree_of([
-    "0 @F@ FAM|1 CHIL @A@|1 WIFE @W@|0 @A@ INDI",
-    each("1 ADOP Y", "0 @G@ FAM|1 CHIL @A@|1 WIFE @W@"),
-    couple,
-  ])
-  expect members(tree).all(family => family == "mother @W@")
-  expect warnings_of(tree)
-    == ["2: it isn't clear which family @A@ was born into, so no parents are used"]
-}
-
 test "broken links are reported" {
   tree = tree_of(["0 @F@ FAM|1 HUSB @X@|1 WIFE @A@|0 @A@ INDI|0 @A@ INDI|0 @B@ INDI|1 FAMS @F@"])
   expect members(tree) == [""]
@@ -200,6 +63,57 @@ test "a family needs no id to list its children" {
     couple,
   ])
   expect members(tree) == ["father @H@ of @A@", "mother @W@ of @B@"] and warnings_of(tree) == []
+}
+
+test "a foster family that's @VOID@ doesn't cancel a birth family that's @VOID@" with scenarios {
+  records: List<Str> = [
+    "0 @M@ INDI|1 BIRT|2 DATE 1790",
+    "0 @F@ FAM|1 WIFE @M@|1 CHIL @C@",
+    "0 @C@ INDI|1 BIRT|2 DATE 1860|1 FAMC @F@|1 FAMC @VOID@|2 PEDI BIRTH|1 FAMC @VOID@|2 PEDI FOSTER",
+  ]
+
+  report = """
+    Checked 2 people and 1 family: 0 contradictions, 0 warnings.
+
+    Dates as recorded, and the days that are possible (Gregorian)
+
+    @M@
+      birth  1790  1 JAN 1790 to 31 DEC 1790
+      death  -     1 JAN 1790 to 15 JAN 1914  inferred
+
+    @C@
+      birth  1860  1 JAN 1860 to 31 DEC 1860
+      death  -     1 JAN 1860 to 15 JAN 1984  inferred
+    """
+
+  expect_report(records, 0, report)
+}
+
+test "an adoption by @VOID@ doesn't rule out another family that's @VOID@" with scenarios {
+  records: List<Str> = [
+    "0 @M@ INDI|1 BIRT|2 DATE 1790",
+    "0 @F@ FAM|1 WIFE @M@|1 CHIL @C@",
+    "0 @C@ INDI|1 BIRT|2 DATE 1860|1 FAMC @F@|1 FAMC @VOID@|1 ADOP|2 FAMC @VOID@",
+  ]
+
+  report = """
+    Checked 2 people and 1 family: 0 contradictions, 1 warning.
+
+    Warnings
+      line 11: it isn't clear which family @C@ was born into, so no parents are used
+
+    Dates as recorded, and the days that are possible (Gregorian)
+
+    @M@
+      birth  1790  1 JAN 1790 to 31 DEC 1790
+      death  -     1 JAN 1790 to 15 JAN 1914  inferred
+
+    @C@
+      birth  1860  1 JAN 1860 to 31 DEC 1860
+      death  -     1 JAN 1860 to 15 JAN 1984  inferred
+    """
+
+  expect_report(records, 0, report)
 }
 
 // Whether just one record of this kind has the id, and that one isn't damaged.

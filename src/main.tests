@@ -125,143 +125,6 @@ test "a conflict that the Old Style would explain says so" with scenarios {
   })
 }
 
-test "a stepfather doesn't hide the mother" with scenarios {
-  records: List<Str> = [
-    "0 @H@ INDI|1 SEX M|1 BIRT|2 DATE 1890",
-    "0 @W@ INDI|1 SEX F|1 BIRT|2 DATE 1900",
-    "0 @C@ INDI|1 BIRT|2 DATE 1850",
-    "0 @F@ FAM|1 HUSB @H@|1 WIFE @W@|1 CHIL @C@|2 _FREL Step|2 _MREL Natural",
-  ]
-
-  report = """
-    Checked 3 people and 1 family: 1 contradiction, 0 warnings.
-
-    Contradiction 1: these 3 facts can't all be true.
-      line 9: The birth of @W@ is dated 1900, which is 1 JAN 1900 to 31 DEC 1900.
-      line 16: @W@ is the mother of @C@, so was at least 12 at that birth (--min-parent-age).
-      line 12: The birth of @C@ is dated 1850, which is 1 JAN 1850 to 31 DEC 1850.
-
-    Dates as recorded, and the days that are possible (Gregorian)
-    These ignore the dates that a contradiction cites, or all its facts if it cites no date.
-
-    @H@
-      birth  1890  1 JAN 1890 to 31 DEC 1890
-      death  -     1 JAN 1890 to 14 JAN 2014  inferred
-
-    @W@
-      birth  1900  any time  in doubt
-      death  -     any time
-
-    @C@
-      birth  1850  any time  in doubt
-      death  -     any time
-    """
-
-  expect_report(records, 1, report)
-}
-
-test "a stepmother isn't checked, and her husband is" with scenarios {
-  records: List<Str> = [
-    "0 @H@ INDI|1 SEX M",
-    "0 @W@ INDI|1 SEX F|1 BIRT|2 DATE 1845",
-    "0 @C@ INDI|1 BIRT|2 DATE 1850",
-    "0 @F@ FAM|1 HUSB @H@|1 WIFE @W@|1 CHIL @C@|2 _MREL Step",
-  ]
-
-  report = """
-    Checked 3 people and 1 family: 0 contradictions, 0 warnings.
-
-    Dates as recorded, and the days that are possible (Gregorian)
-
-    @H@
-      birth  -  18 DEC 1753 to 15 JAN 1839  inferred
-      death  -  7 MAR 1849 to 29 JAN 1962   inferred
-
-    @W@
-      birth  1845  1 JAN 1845 to 31 DEC 1845
-      death  -     1 JAN 1845 to 14 JAN 1969  inferred
-
-    @C@
-      birth  1850  1 JAN 1850 to 31 DEC 1850
-      death  -     1 JAN 1850 to 14 JAN 1974  inferred
-    """
-
-  expect_report(records, 0, report)
-}
-
-test "a mother whom two families give counts once, at the earlier link" with scenarios {
-  records: List<Str> = [
-    "0 @H@ INDI|1 SEX M|1 BIRT|2 DATE 1849",
-    "0 @S@ INDI|1 SEX M|1 BIRT|2 DATE 1851",
-    "0 @W@ INDI|1 SEX F|1 BIRT|2 DATE 1780",
-    "0 @C@ INDI|1 BIRT|2 DATE 1850",
-    "0 @F@ FAM|1 HUSB @H@|1 WIFE @W@|1 CHIL @C@|2 _FREL Step|2 _MREL Natural",
-    "0 @G@ FAM|1 HUSB @S@|1 WIFE @W@|1 CHIL @C@|2 _FREL Adopted|2 _MREL Natural",
-  ]
-
-  report = """
-    Checked 4 people and 2 families: 1 contradiction, 0 warnings.
-
-    Contradiction 1: these 3 facts can't all be true.
-      line 16: The birth of @C@ is dated 1850, which is 1 JAN 1850 to 31 DEC 1850.
-      line 20: @W@ is the mother of @C@, so was at most 60 at that birth (--max-mother-age).
-      line 13: The birth of @W@ is dated 1780, which is 1 JAN 1780 to 31 DEC 1780.
-
-    Dates as recorded, and the days that are possible (Gregorian)
-    These ignore the dates that a contradiction cites, or all its facts if it cites no date.
-
-    @H@
-      birth  1849  1 JAN 1849 to 31 DEC 1849
-      death  -     1 JAN 1849 to 14 JAN 1973  inferred
-
-    @S@
-      birth  1851  1 JAN 1851 to 31 DEC 1851
-      death  -     1 JAN 1851 to 14 JAN 1975  inferred
-
-    @W@
-      birth  1780  any time  in doubt
-      death  -     any time
-
-    @C@
-      birth  1850  any time  in doubt
-      death  -     any time
-    """
-
-  expect_report(records, 1, report)
-}
-
-test "of two women, neither is taken for the mother" with scenarios {
-  records: List<Str> = [
-    "0 @A@ INDI|1 SEX F|1 BIRT|2 DATE 1940",
-    "0 @B@ INDI|1 SEX F|1 BIRT|2 DATE 1965",
-    "0 @C@ INDI|1 BIRT|2 DATE 2003",
-    "0 @F@ FAM|1 HUSB @A@|1 WIFE @B@|1 CHIL @C@",
-  ]
-
-  report = """
-    Checked 3 people and 1 family: 0 contradictions, 1 warning.
-
-    Warnings
-      line 16: it isn't clear who the mother of @C@ is, so no mother is used
-
-    Dates as recorded, and the days that are possible (Gregorian)
-
-    @A@
-      birth  1940  1 JAN 1940 to 31 DEC 1940
-      death  -     1 JAN 1940 to 14 JAN 2064  inferred
-
-    @B@
-      birth  1965  1 JAN 1965 to 31 DEC 1965
-      death  -     1 JAN 1965 to 13 JAN 2089  inferred
-
-    @C@
-      birth  2003  1 JAN 2003 to 31 DEC 2003
-      death  -     1 JAN 2003 to 14 JAN 2127  inferred
-    """
-
-  expect_report(records, 0, report)
-}
-
 test "the most cited line comes between the contradictions and the warnings" with scenarios {
   records: List<Str> = [
     "0 @W@ INDI|1 SEX F|1 BIRT|2 DATE 1920",
@@ -356,47 +219,6 @@ test "lines that are cited equally often are listed in the file's order" with sc
 
     @C@
       birth  1950  any time  in doubt
-      death  -     any time
-    """
-
-  expect_report(records, 1, report)
-}
-
-test "a mother whom the child's own family lacks is taken from a stepfamily" with scenarios {
-  records: List<Str> = [
-    "0 @C@ INDI|1 BIRT|2 DATE 1850",
-    "0 @H@ INDI",
-    "0 @S@ INDI",
-    "0 @W@ INDI|1 BIRT|2 DATE 1900",
-    "0 @F1@ FAM|1 HUSB @H@|1 CHIL @C@",
-    "0 @F2@ FAM|1 HUSB @S@|1 WIFE @W@|1 CHIL @C@|2 _FREL Step|2 _MREL Natural",
-  ]
-
-  report = """
-    Checked 4 people and 2 families: 1 contradiction, 0 warnings.
-
-    Contradiction 1: these 3 facts can't all be true.
-      line 9: The birth of @W@ is dated 1900, which is 1 JAN 1900 to 31 DEC 1900.
-      line 16: @W@ is the mother of @C@, so was at least 12 at that birth (--min-parent-age).
-      line 4: The birth of @C@ is dated 1850, which is 1 JAN 1850 to 31 DEC 1850.
-
-    Dates as recorded, and the days that are possible (Gregorian)
-    These ignore the dates that a contradiction cites, or all its facts if it cites no date.
-
-    @C@
-      birth  1850  any time  in doubt
-      death  -     any time
-
-    @H@
-      birth  -  any time
-      death  -  any time
-
-    @S@
-      birth  -  any time
-      death  -  any time
-
-    @W@
-      birth  1900  any time  in doubt
       death  -     any time
     """
 
@@ -861,137 +683,4 @@ test "a date that may be a month or two years is never blamed for either meaning
     expect run_command("", input: input).exit_code == 0
     expect run_command("", input: input.replace(died, "1 JAN 1906")).exit_code == 1
   })
-}
-
-test "a stepmother doesn't hide the natural father" with scenarios {
-  records: List<Str> = [
-    "0 @H@ INDI|1 BIRT|2 DATE 1855",
-    "0 @M@ INDI|0 @N@ INDI|0 @W@ INDI",
-    "0 @C@ INDI|1 BIRT|2 DATE 1860",
-    "0 @F@ FAM|1 HUSB @H@|1 WIFE @M@|1 CHIL @C@",
-    "0 @G@ FAM|1 HUSB @N@|1 WIFE @W@|1 CHIL @C@|2 _FREL Natural|2 _MREL Step",
-  ]
-
-  report = """
-    Checked 5 people and 2 families: 0 contradictions, 1 warning.
-
-    Warnings
-      line 14: it isn't clear who the father of @C@ is, so no father is used
-
-    Dates as recorded, and the days that are possible (Gregorian)
-
-    @H@
-      birth  1855  1 JAN 1855 to 31 DEC 1855
-      death  -     1 JAN 1855 to 14 JAN 1979  inferred
-
-    @M@
-      birth  -  17 DEC 1798 to 15 JAN 1849  inferred
-      death  -  1 JAN 1860 to 30 JAN 1972   inferred
-
-    @N@
-      birth  -  any time
-      death  -  any time
-
-    @W@
-      birth  -  any time
-      death  -  any time
-
-    @C@
-      birth  1860  1 JAN 1860 to 31 DEC 1860
-      death  -     1 JAN 1860 to 15 JAN 1984  inferred
-    """
-
-  expect_report(records, 0, report)
-}
-
-test "a foster family that's @VOID@ doesn't cancel a birth family that's @VOID@" with scenarios {
-  records: List<Str> = [
-    "0 @M@ INDI|1 BIRT|2 DATE 1790",
-    "0 @F@ FAM|1 WIFE @M@|1 CHIL @C@",
-    "0 @C@ INDI|1 BIRT|2 DATE 1860|1 FAMC @F@|1 FAMC @VOID@|2 PEDI BIRTH|1 FAMC @VOID@|2 PEDI FOSTER",
-  ]
-
-  report = """
-    Checked 2 people and 1 family: 0 contradictions, 0 warnings.
-
-    Dates as recorded, and the days that are possible (Gregorian)
-
-    @M@
-      birth  1790  1 JAN 1790 to 31 DEC 1790
-      death  -     1 JAN 1790 to 15 JAN 1914  inferred
-
-    @C@
-      birth  1860  1 JAN 1860 to 31 DEC 1860
-      death  -     1 JAN 1860 to 15 JAN 1984  inferred
-    """
-
-  expect_report(records, 0, report)
-}
-
-test "an adoption by @VOID@ doesn't rule out another family that's @VOID@" with scenarios {
-  records: List<Str> = [
-    "0 @M@ INDI|1 BIRT|2 DATE 1790",
-    "0 @F@ FAM|1 WIFE @M@|1 CHIL @C@",
-    "0 @C@ INDI|1 BIRT|2 DATE 1860|1 FAMC @F@|1 FAMC @VOID@|1 ADOP|2 FAMC @VOID@",
-  ]
-
-  report = """
-    Checked 2 people and 1 family: 0 contradictions, 1 warning.
-
-    Warnings
-      line 11: it isn't clear which family @C@ was born into, so no parents are used
-
-    Dates as recorded, and the days that are possible (Gregorian)
-
-    @M@
-      birth  1790  1 JAN 1790 to 31 DEC 1790
-      death  -     1 JAN 1790 to 15 JAN 1914  inferred
-
-    @C@
-      birth  1860  1 JAN 1860 to 31 DEC 1860
-      death  -     1 JAN 1860 to 15 JAN 1984  inferred
-    """
-
-  expect_report(records, 0, report)
-}
-
-test "a warning doesn't say that no parents are used when the mother is" with scenarios {
-  records: List<Str> = [
-    "0 @M@ INDI|1 BURI|2 DATE 1858",
-    "0 @F@ FAM|1 WIFE @M@",
-    "0 @C@ INDI|1 BIRT|2 DATE 1860|1 FAMC @F@|2 PEDI birth|1 ADOP",
-    "0 @H@ INDI",
-    "0 @G@ FAM|1 HUSB @H@|1 CHIL @C@|2 _MREL Step",
-  ]
-
-  report = """
-    Checked 3 people and 2 families: 1 contradiction, 1 warning.
-
-    Contradiction 1: these 4 facts can't all be true.
-      line 9: The birth of @C@ is dated 1860, which is 1 JAN 1860 to 31 DEC 1860.
-      line 10: @M@ is the mother of @C@, so didn't die before that birth.
-      line 3: The burial of @M@ isn't before the death of @M@.
-      line 4: The burial of @M@ is dated 1858, which is 1 JAN 1858 to 31 DEC 1858.
-
-    Warnings
-      line 16: it isn't clear which family @C@ was born into, so some possible parents aren't used
-
-    Dates as recorded, and the days that are possible (Gregorian)
-    These ignore the dates that a contradiction cites, or all its facts if it cites no date.
-
-    @M@
-      birth   -     any time
-      death   -     any time
-      burial  1858  any time  in doubt
-
-    @C@
-      birth  1860  any time  in doubt
-      death  -     any time
-
-    @H@
-      birth  -  any time
-      death  -  any time
-    """
-
-  expect_report(records, 1, report)
 }

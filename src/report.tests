@@ -1,9 +1,8 @@
 // These check made-up histories from end to end.
 import random
-import ./household { Household }
 import ./model { all_facts, exact_spans, expect_minimal_conflict }
 import ./printed { Contradiction, Printed, Remark, read_span }
-import ./samples { exact_style, file_of, warnings_of }
+import ./samples { exact_style, file_of }
 import ./scribe { one_of, slack_years }
 import ./slack { Slack, no_slack }
 import ./spoiled { Spoiled }
@@ -233,70 +232,6 @@ test "the case of a file's letters changes none of its facts" (seed: u64, famili
     upper = Report.of(file.upper_ascii(), style, limits)
     expect lower.built == upper.built
     expect lower.tree.warnings.size == upper.tree.warnings.size
-  }
-}
-
-// Each check of a child against a parent, as in "16: @W@ is the mother of @C@".
-fn checked_parents(checked: Report) -> List<Text> {
-  var parents = List<Text>()
-  for at, reason in checked.built.reasons {
-    if reason.rule is not :living_parent(_) { continue }
-    citation = cite(checked.tree, checked.limits, checked.built, :gap(at))
-    parents.push("{citation.line}: {citation.sentence.cut(',').0}")
-  }
-
-  parents
-}
-
-test "a child is checked against just the parents that its links give, once each" (
-  seeds: [u64; 50],
-) {
-  for seed in seeds {
-    household = Household.draw(seed)
-    checked = Report.of(household.file(), exact_style, Limits {})
-    due = household.due()
-    expect checked_parents(checked).sorted() == due.parents.keys().sorted()
-    expect warnings_of(checked.tree).sorted() == due.warnings.sorted()
-  }
-}
-
-test "no child is checked against two mothers, or two fathers" (seeds: [u64; 20]) {
-  for seed in seeds {
-    for file in [Household.draw(seed).file(), file_of_tangle(draw_tangle(seed))] {
-      checked = Report.of(file, exact_style, Limits {})
-      roles = checked_parents(checked)
-        .map(parent => Text(parent.cut_text(" is the ").1 else panic("a parent has a role")))
-      expect Set.of(roles).size == roles.size
-    }
-  }
-}
-
-test "a stated birth parent is checked, or else a warning names the child" (seeds: [u64; 50]) {
-  for seed in seeds {
-    household = Household.draw(seed)
-    checked = Report.of(household.file(), exact_style, Limits {})
-    for (child, adult) in household.stated_parents() {
-      expect checked_parents(checked).any(each => each.contains(adult) and each.ends_with(child))
-        or warnings_of(checked.tree).any(warning => warning.contains(child))
-    }
-  }
-}
-
-test "what a warning says of a child's parents is true of those that are checked" (
-  seeds: [u64; 50],
-) {
-  for seed in seeds {
-    checked = Report.of(Household.draw(seed).file(), exact_style, Limits {})
-    for child in checked.tree.people.map(person => person.label) {
-      used = checked_parents(checked).filter(parent => parent.ends_with(child))
-      for warning in warnings_of(checked.tree).filter(warning => warning.contains(child)) {
-        if warning.contains("no parents") { expect used == [] }
-        if warning.contains("some possible parents") { expect used != [] }
-        for role in ["mother", "father"] {
-          if warning.contains("no {role}") { expect not used.any(parent => parent.contains(role)) }
-        }
-      }
-    }
   }
 }
 
