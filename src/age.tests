@@ -1,4 +1,7 @@
 import random
+import server/scenarios { run_command }
+import ./main { expect_report, with_tool }
+import ./samples { file_of }
 import ./scribe { Scribe, one_of }
 
 fn days_at(value: Str, slack: Str = "0d") -> Span {
@@ -24,6 +27,59 @@ test "the slack widens only an age in years alone, before its ends are rounded d
   expect days_at("INFANT", "10d") == Span { latest: 375 + 20 }
   value = each("40y 0m", "12m", ">1y 1d", "STILLBORN")
   expect days_at(value, "2y") == days_at(value)
+}
+
+test "each form of age has its own days" with scenarios {
+  records: List<Str> = [
+    "0 @A@ INDI|1 DEAT|2 DATE 6 MAY 1889|2 AGE 71y 7m 9d",
+    "0 @B@ INDI|1 DEAT|2 DATE 6 MAY 1889|2 AGE 1Y3M",
+    "0 @C@ INDI|1 CHR|2 DATE @#DJULIAN@ 1 SEP 1700|2 AGE 6w",
+    "0 @D@ INDI|1 DEAT|2 DATE 6 MAY 1889|2 AGE Infant",
+    "0 @E@ INDI|1 DEAT|2 DATE 6 MAY 1889|2 AGE STILLBORN",
+    "0 @G@ INDI|1 IMMI|2 DATE 1889|2 AGE CHILD",
+  ]
+
+  report = """
+    Checked 6 people and 0 families: 0 contradictions, 0 warnings.
+
+    Dates as recorded, and the days that are possible (Gregorian)
+
+    @A@
+      birth  -           6 SEP 1817 to 17 OCT 1817  inferred
+      death  6 MAY 1889  6 MAY 1889
+
+    @B@
+      birth  -           16 DEC 1887 to 25 FEB 1888  inferred
+      death  6 MAY 1889  6 MAY 1889
+
+    @C@
+      birth        -                      5 JUL 1700 to 21 AUG 1700  inferred
+      christening  @#DJULIAN@ 1 SEP 1700  12 SEP 1700
+      death        -                      12 SEP 1700 to 5 SEP 1823  inferred
+
+    @D@
+      birth  -           17 OCT 1887 to 6 MAY 1889  inferred
+      death  6 MAY 1889  6 MAY 1889
+
+    @E@
+      birth  -           15 APR 1889 to 6 MAY 1889  inferred
+      death  6 MAY 1889  6 MAY 1889
+
+    @G@
+      birth        -     13 JUN 1880 to 31 DEC 1889  inferred
+      immigration  1889  1 JAN 1889 to 31 DEC 1889
+      death        -     1 JAN 1889 to 14 JAN 2013   inferred
+    """
+
+  expect_report(records, 0, report, "--age-slack 6m")
+}
+
+test "an age in the census of 1841 fits with a slack of five years" with scenarios {
+  input = file_of(["0 @A@ INDI|1 BIRT|2 DATE 7 JUN 1796|1 CENS|2 DATE 6 JUN 1841|2 AGE 40"])
+  with_tool(() => {
+    expect run_command("", input: input).exit_code == 1
+    expect run_command("--age-slack 5y", input: input).exit_code == 0
+  })
 }
 
 test "an age may be written in several ways" {

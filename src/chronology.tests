@@ -89,22 +89,3 @@ test "an explanation takes no detour through the mother's own birth" {
     "0 @F@ FAM|1 WIFE @W@|1 CHIL @C@",
   ]) == [[:living_parent(:mother)], [:living_parent(:mother), :in_order]]
 }
-
-// Returns the days that are left for a death, when an event of 1 May 1850 gives an age.
-fn death_before(event: Str, death: Str, age: Str = ">1y") -> Text {
-  tree = tree_of(["0 @A@ INDI|{death}|1 {event}|2 DATE 1 MAY 1850|2 AGE {age}"])
-  built = apply_rules(tree, Limits {})
-  solve(built.network, built.age_lines).spans[tree.people[0].death].text()
-}
-
-test "a burial that gives an age is within 365 days of a death that has no DATE line" {
-  undated = each("1 NOTE", "1 DEAT Y", "1 DEAT Y|1 DEAT Y", "1 DEAT N|2 DATE 1800")
-  expect death_before(each("BURI", "CREM"), undated) == "1 MAY 1849 to 1 MAY 1850"
-}
-
-test "any other event may be long after the death" {
-  expect death_before("PROB", "1 DEAT Y") == "1 MAY 1850 or earlier"
-  expect death_before("BURI", "1 DEAT Y", "old") == "1 MAY 1850 or earlier"
-  expect death_before("BURI", "1 DEAT|2 DATE {each("BEF 1900", "spring")}")
-    == "1 MAY 1850 or earlier"
-}

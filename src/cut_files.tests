@@ -1,9 +1,10 @@
 // A file that stops early, maybe in the middle of a date, an age or a link's detail.
 import random
 import server/scenarios { CommandResult, run_command }
+import ./age_reading { ages_of }
 import ./links { couple }
 import ./main { expect_report_as_written, with_tool }
-import ./reader { ages_of, life }
+import ./reader { life }
 import ./samples { exact_style, tree_as_written, warnings_of }
 import ./tree { Tree }
 import ./trials { true_transcript }

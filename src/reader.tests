@@ -52,76 +52,3 @@ test "a damaged record is left out, and reported" {
   expect warnings_of(tree)
     == ["3: this line isn't valid GEDCOM, so the record that begins at line 1 is left out"]
 }
-
-// Describes each age that's used, as in "3: @A@ 40y at death".
-pub fn ages_of(tree: Tree) -> List<Text> {
-  tree.ages.map(age => {
-    noun = tree.events[age.event].kind.noun
-    "{age.line}: {tree.people[age.person].label} {age.text} at {noun}"
-  })
-}
-
-test "an age is used under each of a person's checked events but birth" {
-  kind = each(Kind.all)
-  tree = tree_of(["0 @A@ INDI|1 {kind.tag}|2 age 4|3 CONC 0y"])
-  if kind is :birth | :marriage | :divorce {
-    expect ages_of(tree) == [] and warnings_of(tree) == [`3: the age "40y" isn't used`]
-  } else {
-    expect ages_of(tree) == ["3: @A@ 40y at {kind.noun}"] and warnings_of(tree) == []
-  }
-}
-
-test "an age anywhere else in a person's or a family's record is reported" {
-  record = each(
-    "0 @A@ INDI|1 NOTE|1 SEX F|1 AGE 40",
-    "0 @A@ INDI|1 NOTE|1 RESI|2 AGE 40",
-    "0 @A@ INDI|1 NOTE|1 DEAT N|2 AGE 40",
-    "0 @A@ INDI|1 CENS|2 SOUR|3 AGE 40",
-    "0 @A@ INDI|1 CENS|2 HUSB|3 AGE 40",
-    "0 @F@ FAM|1 HUSB @H@|1 MARR|2 AGE 40",
-    "0 @F@ FAM|1 HUSB @H@|2 NOTE|2 AGE 40",
-    "0 @F@ FAM|1 CENS|2 HUSB|3 AGE 40|1 HUSB @H@",
-    "0 @F@ FAM|1 MARR N|2 HUSB|3 AGE 40|1 HUSB @H@",
-  )
-
-  tree = tree_of([record, "0 @H@ INDI"])
-  expect ages_of(tree) == [] and warnings_of(tree) == [`4: the age "40" isn't used`]
-}
-
-test "in any other record, an age only has to be readable" {
-  expect warnings_of(tree_of(["0 @S@ SOUR|1 AGE 40|1 AGE old|1 AGE"]))
-    == [`3: the age "old" can't be read`, `4: the age "" can't be read`]
-}
-
-test "the ages of rival deaths aren't used, but a burial's still is" {
-  tree = tree_of(["0 @A@ INDI|1 DEAT|2 AGE 40|1 BURI|2 AGE 41|1 DEAT Y"])
-  expect ages_of(tree) == ["5: @A@ 41 at burial"]
-  expect warnings_of(tree) == [`3: the age "40" isn't used`]
-  expect ages_of(tree_of(["0 @A@ INDI|1 DEAT|2 AGE 40|1 DEAT N"])) == ["3: @A@ 40 at death"]
-}
-
-test "HUSB and WIFE say whose age it is, whatever their sex and wherever their records are" {
-  tree = tree_of([
-    "0 @W@ INDI|1 SEX M|0 @F@ FAM|1 MARR|2 HUSB|3 AGE 30|2 WIFE|3 AGE 20|1 DIV|2 WIFE|3 AGE 25",
-    "1 HUSB @H@|1 WIFE @W@|1 WIFE @W@|0 @H@ INDI|1 SEX F",
-  ])
-
-  expect ages_of(tree)
-    == ["6: @H@ 30 at marriage", "8: @W@ 20 at marriage", "11: @W@ 25 at divorce"]
-}
-
-test "a partner's age isn't used unless it can only be one person's" {
-  husbands = each(
-    "1 WIFE @A@",
-    "1 HUSB @A@|1 HUSB @B@",
-    "1 HUSB @A@|1 HUSB {each("@VOID@", "@MISSING@")}",
-    "1 HUSB {each("@VOID@", "@MISSING@", "@TWIN@")}",
-  )
-
-  tree = tree_of([
-    "0 @F@ FAM|1 MARR|2 HUSB|3 AGE 30|{husbands}",
-    "0 @A@ INDI|0 @B@ INDI|0 @TWIN@ INDI|0 @TWIN@ INDI",
-  ])
-
-  expect ages_of(tree) == [] and warnings_of(tree)[0] == `4: the age "30" isn't used`
-}

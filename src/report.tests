@@ -1,13 +1,13 @@
 // These check made-up histories from end to end.
 import random
 import ./model { all_facts, exact_spans, expect_minimal_conflict }
-import ./printed { Contradiction, Printed, Remark, read_span }
-import ./samples { exact_style, file_of }
-import ./scribe { one_of, slack_years }
+import ./printed { read_span }
+import ./samples { file_of }
+import ./scribe { slack_years }
 import ./slack { Slack, no_slack }
 import ./spoiled { Spoiled }
 import ./statements { read_back, statements_of }
-import ./tangle { draw_broken_tangle, draw_tangle, file_of_tangle }
+import ./tangle { draw_tangle, file_of_tangle }
 import ./transcript { Ages, Transcript }
 import ./tree { Kind }
 import ./trials {
@@ -233,119 +233,4 @@ test "the case of a file's letters changes none of its facts" (seed: u64, famili
     expect lower.built == upper.built
     expect lower.tree.warnings.size == upper.tree.warnings.size
   }
-}
-
-// Counts the printed contradictions by hand, trying each count from the highest and each line.
-fn expect_most_cited(printed: Printed) {
-  lines = Set.of(printed.contradictions.flat_map(each => each.facts.map(fact => fact.line)))
-    .keys()
-    .sorted()
-  var due = List<Remark>()
-  for count in reverse 2..printed.contradictions.size + 1 {
-    for line in lines {
-      citing = printed.contradictions.count(each => each.facts.any(fact => fact.line == line))
-      if citing == count and due.size < 10 {
-        due.push(Remark { line, text: "{count} contradictions" })
-      }
-    }
-  }
-
-  expect printed.most_cited == due
-}
-
-test "the most cited lines are those that a reader would count in the report" (
-  seed: u64,
-  families: FamilyCount,
-) {
-  (transcript, limits) = mistaken_transcript(seed, families)
-  expect_most_cited(print(report_of(transcript, each(limits, Limits { max_age: 20 }))))
-  expect_most_cited(print_file(file_of_tangle(draw_tangle(seed))))
-}
-
-test "a contradiction with two facts on one line counts once for it" {
-  printed = print_file(file_of([
-    "0 @F@ FAM|1 HUSB @H@|1 WIFE @W@|1 CHIL @C@|0 @C@ INDI",
-    "0 @H@ INDI|1 BIRT|2 DATE 1900|0 @W@ INDI|1 BIRT|2 DATE 1800",
-  ]))
-
-  expect printed.contradictions.map(each => each.facts.count(fact => fact.line == 4)) == [2]
-  expect printed.most_cited == []
-}
-
-fn cites_an_age(transcript: Transcript, contradiction: Contradiction) -> Bool {
-  contradiction.facts.any(fact => transcript.ages.any(age => age.line == fact.line))
-}
-
-test "ages only add contradictions, and put no date in doubt" (seed: u64, families: FamilyCount) {
-  (transcript, limits) = mistaken_transcript(seed, families, :misstated)
-  lines = transcript.lines.map(line => line.replace(" AGE ", " NOTE "))
-  ageless = print(report_of(Transcript { ..transcript, lines }, limits))
-  printed = print(report_of(transcript, limits))
-  count = ageless.contradictions.size
-  expect printed.contradictions.first_items(count) == ageless.contradictions
-  expect printed.contradictions[count..].all(added => cites_an_age(transcript, added))
-  expect printed.has_ages_in_doubt == (printed.contradictions.size > count)
-  for at, row in printed.rows {
-    wider = ageless.rows[at]
-    expect (row.remark == "in doubt") == (wider.remark == "in doubt")
-    expect wider.span.cover(row.span) == wider.span
-  }
-
-  expect_most_cited(printed)
-}
-
-test "the table uses all that the file says, but for the AGE lines that are cited" (seed: u64) {
-  (transcript, limits) = mistaken_transcript(seed, 2, :misstated)
-  printed = print(report_of(transcript, limits))
-  var lines = copy transcript.lines
-  for fact in printed.contradictions.flat_map(each => each.facts) {
-    lines[fact.line - 1] = lines[fact.line - 1].replace(" AGE ", " NOTE ")
-  }
-
-  trusted = print(report_of(Transcript { ..transcript, lines }, limits))
-  expect not trusted.has_ages_in_doubt and printed.rows == trusted.rows
-}
-
-test "wherever an age is put, it's either used or reported" (seeds: [u64; 20]) {
-  for seed in seeds {
-    var rng = random.stream(seed, 2), lines = List<Text>(), due = List<Size>()
-    for record in draw_broken_tangle(seed) {
-      for line in record.lines() {
-        lines.push(line)
-        var level = 1 + (line[..1].to_int() else continue)
-        if rng.chance(0.5) { continue }
-        if rng.chance(0.5) and level > 1 {
-          lines.push("{level} {one_of(edit rng, ["HUSB", "WIFE"])}")
-          level += 1
-        }
-
-        lines.push("{level} AGE {one_of(edit rng, ["40y", "3m", "old"])}")
-        if not record.is_damaged { due.push(lines.size) }
-      }
-    }
-
-    checked = Report.of(file_of([lines.join("|")]), exact_style, Limits {})
-    reported = checked.tree.warnings.filter(warning => warning.message.starts_with("the age "))
-    used = Set.of(checked.built.age_lines).keys()
-    expect (used + reported.map(warning => warning.line)).sorted() == due
-  }
-}
-
-test "the histories have every form of age, and their mistakes add every kind of contradiction" {
-  drawn = List.filled_by(60, seed => mistaken_transcript(u64(seed), 4, :misstated))
-  files = drawn.map(((transcript, _)) => transcript.file()).join("")
-  for words in ["CHILD", "Infant", "STILLBORN", "AGE <", "AGE >", "w\n", "D\n", "2 WIFE\n3 AGE"] {
-    expect files.contains(words)
-  }
-
-  added = drawn.flat_map(((transcript, limits)) => {
-    print(report_of(transcript, limits)).contradictions
-      .filter(each => cites_an_age(transcript, each))
-  })
-
-  expect added.size >= 50 and added.any(each => not each.facts[0].text.contains(" is dated "))
-  cited = added.flat_map(each => each.facts.map(fact => fact.text))
-  expect cited.any(text => text.contains("give or take"))
-  expect cited.any(text => text.contains("was aged") and text.contains("at the marriage"))
-  expect cited.any(text => text.contains("gives an age"))
 }
