@@ -1,6 +1,6 @@
 import ./calendar { Calendar, Date, gregorian_date, month_names }
 
-fn days(value: Str, about: Str = "2y") -> Text {
+pub fn days(value: Str, about: Str = "2y") -> Text {
   DateStyle { about: Slack.read(about) else panic("the slack is valid") }.read(value).text()
 }
 
@@ -151,172 +151,4 @@ test "a value with a word added, dropped or changed is read only if it's still G
   text = words.join(" ")
   parsed: DateValue? = some(DateValue.parse(text)) catch _ { none }
   expect (parsed is not none) == grammatical.has(text)
-}
-
-// All that a user sees of how a value is read: its days, or why it has none.
-fn outcome(value: Str, old_style_until: Int? = none) -> Text {
-  style = DateStyle { about: Slack.read("18m") else panic("the slack is valid"), old_style_until }
-  style.read(value).text() catch reason { reason.name }
-}
-
-test "a full stop after a keyword never changes what a date means" {
-  keyword = each("ABT", "Bef", "aft", "CAL", "Est")
-  date = each("1699/00", "JULIAN 1700", "1 MAR 44 B.C.", "30 FEB 1850", "85", "HEBREW 5600", "")
-  expect outcome("{keyword}. {date}") == outcome("{keyword} {date}")
-}
-
-test "each month's three letters may end in a full stop, at either end of a range too" {
-  month = month_names[each(0..12)][..3]
-  (day, year, stop) = (each("", "31 "), each("1700", "1699/00", "44 B.C.", "85"), each("", "."))
-  (typed, plain) = ("{day}{month.lower_ascii()}. {year}", "{day}{month} {year}")
-  expect outcome(typed) == outcome(plain)
-  expect outcome("Bet{stop} {typed} and {typed}") == outcome("BET {plain} AND {plain}")
-}
-
-test "SEPT is September" {
-  expect days("14 {each("SEPT", "Sept.", "sep.", "September")} 1812") == "14 SEP 1812"
-}
-
-test "only a short word takes a full stop, and just one, before a space" {
-  expect days(
-    each(
-      "ABT.. 1850",
-      "ABT.1850",
-      "ABT . 1850",
-      "ABOUT. 1850",
-      "BEFORE. 1850",
-      "INT. 1850",
-      "TO. 1850",
-      "FROM. 1850",
-      "BET 1850 AND. 1860",
-      "JULIAN. 1850",
-      "MAR.. 1850",
-      "SEPT.. 1850",
-      "MAR.1850",
-      "JUNE. 1850",
-      "MARCH. 1850",
-      "SEPTE 1850",
-      "MA. 1850",
-      ". 1850",
-      "4. MAR 1850",
-      "1850.",
-      "ABT.",
-    )
-  ) fails :not_a_date
-}
-
-// Each place where a date can stand, with "_" for the date.
-const places: [Str] = [
-  "_", "JULIAN _", "@#DGREGORIAN@ _", "Abt. _", "BEF _", "AFT @#DJULIAN@ _", "INT _ (a guess)",
-  "BET _ AND 1800", "FROM 1700 TO _", "BET _ AND _", "HEBREW _",
-]
-
-test "a date with its year first means what its GEDCOM form does, wherever it stands" {
-  (place, until) = (places[each(0..places.size)], each(none, some(1752)))
-  year = each("0000", "0085", "1699", "1750", "1852", "9999")
-  for at, name in month_names {
-    (typed, plain) = ("{year}-{(at + 1).zero_pad(2)}", "{name[..3]} {year}")
-    expect outcome(place.replace("_", typed), until) == outcome(place.replace("_", plain), until)
-    for day in [0, 1, 24, 25, 29, 30, 31, 32] {
-      expect outcome(place.replace("_", "{typed}-{day.zero_pad(2)}"), until)
-        == outcome(place.replace("_", "{day} {plain}"), until)
-    }
-  }
-}
-
-test "what only looks like a date with its year first is unreadable, for the usual reason" {
-  expect days(
-    each(
-      "1850-3-4",
-      "1850-3",
-      "1850-03-4",
-      "1850-003",
-      "1850-03-004",
-      "850-03-04",
-      "85-03-04",
-      "01850-03",
-      "1850-00",
-      "1850-13",
-      "1850-13-01",
-      "1850-",
-      "1850-03-",
-      "1850--03",
-      "-1850-03",
-      "1850-03-04-05",
-      "+850-03",
-      "1850-+3",
-      "1850-03-+4",
-      "1_50-03",
-      "1850-MAR-04",
-      "04-03-1850",
-      "1850-03-04.",
-      "1850-03-04T10",
-      "1850 -03",
-      "4 1850-03",
-      "MAR 1850-03",
-      "1850-03 BC",
-    )
-  ) fails :not_a_date
-  expect days("1699/00-02") fails :bad_dual_year
-  expect days("1/02-03") fails :short_year
-}
-
-test "two years in full mean what BET and AND do" {
-  years = ["0000", "0085", "1699", "1700", "1751", "1914", "9999"]
-  (first, last) = (years[each(0..years.size)], years[each(0..years.size)])
-  until = each(none, some(1752))
-  expect outcome(" {first}-{last} ", until) == outcome("BET {first} AND {last}", until)
-}
-
-test "two digits after a year are a later year, or else a month, or else unreadable" {
-  (century, until) = (each("00", "17", "19", "99"), each(none, some(1752)))
-  for year in 0..100 {
-    for number in 0..100 {
-      (first, ending) = ("{century}{year.zero_pad(2)}", number.zero_pad(2))
-      expected: Text = if number > year {
-        outcome("BET {first} AND {century}{ending}", until)
-      } else if 1 <= number <= 12 {
-        outcome("{month_names[number - 1]} {first}", until)
-      } else {
-        "not_a_date"
-      }
-
-      expect outcome("{first}-{ending}", until) == expected
-    }
-  }
-}
-
-test "a year and a month keep every day of that month, even if they could be two years" {
-  style = DateStyle { about: no_slack, old_style_until: each(none, some(1705), some(1923)) }
-  for year in 1400..2100 {
-    for at, name in month_names {
-      typed = style.read("{year}-{(at + 1).zero_pad(2)}")
-      expect typed.cover(style.read("{name} {year}")) == typed
-    }
-  }
-}
-
-test "two years have to be the whole date" {
-  place = places[each(1..places.size - 1)]
-  expect days(place.replace("_", each("1714-18", "1714-1718"))) fails :not_a_date
-  expect outcome(place.replace("_", "1701-05")) == outcome(place.replace("_", "MAY 1701"))
-  expect days(
-    each(
-      "1914 - 1918",
-      "1914 -18",
-      "1914- 18",
-      "1914–1918",
-      "1914-8",
-      "1914-918",
-      "914-18",
-      "914-1918",
-      "1914-19180",
-      "1914-1918-1920",
-      "1914-18 BC",
-      "1914-18?",
-      "1914-+918",
-      "1914-é",
-      "191é-18",
-    )
-  ) fails :not_a_date
 }
