@@ -1,5 +1,6 @@
-import ./samples { tree_of }
+import ./samples { file_of, tree_of }
 import ./solver { solve }
+import ./trials { print_file }
 
 // Returns the rules that each conflict cites.
 fn broken(records: [Str], limits: Limits = Limits {}) -> List<List<Rule>> {
@@ -80,6 +81,16 @@ test "a child may be born before its parents marry" {
 test "nobody is their own ancestor, even with no dates and no youngest age" {
   expect broken(["0 @F@ FAM|1 HUSB @A@|1 CHIL @A@|0 @A@ INDI"], Limits { min_parent_age: 0 })
     == [[:old_enough_parent(:father)]]
+}
+
+test "someone who's their own mother is told so once" {
+  records = each(
+    "0 @A@ INDI|1 CENS|1 CENS|1 FAMC @F@|0 @B@ INDI|1 FAMC @F@|0 @F@ FAM|1 HUSB @B@|1 WIFE @A@",
+    "0 @A@ INDI|1 FAMC @F@|0 @F@ FAM|1 WIFE @A@|1 WIFE @A@",
+  )
+
+  found = print_file(file_of([records])).contradictions
+  expect found != [] and Set.of(found).size == found.size
 }
 
 test "an explanation takes no detour through the mother's own birth" {

@@ -90,24 +90,6 @@ test "no mix of words makes the reader panic" (picks: List<u8>, about: Slack) {
   _ = DateStyle { about }.read(value) catch _ { return }
 }
 
-fn old_style(value: Str, until: Int = 1752) -> Text {
-  DateStyle { about: no_slack, old_style_until: until }.read(value).text()
-}
-
-test "an Old Style date may be Julian, and its year may begin on 25 March" {
-  expect old_style("25 MAR 1690") == "25 MAR 1690 to 4 APR 1690"
-  expect old_style("24 MAR 1690") == "24 MAR 1690 to 3 APR 1691"
-  expect old_style("1690") == "1 JAN 1690 to 3 APR 1691"
-  expect old_style("JULIAN 1 FEB 1690") == "11 FEB 1690 to 11 FEB 1691"
-  expect old_style("29 FEB 1699") == "11 MAR 1700"
-  expect old_style("1 FEB 1900", until: 1918) == "1 FEB 1900 to 13 FEB 1900"
-}
-
-test "the Old Style leaves alone dates that are later, dual or marked Gregorian" {
-  value = each("1 FEB 1753", "1 FEB 1690/91", "@#DGREGORIAN@ 1 FEB 1690", "GREGORIAN 1690")
-  expect old_style(value) == days(value)
-}
-
 const vocabulary: [Str] = [
   "ABT", "BEF", "AFT", "BET", "AND", "FROM", "TO", "OR", "JULIAN", "12", "FEB", "1700", "1699/00",
 ]

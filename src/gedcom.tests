@@ -1,3 +1,12 @@
+import random
+import ./date_value { DateStyle }
+import ./report { Report }
+import ./scribe { slack_years }
+import ./slack { Slack }
+import ./tangle { draw_tangle, file_of_tangle }
+import ./transcript { Ages }
+import ./trials { FamilyCount, mistaken_transcript, print_file }
+
 // Describes each record by its tag and its children's.
 fn outline(bytes: [u8]) -> Text {
   var parts = List<Text>()
@@ -57,4 +66,28 @@ test "a tag is found at any depth" {
     :whole(node) = record else panic("the record is whole")
     expect node.descendants_tagged("DATE").map(date => date.value()) == ["1850", "1990"]
   })
+}
+
+// Some records are followed by a blank line, as in a file that was edited by hand.
+test "the report is the same whichever ending the lines have" (seed: u64, families: FamilyCount) {
+  (transcript, limits) = mistaken_transcript(seed, families)
+  var rng = random.stream(seed, 1)
+  lines = transcript.lines.map(line => {
+    if line.starts_with("0 ") and rng.chance(0.3) { "\n{line}" } else { line }
+  })
+
+  file = lines.join("\n") + "\n"
+  ending = each("\r", "\r\n", "\n\r")
+  expect print_file(file.replace("\n", ending), limits) == print_file(file, limits)
+}
+
+test "the case of a file's letters changes none of its facts" (seed: u64, families: FamilyCount) {
+  (transcript, limits) = mistaken_transcript(seed, families, each(Ages.left_out, :misstated))
+  style = DateStyle { about: Slack.of_years(slack_years) }
+  for file in [transcript.file(), file_of_tangle(draw_tangle(seed))] {
+    lower = Report.of(file.lower_ascii(), style, limits)
+    upper = Report.of(file.upper_ascii(), style, limits)
+    expect lower.built == upper.built
+    expect lower.tree.warnings.size == upper.tree.warnings.size
+  }
 }

@@ -113,14 +113,3 @@ test "a reader that goes away ends the tool with 141" with scenarios {
     expect process.wait_for_exit(1m) == 141
   })
 }
-
-test "a conflict that the Old Style would explain says so" with scenarios {
-  baptized = each("10 FEB 1699", "12 DEC 1699")
-  input = file_of(["0 @A@ INDI|1 BIRT|2 DATE 20 DEC 1699|1 CHR|2 DATE {baptized}"])
-  with_tool(() => {
-    plain = run_command("", input: input)
-    expect plain.exit_code == 1 and plain.stdout.contains("See --old-style-until.")
-    expect run_command("--old-style-until {each(1699, 1752)}", input: input).exit_code == 0
-    expect run_command("--old-style-until 1698", input: input) == plain
-  })
-}

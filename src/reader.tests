@@ -1,4 +1,8 @@
+import random
 import ./samples { tree_of, warnings_of }
+import ./spoiled { Spoiled }
+import ./transcript { Transcript }
+import ./trials { FamilyCount, mistaken_transcript, print, report_of, row_of }
 
 pub fn life(tree: Tree) -> List<Text> {
   tree.people[0].events.map(at => "{tree.events[at].kind.noun} {tree.events[at].span().text()}")
@@ -33,6 +37,29 @@ test "an unreadable date is reported wherever it is, and limits nothing" {
     `3: the date "31 FEB 1850" can't be read: its calendar has no such day`,
     `5: the date "spring" can't be read: it isn't in a form that GEDCOM gives for dates`,
   ]
+}
+
+test "each date that can't be read is reported at its line, and limits nothing" (
+  seed: u64,
+  families: FamilyCount,
+) {
+  (transcript, limits) = mistaken_transcript(seed, families)
+  var rng = random.stream(seed, 1)
+  spoiled = Spoiled.of(edit rng, transcript)
+  printed = print(report_of(Transcript { ..transcript, lines: spoiled.lines }, limits))
+  reported = printed.warnings.filter_map(warning => {
+    (start, reason) = warning.text.cut_text(" can't be read: ")
+    if reason is none { none } else { "{warning.line}: {start}" }
+  })
+
+  expect reported == spoiled.unreadable.map(((line, value)) => "{line}: the date \"{value}\"")
+  for entry in transcript.entries {
+    expect (row_of(printed, transcript, entry).remark == "unreadable") == spoiled.entries.has(entry)
+  }
+
+  undated = print(report_of(Transcript { ..transcript, lines: spoiled.undated_lines }, limits))
+  expect printed.contradictions == undated.contradictions
+  expect printed.rows.map(row => row.span) == undated.rows.map(row => row.span)
 }
 
 test "rival birth dates are all allowed" {

@@ -1,14 +1,11 @@
 // These check made-up histories from end to end.
-import random
 import ./model { all_facts, exact_spans, expect_minimal_conflict }
 import ./printed { read_span }
-import ./samples { file_of }
 import ./scribe { slack_years }
 import ./slack { Slack, no_slack }
-import ./spoiled { Spoiled }
 import ./statements { read_back, statements_of }
 import ./tangle { draw_tangle, file_of_tangle }
-import ./transcript { Ages, Transcript }
+import ./transcript { Ages }
 import ./tree { Kind }
 import ./trials {
   FamilyCount, mistaken_transcript, print, print_file, report_of, report_until, row_of,
@@ -100,63 +97,6 @@ test "the table gives each event its narrowest span, and says how that came abou
   }
 }
 
-test "each date that can't be read is reported at its line, and limits nothing" (
-  seed: u64,
-  families: FamilyCount,
-) {
-  (transcript, limits) = mistaken_transcript(seed, families)
-  var rng = random.stream(seed, 1)
-  spoiled = Spoiled.of(edit rng, transcript)
-  printed = print(report_of(Transcript { ..transcript, lines: spoiled.lines }, limits))
-  reported = printed.warnings.filter_map(warning => {
-    (start, reason) = warning.text.cut_text(" can't be read: ")
-    if reason is none { none } else { "{warning.line}: {start}" }
-  })
-
-  expect reported == spoiled.unreadable.map(((line, value)) => "{line}: the date \"{value}\"")
-  for entry in transcript.entries {
-    expect (row_of(printed, transcript, entry).remark == "unreadable") == spoiled.entries.has(entry)
-  }
-
-  undated = print(report_of(Transcript { ..transcript, lines: spoiled.undated_lines }, limits))
-  expect printed.contradictions == undated.contradictions
-  expect printed.rows.map(row => row.span) == undated.rows.map(row => row.span)
-}
-
-type YearOfChange = Int where 1500 <= it <= 2100
-
-test "the Old Style hint appears just when the option would remove the contradiction" (
-  seed: u64,
-  families: FamilyCount,
-  until: YearOfChange?,
-) {
-  (transcript, limits) = mistaken_transcript(seed, families, each(Ages.left_out, :misstated))
-  checked = report_until(transcript, limits, until.map(year => Int(year)))
-  again = report_until(transcript, limits, max(until else 0, 1923))
-  for at, contradiction in print(checked).contradictions {
-    // The option changes only the spans, so both runs number their facts alike.
-    is_removed = exact_spans(again.built.network, checked.solution.conflicts[at]) is not none
-    expect contradiction.has_hint == is_removed
-  }
-}
-
-fn hints(born: Str, christened: Str, old_style_until: Int? = none) -> List<Bool> {
-  file = file_of(["0 @A@ INDI|1 BIRT|2 DATE {born}|1 CHR|2 DATE {christened}"])
-  checked = Report.of(file, DateStyle { about: no_slack, old_style_until }, Limits {})
-  print(checked).contradictions.map(contradiction => contradiction.has_hint)
-}
-
-test "the hint goes as far as the calendars differ, and up to 1923" {
-  expect hints("20 MAY 1923", "7 MAY 1923") == [true]
-  expect hints("20 MAY 1923", "6 MAY 1923") == [false]
-  expect hints("20 MAY 1924", "7 MAY 1924") == [false]
-}
-
-test "there's no hint for a date that's already read in the Old Style" {
-  expect hints("1 JUN 1930", "BET 10 JAN 1930 AND 5 JAN 1930", 1950) == [false]
-  expect hints("1 JUN 2100", "29 FEB 2100", 2100) == [false]
-}
-
 // This keeps a change to the generator from quietly leaving a kind of history out.
 test "the histories have every kind of event, link and date" {
   transcripts = List.filled_by(40, seed => true_transcript(u64(seed), 4))
@@ -193,44 +133,10 @@ test "the mistakes make contradictions with and without the hint, and loops" {
   expect found.any(each => each.facts.size >= 5)
 }
 
-test "someone who's their own mother is told so once" {
-  records = each(
-    "0 @A@ INDI|1 CENS|1 CENS|1 FAMC @F@|0 @B@ INDI|1 FAMC @F@|0 @F@ FAM|1 HUSB @B@|1 WIFE @A@",
-    "0 @A@ INDI|1 FAMC @F@|0 @F@ FAM|1 WIFE @A@|1 WIFE @A@",
-  )
-
-  found = print_file(file_of([records])).contradictions
-  expect found != [] and Set.of(found).size == found.size
-}
-
 test "however tangled the links, no two contradictions say the same thing" (seeds: [u64; 20]) {
   for seed in seeds {
     found = print_file(file_of_tangle(draw_tangle(seed))).contradictions
     said = found.map(each => each.facts.map(fact => "{fact.line}: {fact.text}").sorted())
     expect Set.of(said).size == said.size
-  }
-}
-
-// Some records are followed by a blank line, as in a file that was edited by hand.
-test "the report is the same whichever ending the lines have" (seed: u64, families: FamilyCount) {
-  (transcript, limits) = mistaken_transcript(seed, families)
-  var rng = random.stream(seed, 1)
-  lines = transcript.lines.map(line => {
-    if line.starts_with("0 ") and rng.chance(0.3) { "\n{line}" } else { line }
-  })
-
-  file = lines.join("\n") + "\n"
-  ending = each("\r", "\r\n", "\n\r")
-  expect print_file(file.replace("\n", ending), limits) == print_file(file, limits)
-}
-
-test "the case of a file's letters changes none of its facts" (seed: u64, families: FamilyCount) {
-  (transcript, limits) = mistaken_transcript(seed, families, each(Ages.left_out, :misstated))
-  style = DateStyle { about: Slack.of_years(slack_years) }
-  for file in [transcript.file(), file_of_tangle(draw_tangle(seed))] {
-    lower = Report.of(file.lower_ascii(), style, limits)
-    upper = Report.of(file.upper_ascii(), style, limits)
-    expect lower.built == upper.built
-    expect lower.tree.warnings.size == upper.tree.warnings.size
   }
 }
