@@ -1,3 +1,5 @@
+import server/scenarios
+import ./main { expect_report }
 import ./samples { file_of, tree_of }
 import ./solver { solve }
 import ./trials { print_file }
@@ -74,6 +76,36 @@ test "a divorce follows the marriage, unless there's another that it could follo
   expect broken([family, "1 MARR|2 DATE 1840"]) == []
 }
 
+test "each of two marriages is held to the youngest age" with scenarios {
+  records: List<Str> = [
+    "0 @W@ INDI|1 BIRT|2 DATE 1 MAY 1800",
+    "0 @F@ FAM|1 WIFE @W@|1 MARR|2 DATE 1 JUN 1815|1 MARR|2 DATE 1830|1 DIV|2 DATE 1825",
+  ]
+
+  report = """
+    Checked 1 person and 1 family: 1 contradiction, 0 warnings.
+
+    Contradiction 1: these 3 facts can't all be true.
+      line 4: The birth of @W@ is dated 1 MAY 1800.
+      line 6: @W@ was at least 16 at the marriage (line 7) of @W@ in @F@ (--min-marriage-age).
+      line 8: The marriage (line 7) of @W@ in @F@ is dated 1 JUN 1815.
+
+    Dates as recorded, and the days that are possible (Gregorian)
+    These ignore the dates that a contradiction cites, or all its facts if it cites no date.
+
+    @W@
+      birth  1 MAY 1800  17 DEC 1728 to 15 JAN 1810  in doubt
+      death  -           1 JAN 1830 to 30 JAN 1911   inferred
+
+    @W@ in @F@
+      marriage  1 JUN 1815  2 DEC 1744 to 30 JAN 1911  in doubt
+      marriage  1830        1 JAN 1830 to 31 DEC 1830
+      divorce   1825        1 JAN 1825 to 31 DEC 1825
+    """
+
+  expect_report(records, 1, report, "--min-marriage-age 16 --max-age 100")
+}
+
 test "a child may be born before its parents marry" {
   expect broken(["0 @F@ FAM|1 CHIL @C@|1 MARR|2 DATE 1860|0 @C@ INDI|1 BIRT|2 DATE 1850"]) == []
 }
@@ -91,6 +123,27 @@ test "someone who's their own mother is told so once" {
 
   found = print_file(file_of([records])).contradictions
   expect found != [] and Set.of(found).size == found.size
+}
+
+test "being one's own mother is a contradiction of one fact, and puts no date in doubt"
+    with scenarios {
+  records: List<Str> = ["0 @A@ INDI|1 BIRT|2 DATE 1850", "0 @F@ FAM|1 WIFE @A@|1 CHIL @A@"]
+
+  report = """
+    Checked 1 person and 1 family: 1 contradiction, 0 warnings.
+
+    Contradiction 1: this fact can't be true.
+      line 7: @A@ is the mother of @A@, so was at least 12 at that birth (--min-parent-age).
+
+    Dates as recorded, and the days that are possible (Gregorian)
+    These ignore the dates that a contradiction cites, or all its facts if it cites no date.
+
+    @A@
+      birth  1850  1 JAN 1850 to 31 DEC 1850
+      death  -     1 JAN 1850 to 14 JAN 1974  inferred
+    """
+
+  expect_report(records, 1, report)
 }
 
 test "an explanation takes no detour through the mother's own birth" {

@@ -46,6 +46,38 @@ test "broken links are reported" {
   ]
 }
 
+test "each kind of broken link has its own warning" with scenarios {
+  records: List<Str> = [
+    "0 @M@ INDI|1 BIRT|2 DATE 1790|stray words",
+    "0 @H@ INDI|1 FAMS @F@",
+    "0 @C@ INDI|1 BIRT|2 DATE 1860|1 FAMC|2 PEDI foster",
+    "0 @F@ FAM|1 WIFE @M@|1 CHIL @C@|1 CHIL @X@",
+  ]
+
+  report = """
+    Checked 2 people and 1 family: 0 contradictions, 5 warnings.
+
+    Warnings
+      line 5: this line isn't valid GEDCOM, so the record that begins at line 2 is left out
+      line 7: @F@ doesn't have this person as HUSB or WIFE, so this link isn't used
+      line 11: "" points to no record of the right kind, so this link isn't used
+      line 14: "@M@" points to a record that's left out, so this link isn't used
+      line 16: "@X@" points to no record of the right kind, so this link isn't used
+
+    Dates as recorded, and the days that are possible (Gregorian)
+
+    @H@
+      birth  -  any time
+      death  -  any time
+
+    @C@
+      birth  1860  1 JAN 1860 to 31 DEC 1860
+      death  -     1 JAN 1860 to 15 JAN 1984  inferred
+    """
+
+  expect_report(records, 0, report)
+}
+
 test "an id that a damaged record shares leads to neither record" {
   tree = tree_of(["0 @F@ FAM|1 WIFE @M@|0 @M@ INDI|0 @M@ INDI|oops"])
   expect members(tree) == [""]
@@ -114,6 +146,53 @@ test "an adoption by @VOID@ doesn't rule out another family that's @VOID@" with 
     """
 
   expect_report(records, 0, report)
+}
+
+test "a child's links to one shared id count as one" with scenarios {
+  records: List<Str> = [
+    "0 @M@ INDI",
+    "0 @C@ INDI|1 BIRT|2 DATE 1860",
+    "0 @F@ FAM|1 WIFE @M@|1 CHIL @C@",
+    "0 @G@ FAM|1 CHIL @C@|2 PEDI birth",
+    "0 @G@ FAM|1 CHIL @C@|2 PEDI foster",
+  ]
+
+  report = """
+    Checked 2 people and 3 families: 0 contradictions, 1 warning.
+
+    Warnings
+      line 10: "@G@" points to more than one record, so this link isn't used
+
+    Dates as recorded, and the days that are possible (Gregorian)
+
+    @M@
+      birth  -  17 DEC 1798 to 15 JAN 1849  inferred
+      death  -  1 JAN 1860 to 30 JAN 1972   inferred
+
+    @C@
+      birth  1860  1 JAN 1860 to 31 DEC 1860
+      death  -     1 JAN 1860 to 15 JAN 1984  inferred
+    """
+
+  expect_report(records, 0, report)
+}
+
+test "@VOID@ leads to a person who has that very id, but as a FAMC it leads to no family" {
+  tree = tree_of([
+    "0 @VOID@ FAM|1 WIFE @VOID@|1 CHIL @A@|1 CHIL @A@",
+    "0 @VOID@ INDI|0 @A@ INDI|0 @B@ INDI|1 FAMC @VOID@",
+  ])
+
+  expect members(tree) == ["mother @VOID@ of @A@"] and warnings_of(tree) == []
+}
+
+test "an empty FAMC doesn't lead to a family that has no id" {
+  tree = tree_of(["0 @A@ INDI|1 FAMC|0 FAM|1 WIFE @W@|1 CHIL @A@", couple])
+  expect members(tree) == ["mother @W@"]
+  expect warnings_of(tree) == [
+    "2: it isn't clear which family @A@ was born into, so no parents are used",
+    `2: "" points to no record of the right kind, so this link isn't used`,
+  ]
 }
 
 // Whether just one record of this kind has the id, and that one isn't damaged.

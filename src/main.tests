@@ -91,6 +91,13 @@ test "what can't be checked exits with 2" with scenarios {
   })
 }
 
+test "a youngest age that's above an oldest one is refused, by name" with scenarios {
+  with_tool(() => {
+    ran = run_command("--min-parent-age 61 hale.ged")
+    expect ran.exit_code == 2 and ran.stdout == "" and ran.stderr.contains("--max-mother-age")
+  })
+}
+
 test "a damaged file doesn't make it panic or hang" (changes: List<(u16, u8)>, cut: u16?) {
   var input = copy hale.bytes
   for (position, byte) in changes { input[Int(position) % input.size] = byte }

@@ -2,7 +2,7 @@
 import server/scenarios { run_command }
 import ./chronology { Limits }
 import ./date_value { DateStyle, days }
-import ./main { with_tool }
+import ./main { expect_report, with_tool }
 import ./model { exact_spans }
 import ./report { Report }
 import ./samples { file_of }
@@ -37,6 +37,37 @@ test "a conflict that the Old Style would explain says so" with scenarios {
     expect run_command("--old-style-until {each(1699, 1752)}", input: input).exit_code == 0
     expect run_command("--old-style-until 1698", input: input) == plain
   })
+}
+
+test "the hint follows its contradiction's facts, and a dual year needs none" with scenarios {
+  records: List<Str> = [
+    "0 @A@ INDI|1 BIRT|2 DATE 20 DEC 1699|1 CHR|2 DATE 10 FEB 1699",
+    "0 @B@ INDI|1 BIRT|2 DATE 11 FEB 1731/32",
+  ]
+
+  report = """
+    Checked 2 people and 0 families: 1 contradiction, 0 warnings.
+
+    Contradiction 1: these 3 facts can't all be true.
+      line 4: The birth of @A@ is dated 20 DEC 1699.
+      line 5: The christening of @A@ isn't before the birth of @A@.
+      line 6: The christening of @A@ is dated 10 FEB 1699.
+      They could be, if a date is in the Old Style but doesn't say so. See --old-style-until.
+
+    Dates as recorded, and the days that are possible (Gregorian)
+    These ignore the dates that a contradiction cites, or all its facts if it cites no date.
+
+    @A@
+      birth        20 DEC 1699  any time  in doubt
+      christening  10 FEB 1699  any time  in doubt
+      death        -            any time
+
+    @B@
+      birth  11 FEB 1731/32  11 FEB 1732 to 22 FEB 1732
+      death  -               11 FEB 1732 to 8 MAR 1855   inferred
+    """
+
+  expect_report(records, 1, report)
 }
 
 fn hints(born: Str, christened: Str, old_style_until: Int? = none) -> List<Bool> {

@@ -211,6 +211,31 @@ test "someone whom the child's own family gives is no rival" {
   expect members(tree)[1] == "father @H@ of @A@, mother @W@ of @A@" and warnings_of(tree) == []
 }
 
+test "a stated birth mother who isn't in the file is no rival" with scenarios {
+  records: List<Str> = [
+    "0 @M@ INDI",
+    "0 @C@ INDI|1 BIRT|2 DATE 1860",
+    "0 @F@ FAM|1 WIFE @M@|1 CHIL @C@",
+    "0 @G@ FAM|1 WIFE @VOID@|1 CHIL @C@|2 _MREL Natural|2 _FREL Step",
+  ]
+
+  report = """
+    Checked 2 people and 2 families: 0 contradictions, 0 warnings.
+
+    Dates as recorded, and the days that are possible (Gregorian)
+
+    @M@
+      birth  -  17 DEC 1798 to 15 JAN 1849  inferred
+      death  -  1 JAN 1860 to 30 JAN 1972   inferred
+
+    @C@
+      birth  1860  1 JAN 1860 to 31 DEC 1860
+      death  -     1 JAN 1860 to 15 JAN 1984  inferred
+    """
+
+  expect_report(records, 0, report)
+}
+
 test "a stepmother doesn't hide the natural father" with scenarios {
   records: List<Str> = [
     "0 @H@ INDI|1 BIRT|2 DATE 1855",

@@ -1,4 +1,6 @@
 import random
+import server/scenarios
+import ./main { expect_report }
 import ./samples { tree_of, warnings_of }
 import ./spoiled { Spoiled }
 import ./transcript { Transcript }
@@ -71,6 +73,29 @@ test "rival birth dates are all allowed" {
 
 test "a rival date that can't be read could be any day" {
   expect life(tree_of(["0 @I1@ INDI|1 BIRT|2 DATE 1852|1 BIRT|2 DATE 18?2"]))[0] == "birth any time"
+}
+
+test "the report shows each rival date, even one that can't be read" with scenarios {
+  records: List<Str> = [
+    "0 @A@ INDI|1 BIRT|2 DATE 1852|1 BIRT|2 DATE 1850|1 DEAT|2 DATE 1900|1 DEAT|2 DATE 12 MAR 85",
+  ]
+
+  report = """
+    Checked 1 person and 0 families: 0 contradictions, 3 warnings.
+
+    Warnings
+      line 4: this birth has 2 dates, so any day from the earliest to the latest is allowed
+      line 8: this death has 2 dates, so any day from the earliest to the latest is allowed
+      line 10: the date "12 MAR 85" can't be read: a year needs three or four digits
+
+    Dates as recorded, and the days that are possible (Gregorian)
+
+    @A@
+      birth  1852 or 1850       1 JAN 1850 to 31 DEC 1852
+      death  1900 or 12 MAR 85  1 JAN 1850 to 15 JAN 1976  unreadable
+    """
+
+  expect_report(records, 0, report)
 }
 
 test "a damaged record is left out, and reported" {
