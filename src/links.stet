@@ -1,6 +1,7 @@
 // Works out who belongs to each family, from pointers that may come before what they point to.
 import ./gedcom { Node }
-import ./parentage { Candidate, Pedigree, Pedigrees, choose, gather }
+import ./parentage { Candidate, choose, gather }
+import ./pedigree { Pedigrees, stated_pedigrees }
 import ./tree {
   Child, Family, Partner, Role, Side, Tree, are_childless, have_no_rival_parents, is_parent,
 }
@@ -61,29 +62,6 @@ fn Ids.find(self, id: Str, line: Size, edit tree: Tree) -> Size? {
 // Follows a pointer that gets its warning elsewhere, if it needs one.
 pub fn Links.person_with(self, id: Str) -> Size? {
   if @person_ids.targets.get(id) is some(:record(position)) { position } else { none }
-}
-
-// _FREL and _MREL are Family Tree Maker's tags for how a child is related to each parent.
-table pedigree_of(tag: Str, value: Str, may_be_cut: Bool) -> Pedigree {
-  "PEDI" or "_FREL" or "_MREL" | "BIRTH" or "NATURAL" or "BIOLOGICAL" | _    => :by_birth
-  "PEDI" or "_FREL" or "_MREL" | _                                    | _    => :not_by_birth
-  "STAT"                       | "CHALLENGED" or "DISPROVEN"          | _    => :not_by_birth
-  "STAT"                       | _                                    | true => :not_by_birth
-  _                            | _                                    | _    => :unstated
-}
-
-fn stated_pedigrees(link: Node) -> Pedigrees {
-  var pedigrees = Pedigrees {}
-  for detail in link.children() {
-    pedigree = pedigree_of(detail.tag(), detail.keyword(), detail.may_be_cut())
-    pedigrees.add(match detail.tag() {
-      "_FREL" => Pedigrees { husband: pedigree }
-      "_MREL" => Pedigrees { wife: pedigree }
-      else => Pedigrees.both(pedigree)
-    })
-  }
-
-  pedigrees
 }
 
 // Links that name the same family are merged. One that names none is to a family of its own.

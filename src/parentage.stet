@@ -1,32 +1,6 @@
 // Decides which partners a child was born to, from what the file says of each.
-import ./tree { Role, Side }
-
-// How a child is related to a partner. Where two lines disagree, the later case here wins.
-pub type Pedigree = unstated | by_birth | not_by_birth
-
-fn stronger(a: Pedigree, b: Pedigree) -> Pedigree {
-  if Int(a) > Int(b) { a } else { b }
-}
-
-// How a child is related to each side of one family.
-pub data Pedigrees { husband: Pedigree = :unstated, wife: Pedigree = :unstated }
-
-pub fn Pedigrees.both(pedigree: Pedigree) -> Pedigrees {
-  Pedigrees { husband: pedigree, wife: pedigree }
-}
-
-pub fn Pedigrees.add(edit self, other: Pedigrees) {
-  @husband = stronger(@husband, other.husband)
-  @wife = stronger(@wife, other.wife)
-}
-
-pub fn Pedigrees.on(self, side: Side) -> Pedigree {
-  match side {
-    :husband => @husband
-    :wife => @wife
-    :both => stronger(@husband, @wife)
-  }
-}
+import ./pedigree { Pedigree }
+import ./tree { Role }
 
 // A partner in one of a child's families. `partner` is their position in that family, and `line` is
 // that of the child's link to it.
