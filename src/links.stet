@@ -1,31 +1,27 @@
 // Works out who belongs to each family, from pointers that may come before what they point to.
 import ./gedcom { Node }
+import ./ids { Ids, Key }
 import ./parentage { Candidate, choose, gather }
 import ./pedigree { Pedigrees, stated_pedigrees }
 import ./tree {
   Child, Family, Partner, Role, Side, Tree, are_childless, have_no_rival_parents, is_parent,
 }
 
-// `family` is none if the pointer is @VOID@.
-data Membership { family: Text?, line: Size, pedigrees: Pedigrees }
-data PartnerLink { person: Text, family: Size, side: Side, line: Size }
-data ChildLink { person: Text, membership: Membership }
+data Membership { family: Key, line: Size, pedigrees: Pedigrees }
+data PartnerLink { person: Key, family: Size, side: Side, line: Size }
+data ChildLink { person: Key, membership: Membership }
 
 // What a person's own record says.
 data PersonLinks {
   role: Role?,
   is_adopted_by_unknown: Bool = false,
   child_in: List<Membership> = [],
-  partner_in: List<(Text, Size)> = [],
+  partner_in: List<(Key, Size)> = [],
 }
 
-// What each id leads to. An id that several records share leads to none of them.
-type Target = record(Size) | damaged | several
-type Ids { targets: Map<Text, Target> = Map() }
-
 pub type Links {
-  person_ids: Ids = Ids {},
-  family_ids: Ids = Ids {},
+  person_ids: Ids = Ids.new(),
+  family_ids: Ids = Ids.new(),
   people: List<PersonLinks> = [],
   partners: List<PartnerLink> = [],
   children: List<ChildLink> = [],
@@ -33,42 +29,12 @@ pub type Links {
 
 pub fn Links.new() -> Links { Links {} }
 
-// GEDCOM 7's pointer to nobody.
-const void = "@VOID@"
-
-// A record with no id gets a key that no pointer can have.
-fn key_of(record: Node) -> Text { record.id() else "\n{record.number()}" }
-
-fn Ids.add(edit self, record: Node, target: Target) {
-  key = key_of(record)
-  @targets[key] = if @targets.has(key) { :several } else { target }
-}
-
-fn Ids.find(self, id: Str, line: Size, edit tree: Tree) -> Size? {
-  problem = match @targets.get(id) {
-    some(:record(position)) => return position
-    some(:damaged) => "a record that's left out"
-    some(:several) => "more than one record"
-    none => "no record of the right kind"
-  }
-
-  if id != void {
-    tree.warn(line, "\"{id}\" points to {problem}, so this link isn't used")
-  }
-
-  none
-}
-
 // Follows a pointer that gets its warning elsewhere, if it needs one.
-pub fn Links.person_with(self, id: Str) -> Size? {
-  if @person_ids.targets.get(id) is some(:record(position)) { position } else { none }
-}
+pub fn Links.person_with(self, key: Key) -> Size? { @person_ids.find(key) }
 
-// Links that name the same family are merged. One that names none is to a family of its own.
+// A child's links to one family are merged into the first.
 fn PersonLinks.join(edit self, take membership: Membership) {
-  if membership.family is some(id)
-      and not id.is_empty()
-      and @child_in.find_where(known => known.family == id) is some(at) {
+  if @child_in.find_where(known => known.family == membership.family) is some(at) {
     @child_in[at].pedigrees.add(membership.pedigrees)
   } else {
     @child_in.push(membership)
@@ -76,9 +42,7 @@ fn PersonLinks.join(edit self, take membership: Membership) {
 }
 
 fn PersonLinks.join_by(edit self, link: Node, pedigrees: Pedigrees) {
-  id = link.value()
-  family: Text? = if id == void { none } else { id }
-  @join(Membership { family, line: link.number(), pedigrees })
+  @join(Membership { family: Key.of_famc(link), line: link.number(), pedigrees })
 }
 
 // Call this for each person, in the tree's order.
@@ -89,7 +53,7 @@ pub fn Links.add_person(edit self, record: Node) {
     match node.tag() {
       "SEX" if node.keyword() == "F" => person.role = :mother
       "SEX" if node.keyword() == "M" => person.role = :father
-      "FAMS" => person.partner_in.push((node.value(), node.number()))
+      "FAMS" => person.partner_in.push((Key.of_pointer(node), node.number()))
       "FAMC" => person.join_by(node, stated_pedigrees(node))
       "BIRT" | "ADOP" if node.is_denied() => {}
       "BIRT" => for link in node.tagged("FAMC") { person.join_by(link, Pedigrees.both(:by_birth)) }
@@ -110,11 +74,14 @@ pub fn Links.add_family(edit self, record: Node, family: Size) {
   for node in record.children() {
     line = node.number()
     match node.tag() {
-      "HUSB" => @partners.push(PartnerLink { person: node.value(), family, side: :husband, line })
-      "WIFE" => @partners.push(PartnerLink { person: node.value(), family, side: :wife, line })
+      "HUSB" | "WIFE" => {
+        side: Side = if node.tag() == "WIFE" { :wife } else { :husband }
+        @partners.push(PartnerLink { person: Key.of_pointer(node), family, side, line })
+      }
       "CHIL" => {
-        membership = Membership { family: key_of(record), line, pedigrees: stated_pedigrees(node) }
-        @children.push(ChildLink { person: node.value(), membership })
+        pedigrees = stated_pedigrees(node)
+        membership = Membership { family: Key.of_record(record), line, pedigrees }
+        @children.push(ChildLink { person: Key.of_pointer(node), membership })
       }
       else => {}
     }
@@ -182,8 +149,7 @@ fn Links.parents_of(self, child: Size, edit tree: Tree) -> List<Candidate> {
   for link in links.child_in {
     invariant are_partners(own, tree.families) and are_partners(others, tree.families)
 
-    id = link.family else continue
-    family = @family_ids.find(id, link.line, edit tree) else continue
+    family = @family_ids.find_or_warn(link.family, link.line, edit tree) else continue
     if born_into == link {
       own.append(link.candidates(family, tree.families[family].partners))
     } else if link.pedigrees.on(:both) is :not_by_birth {
@@ -230,7 +196,7 @@ fn add_parent(edit tree: Tree, child: Size, parents: [Candidate], role: Role) {
 fn Links.add_partner(self, link: PartnerLink, edit tree: Tree) {
   claim if are_childless(old tree.families) { are_childless(tree.families) }
 
-  person = @person_ids.find(link.person, link.line, edit tree) else return
+  person = @person_ids.find_or_warn(link.person, link.line, edit tree) else return
 
   // HUSB and WIFE don't have to be a man and a woman.
   role = @people[person].role else if link.side is :wife { Role.mother } else { Role.father }
@@ -253,7 +219,7 @@ pub fn Links.resolve(edit self, edit tree: Tree) {
 
   for link in @partners { @add_partner(link, edit tree) }
   for link in @children {
-    person = @person_ids.find(link.person, link.membership.line, edit tree) else continue
+    person = @person_ids.find_or_warn(link.person, link.membership.line, edit tree) else continue
     @people[person].join(link.membership)
   }
 
@@ -263,10 +229,13 @@ pub fn Links.resolve(edit self, edit tree: Tree) {
       child < person or not is_parent(tree.families, parent, role, child)
     }
 
-    for (id, line) in links.partner_in {
-      family = @family_ids.find(id, line, edit tree) else continue
+    for (key, line) in links.partner_in {
+      family = @family_ids.find_or_warn(key, line, edit tree) else continue
       if not tree.families[family].partners.any(partner => partner.person == person) {
-        tree.warn(line, "{id} doesn't have this person as HUSB or WIFE, so this link isn't used")
+        tree.warn(
+          line,
+          "{key.id} doesn't have this person as HUSB or WIFE, so this link isn't used",
+        )
       }
     }
 

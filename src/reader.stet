@@ -2,6 +2,7 @@
 import ./age { Age }
 import ./date_value { DateStyle }
 import ./gedcom { Node }
+import ./ids { Key }
 import ./links { Links }
 import ./span { Span }
 import ./tree {

@@ -2,7 +2,7 @@
 part of reader
 
 // A partner is known only by their id until the whole file is read.
-type Subject = person(Size) | partner(Text)
+type Subject = person(Size) | partner(Key)
 data Place { subject: Subject, event: Size }
 
 // `place` is none if no rule uses an age where this one is written.
@@ -38,11 +38,11 @@ fn family_places(tree: Tree, record: Node, family: Size) -> Map<Size, Place> {
   var places = Map<Size, Place>()
   for side in ["HUSB", "WIFE"] {
     // A pointer that leads nowhere counts too, since the age may be that partner's.
-    [id] = Set.of(record.tagged(side).map(link => link.value())).keys() else continue
+    [key] = Set.of(record.tagged(side).map(link => Key.of_pointer(link))).keys() else continue
     for node in record.children() {
       event = events.get(node.number()) else continue
       for age in node.tagged(side).flat_map(partner => partner.tagged("AGE")) {
-        places[age.number()] = Place { subject: :partner(id), event }
+        places[age.number()] = Place { subject: :partner(key), event }
       }
     }
   }
@@ -80,7 +80,7 @@ fn FoundAge.used_as(self, links: Links) -> AgeLine? {
   place = try @place
   person = match place.subject {
     :person(person) => person
-    :partner(id) => try links.person_with(id)
+    :partner(key) => try links.person_with(key)
   }
 
   AgeLine { line: @line, text: @text, age: @age, person, event: place.event }
