@@ -1,11 +1,9 @@
 // Works out who belongs to each family, from pointers that may come before what they point to.
 import ./gedcom { Node }
 import ./ids { Ids, Key }
-import ./parentage { Candidate, choose, gather }
+import ./parentage { Home, add_parents }
 import ./pedigree { Pedigrees, stated_pedigrees }
-import ./tree {
-  Child, Family, Partner, Role, Side, Tree, are_childless, have_no_rival_parents, is_parent,
-}
+import ./tree { Partner, Role, Side, Tree, are_childless, have_no_rival_parents, is_parent }
 
 data Membership { family: Key, line: Size, pedigrees: Pedigrees }
 data PartnerLink { person: Key, family: Size, side: Side, line: Size }
@@ -94,105 +92,6 @@ pub fn Links.add_damaged(edit self, first: Node) {
   if first.tag() == "FAM" { @family_ids.add(first, :damaged) }
 }
 
-// `parents` has those who count anyway, though rivals among them won't be used.
-fn warn_of_unclear_family(edit tree: Tree, child: Size, line: Size, parents: [Candidate]) {
-  name = tree.people[child].label
-  is_any_used = Role.all.any(role => choose(parents, role) is :one(_))
-  outcome = if is_any_used { "some possible parents aren't used" } else { "no parents are used" }
-  tree.warn(line, "it isn't clear which family {name} was born into, so {outcome}")
-}
-
-// Of the families in which nothing is ruled out, returns the one that the child was born into, if
-// the file says which that is.
-fn PersonLinks.birth_family(self, child: Size, edit tree: Tree) -> Membership? {
-  stated = @child_in.filter(link => link.pedigrees.on(:both) is :by_birth)
-  choices = if stated.is_empty() {
-    @child_in.filter(link => link.pedigrees.on(:both) is :unstated)
-  } else {
-    stated
-  }
-
-  first = try choices.first()
-  if choices.size == 1 and (first.pedigrees.on(:both) is :by_birth or not @is_adopted_by_unknown) {
-    return first
-  }
-
-  warn_of_unclear_family(edit tree, child, first.line, parents: [])
-  none
-}
-
-// Whether each candidate is the partner at the position that it gives.
-spec fn are_partners(candidates: [Candidate], families: [Family]) -> Bool {
-  every each in candidates {
-    families.get(each.family)?.partners.get(each.partner) is some(partner)
-      and partner.person == each.person
-      and partner.role == each.role
-  }
-}
-
-fn Membership.candidates(self, family: Size, partners: [Partner]) -> List<Candidate> {
-  List.filled_by(partners.size, at => {
-    (person, role, side) = (partners[at].person, partners[at].role, partners[at].side)
-    Candidate { person, role, family, partner: at, line: @line, pedigree: @pedigrees.on(side) }
-  })
-}
-
-// Returns the partners that a child's links give as its parents by birth.
-fn Links.parents_of(self, child: Size, edit tree: Tree) -> List<Candidate> {
-  claim tree.families == old tree.families
-  claim are_partners(result, tree.families)
-
-  links = @people[child]
-  is_blended = links.child_in.all(link => link.pedigrees.on(:both) is :not_by_birth)
-  born_into = links.birth_family(child, edit tree)
-  var own = List<Candidate>(), others = List<Candidate>()
-  for link in links.child_in {
-    invariant are_partners(own, tree.families) and are_partners(others, tree.families)
-
-    family = @family_ids.find_or_warn(link.family, link.line, edit tree) else continue
-    if born_into == link {
-      own.append(link.candidates(family, tree.families[family].partners))
-    } else if link.pedigrees.on(:both) is :not_by_birth {
-      others.append(link.candidates(family, tree.families[family].partners))
-    }
-  }
-
-  // If it isn't clear which family the child was born into, it isn't clear which parent is lacking.
-  if others.is_empty() or (born_into is none and not is_blended) { return own }
-  gathered = gather(own, others, links.is_adopted_by_unknown)
-  unclear_line = gathered.unclear.map(each => each.line).min()
-  if unclear_line is some(line) {
-    warn_of_unclear_family(edit tree, child, line, gathered.parents)
-  }
-
-  gathered.parents
-}
-
-fn add_parent(edit tree: Tree, child: Size, parents: [Candidate], role: Role) {
-  proved require are_partners(parents, tree.families)
-  claim are_partners(parents, tree.families)
-  claim every parent: Size, other_role: Role, other: Size {
-    is_parent(tree.families, parent, other_role, other)
-      == (is_parent(old tree.families, parent, other_role, other)
-        or (other == child
-          and other_role == role
-          and choose(parents, role) is :one(only)
-          and only.person == parent))
-  }
-
-  match choose(parents, role) {
-    :nobody => {}
-    :one(parent) => {
-      edit partner = tree.families[parent.family].partners[parent.partner]
-      partner.children.push(Child { person: child, line: parent.line })
-    }
-    :several(line) => {
-      name = tree.people[child].label
-      tree.warn(line, "it isn't clear who the {role.name} of {name} is, so no {role.name} is used")
-    }
-  }
-}
-
 fn Links.add_partner(self, link: PartnerLink, edit tree: Tree) {
   claim if are_childless(old tree.families) { are_childless(tree.families) }
 
@@ -239,8 +138,15 @@ pub fn Links.resolve(edit self, edit tree: Tree) {
       }
     }
 
-    parents = @parents_of(person, edit tree)
-    add_parent(edit tree, person, parents, :mother)
-    add_parent(edit tree, person, parents, :father)
+    homes = links.child_in.map(link => {
+      Home { family: @family_ids.find(link.family), line: link.line, pedigrees: link.pedigrees }
+    })
+
+    add_parents(edit tree, person, homes, links.is_adopted_by_unknown)
+
+    // A link that's broken still counted as a home. Its warning follows any about the parents.
+    for link in links.child_in {
+      _ = @family_ids.find_or_warn(link.family, link.line, edit tree)
+    }
   }
 }
