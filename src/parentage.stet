@@ -58,9 +58,6 @@ fn birth_family(homes: [Home], is_adopted_by_unknown: Bool) -> BirthFamily {
   }
 }
 
-// `unclear` has those who may or may not be parents. Everyone is given at their earliest link.
-data Judged { parents: List<Candidate>, unclear: List<Candidate> }
-
 // `parents` may still have rivals in it. If it isn't clear whether some others are parents,
 // `unclear_line` is the line to warn at.
 data Parentage { parents: List<Candidate>, unclear_line: Size? = none }
@@ -80,34 +77,34 @@ fn earliest_links(candidates: [Candidate]) -> Map<Size, Size> {
   earliest
 }
 
-fn stated_among(candidates: [Candidate]) -> Set<Size> {
-  Set.of(candidates.filter(each => each.pedigree is :by_birth).map(each => each.person))
-}
+// The partners in a child's stepfamilies who aren't ruled out, each at their earliest link. They're
+// `stated` if any of their links says that they're a birth parent.
+data Judged { stated: List<Candidate>, unstated: List<Candidate> }
 
-// Judges each partner separately, in those of a child's families that have something ruled out.
-fn judge_each(candidates: [Candidate], is_adopted_by_unknown: Bool) -> Judged {
-  claim every parent in result.parents {
-    candidates.has(parent) and parent.pedigree is not :not_by_birth
+fn judge_each(candidates: [Candidate]) -> Judged {
+  claim every kept in result.stated {
+    candidates.has(kept)
+      and kept.pedigree is not :not_by_birth
+      and any each in candidates { each.person == kept.person and each.pedigree is :by_birth }
   }
 
-  // Whoever isn't ruled out is a parent, unless an adoption leaves that unclear and it's reported.
+  claim every kept in result.unstated { candidates.has(kept) and kept.pedigree is :unstated }
+
+  // Nobody is lost who isn't ruled out.
   claim every each in candidates {
     each.pedigree is :not_by_birth
-      or (any parent in result.parents {
-        parent.person == each.person and parent.line <= each.line
-      })
-      or (is_adopted_by_unknown
-        and each.pedigree is :unstated
-        and any other in result.unclear { other.person == each.person })
+      or (any kept in result.stated { kept.person == each.person and kept.line <= each.line })
+      or (each.pedigree is :unstated
+        and any kept in result.unstated { kept.person == each.person and kept.line <= each.line })
   }
 
   given = candidates.filter(each => each.pedigree is not :not_by_birth)
   earliest = earliest_links(given)
-  stated = stated_among(given)
+  stated = Set.of(given.filter(each => each.pedigree is :by_birth).map(each => each.person))
   once = given.filter(each => earliest.get(each.person) == each.line)
   Judged {
-    parents: once.filter(each => not is_adopted_by_unknown or stated.has(each.person)),
-    unclear: once.filter(each => is_adopted_by_unknown and not stated.has(each.person)),
+    stated: once.filter(each => stated.has(each.person)),
+    unstated: once.filter(each => not stated.has(each.person)),
   }
 }
 
@@ -122,7 +119,7 @@ fn lacking_from(own: [Candidate], others: [Candidate]) -> List<Candidate> {
   others.filter(other => own.all(each => each.role != other.role and each.person != other.person))
 }
 
-// Adds those who count in a child's other families to the partners of the one it was born into.
+// Adds those who count in a child's stepfamilies to the partners of the one it was born into.
 fn gather(own: [Candidate], others: [Candidate], is_adopted_by_unknown: Bool) -> Parentage {
   claim every parent in result.parents { own.has(parent) or others.has(parent) }
   claim every each in own { result.parents.has(each) }
@@ -145,17 +142,27 @@ fn gather(own: [Candidate], others: [Candidate], is_adopted_by_unknown: Bool) ->
       })
   }
 
-  judged = judge_each(others, is_adopted_by_unknown)
-  stated = stated_among(others)
-  rivals = judged.parents.filter(other => {
-    stated.has(other.person)
-      and own.any(each => each.role == other.role)
-      and own.all(each => each.person != other.person)
-  })
+  // Anyone else who isn't ruled out is a parent, unless the child's own family has them or their
+  // role already, or an adoption leaves that unclear and it's reported.
+  claim every each in others {
+    each.pedigree is :not_by_birth
+      or (any parent in result.parents {
+        parent.person == each.person and parent.line <= each.line
+      })
+      or (any known in own {
+        known.person == each.person
+          or any alike in others { alike.person == each.person and alike.role == known.role }
+      })
+      or (is_adopted_by_unknown and result.unclear_line is some(line) and line <= each.line)
+  }
 
-  Parentage {
-    parents: own + lacking_from(own, judged.parents) + rivals,
-    unclear_line: lacking_from(own, judged.unclear).map(each => each.line).min(),
+  judged = judge_each(others)
+  stated = judged.stated.filter(other => own.all(each => each.person != other.person))
+  lacking = lacking_from(own, judged.unstated)
+  if is_adopted_by_unknown {
+    Parentage { parents: own + stated, unclear_line: lacking.map(each => each.line).min() }
+  } else {
+    Parentage { parents: own + stated + lacking }
   }
 }
 
