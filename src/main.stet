@@ -66,5 +66,5 @@ fn main() -> u8 {
     return io.report(3, "treedates: the report is incomplete: {e}")
   }
 
-  if checked.solution.conflicts.is_empty() { 0 } else { 1 }
+  if checked.solution.doubts.conflicts.is_empty() { 0 } else { 1 }
 }

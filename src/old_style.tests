@@ -99,7 +99,7 @@ test "the Old Style hint appears just when the option would remove the contradic
   again = report_until(transcript, limits, max(until else 0, 1923))
   for at, contradiction in print(checked).contradictions {
     // The option changes only the spans, so both runs number their facts alike.
-    is_removed = exact_spans(again.built.network, checked.solution.conflicts[at]) is not none
+    is_removed = exact_spans(again.built.network, checked.solution.doubts.conflicts[at]) is not none
     expect contradiction.has_hint == is_removed
   }
 }

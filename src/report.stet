@@ -28,7 +28,8 @@ pub fn Report.of(file: [u8], style: DateStyle, limits: Limits) -> Report {
     every timeline: Timeline {
       if could_be_true(result.tree, style, limits, timeline)
           and has_true_ages(result.tree, limits, timeline) {
-        result.solution.conflicts.is_empty() and are_within(result.solution.spans, timeline.days)
+        result.solution.doubts.conflicts.is_empty()
+          and are_within(result.solution.spans, timeline.days)
       }
     }
   }
@@ -38,13 +39,13 @@ pub fn Report.of(file: [u8], style: DateStyle, limits: Limits) -> Report {
   claim if succeeds {
     every timeline: Timeline {
       if could_be_true(result.tree, style, limits, timeline) {
-        result.solution.blames_only_ages(result.built.network, result.built.age_lines)
+        result.solution.doubts.blame_only_ages(result.built.network, result.built.age_lines)
       }
     }
   }
 
   // If there's no contradiction, then some days meet every date, every rule and every age.
-  claim if succeeds and result.solution.conflicts.is_empty() {
+  claim if succeeds and result.solution.doubts.conflicts.is_empty() {
     any timeline: Timeline {
       is_plausible(result.tree, limits, timeline)
         and has_plausible_ages(result.tree, limits, timeline)
@@ -59,7 +60,7 @@ pub fn Report.of(file: [u8], style: DateStyle, limits: Limits) -> Report {
     network = result.built.network
     are_dates_of(network.dates, result.tree)
       and each_explains(result.built.reasons, network.gaps, result.tree, result.limits)
-      and every facts in result.solution.conflicts {
+      and every facts in result.solution.doubts.conflicts {
         network.really_conflict(facts) and network.are_all_needed(facts)
       }
   }
@@ -88,7 +89,7 @@ fn line(text: Str) -> Text { printf.replace_control_chars(text) + "\n" }
 fn Report.summary(self) -> Text {
   people = @tree.people.size.with_noun("person", "people")
   families = @tree.families.size.with_noun("family", "families")
-  conflicts = @solution.conflicts.size.with_noun("contradiction", "contradictions")
+  conflicts = @solution.doubts.conflicts.size.with_noun("contradiction", "contradictions")
   warnings = @tree.warnings.size.with_noun("warning", "warnings")
   line("Checked {people} and {families}: {conflicts}, {warnings}.")
 }
@@ -139,7 +140,7 @@ fn Report.contradiction(self, number: Int, facts: [Fact], citations: [Citation])
 // Says how an event's span came about, unless it's just what the file says.
 fn Report.remark(self, event: Size) -> Str {
   recorded = @built.network.dates[event]
-  if @solution.in_doubt.has(:date(event)) { return "in doubt" }
+  if @solution.doubts.facts.has(:date(event)) { return "in doubt" }
   if @tree.events[event].dates.any(date => date.span is none) { return "unreadable" }
   if @solution.spans[event] == recorded { return "" }
   if recorded == Span {} { "inferred" } else { "narrowed" }
@@ -159,7 +160,7 @@ fn Report.dates_of(self, owner: Owner, events: [Size]) -> Text {
 pub fn Report.write<E>(self, add: fn([u8]) fails E) {
   add(@summary())
   var cited = List<Set<Size>>()
-  for at, facts in @solution.conflicts {
+  for at, facts in @solution.doubts.conflicts {
     citations = facts.map(fact => cite(@tree, @limits, @built, fact))
     add(@contradiction(at + 1, facts, citations))
     cited.push(Set.of(citations.map(citation => citation.line)))
@@ -176,13 +177,15 @@ pub fn Report.write<E>(self, add: fn([u8]) fails E) {
 
   if @tree.events.is_empty() { return }
   add("\nDates as recorded, and the days that are possible (Gregorian)\n")
-  if not @solution.in_doubt.is_empty() {
+  if not @solution.doubts.facts.is_empty() {
     add(
       "These ignore the dates that a contradiction cites, or all its facts if it cites no date.\n"
     )
   }
 
-  if @solution.in_doubt.any(fact => age_line(@built.network, @built.age_lines, fact) is not none) {
+  if @solution.doubts.facts.any(
+    fact => age_line(@built.network, @built.age_lines, fact) is not none
+  ) {
     add("But where it cites ages, they ignore only those.\n")
   }
 

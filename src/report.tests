@@ -38,7 +38,9 @@ test "under limits that a history may break, each explanation is a minimal confl
   families: FamilyCount,
 ) {
   checked = report_of(true_transcript(seed, min(families, 3)), Limits { max_age: 70 })
-  for facts in checked.solution.conflicts { expect_minimal_conflict(checked.built.network, facts) }
+  for facts in checked.solution.doubts.conflicts {
+    expect_minimal_conflict(checked.built.network, facts)
+  }
 }
 
 test "an explanation's sentences, read back with their lines, are a minimal conflict" (
@@ -79,7 +81,7 @@ test "the table gives each event its narrowest span, and says how that came abou
   (transcript, limits) = mistaken_transcript(seed, min(families, 3))
   checked = report_of(transcript, limits)
   (tree, network, printed) = (checked.tree, checked.built.network, print(checked))
-  trusted = all_facts(network).filter(fact => not checked.solution.in_doubt.has(fact))
+  trusted = all_facts(network).filter(fact => not checked.solution.doubts.facts.has(fact))
   narrowest = exact_spans(network, trusted) else panic("what isn't in doubt is compatible")
   cited_lines = printed.contradictions.flat_map(each => each.facts.map(fact => fact.line))
   events = tree.people.flat_map(each => each.events) + tree.families.flat_map(each => each.events)
@@ -118,7 +120,7 @@ test "the histories have every kind of event, link and date" {
   // Some unmarked dates are only possible in the Old Style.
   expect transcripts.any(transcript => {
     style = DateStyle { about: Slack.of_years(slack_years) }
-    Report.of(transcript.file(), style, transcript.history.limits()).solution.conflicts != []
+    Report.of(transcript.file(), style, transcript.history.limits()).solution.doubts.conflicts != []
   })
 }
 

@@ -7,8 +7,12 @@ import ./span { Span }
 
 part solver_meaning
 
-// `spans` rests on the facts that aren't `in_doubt`. The conflicts that cite ages come last.
-pub data Solution { conflicts: List<List<Fact>>, in_doubt: Set<Fact>, spans: List<Span> }
+// The conflicts that have been found, and the facts that they put in doubt. The conflicts that cite
+// ages come last.
+pub data Doubts { conflicts: List<List<Fact>> = [], facts: Set<Fact> = Set() }
+
+// `spans` rests on the facts that aren't in doubt.
+pub data Solution { doubts: Doubts, spans: List<Span> }
 
 // A conflict between two dates casts doubt on those dates. One that has no dates in it can only be
 // the fault of its gaps.
@@ -82,9 +86,6 @@ fn find_conflicts(
 
   findings.conflicts
 }
-
-// The conflicts that have been found, and the facts that they put in doubt.
-data Doubts { conflicts: List<List<Fact>> = [], facts: Set<Fact> = Set() }
 
 // The network has no ages in it.
 fn check_dates(network: Network) -> Doubts {
@@ -188,32 +189,37 @@ fn check_dates_then_ages(network: Network, age_lines: [Size]) -> Doubts {
 // The network's last gaps are those that ages make, and `age_lines` has the line of each.
 pub fn solve(network: Network, age_lines: [Size] = []) -> Solution {
   require age_lines.size <= network.gaps.size
-  claim every facts in result.conflicts {
+  claim every facts in result.doubts.conflicts {
     network.really_conflict(facts) and network.are_all_needed(facts)
   }
 
   // What could be true is never called impossible, and what's impossible never passes.
-  claim result.conflicts.is_empty() == any timeline: Timeline { network.allows(timeline) }
+  claim result.doubts.conflicts.is_empty() == any timeline: Timeline { network.allows(timeline) }
 
   // Narrowing loses no possible day, and only cited facts are left out of it.
   claim every timeline: Timeline {
-    if network.allows_except(result.in_doubt, timeline) { are_within(result.spans, timeline.days) }
+    if network.allows_except(result.doubts.facts, timeline) {
+      are_within(result.spans, timeline.days)
+    }
   }
 
-  claim are_cited(result.in_doubt, result.conflicts, network, age_lines)
+  claim are_cited(result.doubts.facts, result.doubts.conflicts, network, age_lines)
 
   // Ages never put a date in doubt, or hide a conflict that the network has without them.
-  claim result.doubts()
-    .only_add_ages_to(check_dates(network.without_last_gaps(age_lines.size)), network, age_lines)
+  claim result.doubts.only_add_ages_to(
+    check_dates(network.without_last_gaps(age_lines.size)),
+    network,
+    age_lines,
+  )
 
   // If the rest could be true, ages that are wrong put nothing but ages in doubt.
   claim every timeline: Timeline {
     if network.without_last_gaps(age_lines.size).allows(timeline) {
-      result.blames_only_ages(network, age_lines)
+      result.doubts.blame_only_ages(network, age_lines)
     }
   }
 
   doubts = check_dates_then_ages(network, age_lines)
   spans = narrow(without(network, doubts.facts))
-  Solution { conflicts: take doubts.conflicts, in_doubt: take doubts.facts, spans }
+  Solution { doubts, spans }
 }

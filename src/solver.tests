@@ -4,14 +4,14 @@ test "conflicts and spans agree with the model" (entries: List<Entry>) {
   sample = network_of(entries)
   solution = solve(sample)
   facts = all_facts(sample)
-  expect solution.conflicts.is_empty() == (exact_spans(sample, facts) is not none)
-  for cited in solution.conflicts { expect_minimal_conflict(sample, cited) }
-  expect exact_spans(sample, facts.filter(fact => not solution.in_doubt.has(fact)))
+  expect solution.doubts.conflicts.is_empty() == (exact_spans(sample, facts) is not none)
+  for cited in solution.doubts.conflicts { expect_minimal_conflict(sample, cited) }
+  expect exact_spans(sample, facts.filter(fact => not solution.doubts.facts.has(fact)))
     == solution.spans
 }
 
 test "no two conflicts have the same facts" (entries: List<Entry>) {
-  conflicts = solve(network_of(entries)).conflicts.map(facts => Set.of(facts))
+  conflicts = solve(network_of(entries)).doubts.conflicts.map(facts => Set.of(facts))
   for at, facts in conflicts { expect not conflicts[..at].has(facts) }
 }
 
@@ -29,17 +29,17 @@ test "a conflict that another hides is found too" {
     :gap(1, 5, 0),
   ]))
 
-  expect every event in [0, 1, 3, 4, 5] { solution.in_doubt.has(:date(event)) }
+  expect every event in [0, 1, 3, 4, 5] { solution.doubts.facts.has(:date(event)) }
 }
 
 test "no date is blamed for a loop" {
   sample = network_of([:between(0, 0, 0), :between(1, 5, 0), :gap(0, 1, 1), :gap(1, 0, 1)])
-  expect solve(sample).conflicts == [[:gap(0), :gap(1)]]
+  expect solve(sample).doubts.conflicts == [[:gap(0), :gap(1)]]
 }
 
 test "an empty network has nothing to say" {
   expect solve(Network { dates: [], gaps: [] })
-    == Solution { conflicts: [], in_doubt: Set(), spans: [] }
+    == Solution { doubts: Doubts { conflicts: [], facts: Set() }, spans: [] }
 }
 
 // With few lines, one of them often makes several gaps.
@@ -54,12 +54,13 @@ test "ages add conflicts after the others, and put only their own lines in doubt
   first_age = sample.gaps.size - age_lines.size
   dated = solve(Network { dates: sample.dates, gaps: sample.gaps[..first_age] })
   solution = solve(sample, age_lines)
-  expect solution.conflicts.first_items(dated.conflicts.size) == dated.conflicts
+  expect solution.doubts.conflicts.first_items(dated.doubts.conflicts.size)
+    == dated.doubts.conflicts
 
-  var in_doubt = copy dated.in_doubt
-  for cited in solution.conflicts[dated.conflicts.size..] {
+  var in_doubt = copy dated.doubts.facts
+  for cited in solution.doubts.conflicts[dated.doubts.conflicts.size..] {
     expect_minimal_conflict(sample, cited)
-    expect not cited.any(fact => dated.in_doubt.has(fact))
+    expect not cited.any(fact => dated.doubts.facts.has(fact))
     lines =
       cited.filter_map(fact => if fact is :gap(at) { age_lines.get(at - first_age) } else { none })
     expect lines != []
@@ -68,12 +69,12 @@ test "ages add conflicts after the others, and put only their own lines in doubt
     }
   }
 
-  expect solution.in_doubt == in_doubt
+  expect solution.doubts.facts == in_doubt
   expect exact_spans(sample, all_facts(sample).filter(fact => not in_doubt.has(fact)))
     == solution.spans
 }
 
 test "no date is blamed for a loop of ages" {
   sample = network_of([:between(0, 0, 0), :between(1, 5, 0), :gap(0, 1, 6), :gap(1, 0, -4)])
-  expect solve(sample, [7, 8]).conflicts == [[:gap(0), :gap(1)]]
+  expect solve(sample, [7, 8]).doubts.conflicts == [[:gap(0), :gap(1)]]
 }

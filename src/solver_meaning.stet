@@ -40,9 +40,7 @@ spec fn Doubts.only_add_ages_to(self, dated: Doubts, network: Network, age_lines
     }
 }
 
-spec fn Solution.doubts(self) -> Doubts { Doubts { conflicts: @conflicts, facts: @in_doubt } }
-
 // Every conflict cites an age, and nothing else is in doubt.
-pub spec fn Solution.blames_only_ages(self, network: Network, age_lines: [Size]) -> Bool {
-  @doubts().only_add_ages_to(Doubts {}, network, age_lines)
+pub spec fn Doubts.blame_only_ages(self, network: Network, age_lines: [Size]) -> Bool {
+  @only_add_ages_to(Doubts {}, network, age_lines)
 }
