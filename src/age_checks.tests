@@ -106,7 +106,7 @@ test "an age after a death is the age at it, and a burial's dates a death that h
 fn death_before(event: Str, death: Str, age: Str = ">1y") -> Text {
   tree = tree_of(["0 @A@ INDI|{death}|1 {event}|2 DATE 1 MAY 1850|2 AGE {age}"])
   built = apply_rules(tree, Limits {})
-  solve(built.network, built.age_lines).spans[tree.people[0].death].text()
+  solve(built).spans[tree.people[0].death].text()
 }
 
 test "a burial that gives an age is within 365 days of a death that has no DATE line" {

@@ -3,6 +3,7 @@ import random
 import server/scenarios
 import ./chronology { Limits }
 import ./main { expect_report_as_written }
+import ./model { all_facts }
 import ./report { Report }
 import ./samples { exact_style, file_of, tree_of, warnings_of }
 import ./scribe { one_of }
@@ -139,7 +140,9 @@ test "wherever an age is put, it's either used or reported" (seeds: [u64; 20]) {
 
     checked = Report.of(file_of([lines.join("|")]), exact_style, Limits {})
     reported = checked.tree.warnings.filter(warning => warning.message.starts_with("the age "))
-    used = Set.of(checked.built.age_lines).keys()
+    lines_of_facts =
+      all_facts(checked.built.network).filter_map(fact => checked.built.age_line(fact))
+    used = Set.of(lines_of_facts).keys()
     expect (used + reported.map(warning => warning.line)).sorted() == due
   }
 }

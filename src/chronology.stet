@@ -4,7 +4,7 @@ import ./calendar {
   Years, could_be_at_least, could_be_at_most, fewest_days_at_age, most_days_at_age,
 }
 import ./date_value { DateStyle }
-import ./network { Day, Gap, Network, Timeline, are_within, is_within }
+import ./network { Day, Fact, Gap, Network, Timeline, are_within, is_within }
 import ./slack { Slack }
 import ./span { Span }
 import ./tree {
@@ -53,9 +53,25 @@ pub type Rule =
 // Why a gap has to hold, and the line of the file that makes the rule apply.
 pub data Reason { rule: Rule, line: Size }
 
-// The network's events are the tree's, and each gap has the reason at its position. The gaps that
-// ages make come last, and `age_lines` has the line of each.
-pub data Chronology { network: Network, reasons: List<Reason>, age_lines: List<Size> }
+fn Reason.is_from_age(self) -> Bool { @rule is :stated_age(_) | :prompt_burial }
+
+// The network's events are the tree's, and each gap has the reason at its position.
+pub data Chronology { network: Network, reasons: List<Reason> }
+
+// Returns the AGE line that a fact comes from, if it comes from one.
+pub fn Chronology.age_line(self, fact: Fact) -> Size? {
+  :gap(at) = fact else return none
+  reason = try @reasons.get(at)
+  if reason.is_from_age() { reason.line } else { none }
+}
+
+pub fn Chronology.has_ages(self) -> Bool { @reasons.any(reason => reason.is_from_age()) }
+
+// `apply_rules` puts the gaps that ages make last, so every other fact keeps its position here.
+pub fn Chronology.without_ages(self) -> Network {
+  first_age = @reasons.find_where(reason => reason.is_from_age()) else return @network
+  Network { dates: @network.dates, gaps: @network.gaps[..first_age] }
+}
 
 // Each method claims that its new gaps ask of a timeline just what its part of the rules does.
 type Builder { tree: read Tree, limits: Limits, gaps: List<Gap> = [], reasons: List<Reason> = [] }
@@ -201,6 +217,7 @@ fn Builder.add_family(edit self, family: Family) {
 }
 
 fn Builder.add_tree(edit self) {
+  claim if old @has_no_ages() { @has_no_ages() }
   claim every timeline: Timeline {
     @fits(timeline) == (old @fits(timeline) and @judge(timeline).allows_all())
   }
@@ -245,6 +262,7 @@ fn Builder.add_age(edit self, at: Size) {
 }
 
 fn Builder.add_ages(edit self) {
+  claim if old @has_only_ages() { @has_only_ages() }
   claim every timeline: Timeline {
     @fits(timeline) == (old @fits(timeline) and @judge(timeline).allows_ages())
   }
@@ -276,10 +294,8 @@ pub fn apply_rules(tree: Tree, limits: Limits) -> Chronology {
       == (is_plausible(tree, limits, timeline) and has_plausible_ages(tree, limits, timeline))
   }
 
-  claim result.age_lines.size <= result.network.gaps.size
   claim every timeline: Timeline {
-    result.network.without_last_gaps(result.age_lines.size).allows(timeline)
-      == is_plausible(tree, limits, timeline)
+    result.without_ages().allows(timeline) == is_plausible(tree, limits, timeline)
   }
 
   // The claims above say little of a tree that's impossible, so these say what each fact is.
@@ -292,6 +308,5 @@ pub fn apply_rules(tree: Tree, limits: Limits) -> Chronology {
   Chronology {
     network: Network { dates: spans_of(tree), gaps: (take rules.gaps) + ages.gaps },
     reasons: (take rules.reasons) + ages.reasons,
-    age_lines: ages.reasons.map(reason => reason.line),
   }
 }

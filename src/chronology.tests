@@ -7,7 +7,7 @@ import ./trials { print_file }
 // Returns the rules that each conflict cites.
 fn broken(records: [Str], limits: Limits = Limits {}) -> List<List<Rule>> {
   built = apply_rules(tree_of(records), limits)
-  solve(built.network, built.age_lines).doubts.conflicts.map(facts => facts.filter_map(fact => {
+  solve(built).doubts.conflicts.map(facts => facts.filter_map(fact => {
     if fact is :gap(at) { built.reasons[at].rule } else { none }
   }))
 }

@@ -9,10 +9,6 @@ pub data Gap { from: Size, to: Size, days: Int }
 pub data Network { dates: List<Span>, gaps: List<Gap> }
   where every gap in gaps { gap.from < dates.size and gap.to < dates.size }
 
-pub fn Network.without_last_gaps(self, count: Size) -> Network {
-  Network { dates: @dates, gaps: @gaps[..@gaps.size - count] }
-}
-
 // The date of an event, or a gap, by its position in the network.
 pub type Fact = date(Size) | gap(Size)
 

@@ -9,7 +9,7 @@ import ./date_value { DateStyle }
 import ./explain { Citation, cite, written_dates }
 import ./network { Fact, Timeline, are_within }
 import ./reader
-import ./solver { Solution, age_line, solve }
+import ./solver { Solution, solve }
 import ./span { Span }
 import ./tally { most_cited }
 import ./tree { Event, Owner, Tree, have_no_rival_parents }
@@ -39,7 +39,7 @@ pub fn Report.of(file: [u8], style: DateStyle, limits: Limits) -> Report {
   claim if succeeds {
     every timeline: Timeline {
       if could_be_true(result.tree, style, limits, timeline) {
-        result.solution.doubts.blame_only_ages(result.built.network, result.built.age_lines)
+        result.solution.doubts.blame_only_ages(result.built)
       }
     }
   }
@@ -67,7 +67,7 @@ pub fn Report.of(file: [u8], style: DateStyle, limits: Limits) -> Report {
 
   tree = reader.read(file, style)
   built = apply_rules(tree, limits)
-  solution = solve(built.network, built.age_lines)
+  solution = solve(built)
   prove every timeline: Timeline {
     if could_be_true(tree, style, limits, timeline) { is_plausible(tree, limits, timeline) }
   } by {
@@ -183,9 +183,7 @@ pub fn Report.write<E>(self, add: fn([u8]) fails E) {
     )
   }
 
-  if @solution.doubts.facts.any(
-    fact => age_line(@built.network, @built.age_lines, fact) is not none
-  ) {
+  if @solution.doubts.facts.any(fact => @built.age_line(fact) is not none) {
     add("But where it cites ages, they ignore only those.\n")
   }
 

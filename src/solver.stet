@@ -1,4 +1,5 @@
 // Finds a network's conflicts, and narrows its dates by the facts that aren't in doubt.
+import ./chronology { Chronology }
 import ./conflict { is_minimal_conflict }
 import ./narrow { narrow }
 import ./network { Fact, Gap, Network, Timeline, are_within }
@@ -117,18 +118,12 @@ fn check_dates(network: Network) -> Doubts {
   }
 }
 
-// Returns the line that a fact comes from, if it's one of the gaps that ages make.
-pub fn age_line(network: Network, age_lines: [Size], fact: Fact) -> Size? {
-  :gap(at) = fact else return none
-  age_lines.get(at - (network.gaps.size - age_lines.size))
-}
-
 // Returns all that the AGE lines which these conflicts cite say.
-fn suspect_ages(network: Network, age_lines: [Size], conflicts: [List<Fact>]) -> List<Fact> {
-  claim every facts in conflicts { cites_an_age(network, age_lines, facts) }
+fn suspect_ages(built: Chronology, conflicts: [List<Fact>]) -> List<Fact> {
+  claim every facts in conflicts { cites_an_age(built, facts) }
   claim every fact in result {
-    age_line(network, age_lines, fact) is some(line) and any facts in conflicts {
-      any other in facts { age_line(network, age_lines, other) == line }
+    built.age_line(fact) is some(line) and any facts in conflicts {
+      any other in facts { built.age_line(other) == line }
     }
   }
 
@@ -136,90 +131,76 @@ fn suspect_ages(network: Network, age_lines: [Size], conflicts: [List<Fact>]) ->
   for facts in conflicts {
     invariant every line in cited {
       any earlier in conflicts {
-        any fact in earlier { age_line(network, age_lines, fact) == line }
+        any fact in earlier { built.age_line(fact) == line }
       }
     }
 
-    lines = facts.filter_map(fact => age_line(network, age_lines, fact))
+    lines = facts.filter_map(fact => built.age_line(fact))
     if lines.is_empty() { panic("what isn't in doubt is compatible without the ages") }
     cited.extend(lines)
   }
 
   var facts = List<Fact>()
-  for at, line in age_lines {
-    if cited.has(line) { facts.push(:gap(network.gaps.size - age_lines.size + at)) }
+  for at in 0..built.network.gaps.size {
+    if built.age_line(:gap(at)) is some(line) and cited.has(line) { facts.push(:gap(at)) }
   }
 
   facts
 }
 
 // A date is trusted more than an age, so the ages are added only once the dates are settled.
-fn check_dates_then_ages(network: Network, age_lines: [Size]) -> Doubts {
-  require age_lines.size <= network.gaps.size
-  claim are_minimal(network, result.conflicts)
+fn check_dates_then_ages(built: Chronology) -> Doubts {
+  claim are_minimal(built.network, result.conflicts)
   claim if result.conflicts.is_empty() {
-    any timeline: Timeline { network.allows(timeline) }
+    any timeline: Timeline { built.network.allows(timeline) }
   }
 
-  claim are_cited(result.facts, result.conflicts, network, age_lines)
-  claim result.only_add_ages_to(
-    check_dates(network.without_last_gaps(age_lines.size)),
-    network,
-    age_lines,
-  )
+  claim are_cited(result.facts, result.conflicts, built)
+  claim result.only_add_ages_to(check_dates(built.without_ages()), built)
 
   claim every timeline: Timeline {
-    if network.without_last_gaps(age_lines.size).allows(timeline) {
-      result.only_add_ages_to(Doubts {}, network, age_lines)
-    }
+    if built.without_ages().allows(timeline) { result.only_add_ages_to(Doubts {}, built) }
   }
 
-  if age_lines.is_empty() { return check_dates(network) }
-  var doubts = check_dates(network.without_last_gaps(age_lines.size)), may_have_loops = true
+  if not built.has_ages() { return check_dates(built.network) }
+  var doubts = check_dates(built.without_ages()), may_have_loops = true
   loop {
-    invariant are_minimal(network, doubts.conflicts)
+    invariant are_minimal(built.network, doubts.conflicts)
 
-    found = find_conflicts(network, doubts.facts, edit may_have_loops)
+    found = find_conflicts(built.network, doubts.facts, edit may_have_loops)
     if found.is_empty() { return doubts }
-    doubts.facts.extend(suspect_ages(network, age_lines, found))
+    doubts.facts.extend(suspect_ages(built, found))
     doubts.conflicts.append(found)
   }
 }
 
-// The network's last gaps are those that ages make, and `age_lines` has the line of each.
-pub fn solve(network: Network, age_lines: [Size] = []) -> Solution {
-  require age_lines.size <= network.gaps.size
+pub fn solve(built: Chronology) -> Solution {
   claim every facts in result.doubts.conflicts {
-    network.really_conflict(facts) and network.are_all_needed(facts)
+    built.network.really_conflict(facts) and built.network.are_all_needed(facts)
   }
 
   // What could be true is never called impossible, and what's impossible never passes.
-  claim result.doubts.conflicts.is_empty() == any timeline: Timeline { network.allows(timeline) }
+  claim result.doubts.conflicts.is_empty()
+    == any timeline: Timeline { built.network.allows(timeline) }
 
   // Narrowing loses no possible day, and only cited facts are left out of it.
   claim every timeline: Timeline {
-    if network.allows_except(result.doubts.facts, timeline) {
+    if built.network.allows_except(result.doubts.facts, timeline) {
       are_within(result.spans, timeline.days)
     }
   }
 
-  claim are_cited(result.doubts.facts, result.doubts.conflicts, network, age_lines)
+  claim are_cited(result.doubts.facts, result.doubts.conflicts, built)
 
   // Ages never put a date in doubt, or hide a conflict that the network has without them.
-  claim result.doubts.only_add_ages_to(
-    check_dates(network.without_last_gaps(age_lines.size)),
-    network,
-    age_lines,
-  )
+  claim result.doubts.only_add_ages_to(check_dates(built.without_ages()), built)
 
   // If the rest could be true, ages that are wrong put nothing but ages in doubt.
   claim every timeline: Timeline {
-    if network.without_last_gaps(age_lines.size).allows(timeline) {
-      result.doubts.blame_only_ages(network, age_lines)
-    }
+    if built.without_ages().allows(timeline) { result.doubts.blame_only_ages(built) }
   }
 
-  doubts = check_dates_then_ages(network, age_lines)
-  spans = narrow(without(network, doubts.facts))
+  doubts = check_dates_then_ages(built)
+  spans = narrow(without(built.network, doubts.facts))
   Solution { doubts, spans }
 }

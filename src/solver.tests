@@ -1,8 +1,16 @@
+import ./chronology { Reason }
 import ./model { Entry, all_facts, exact_spans, expect_minimal_conflict, network_of }
+
+// The network's last gaps come from the AGE lines that are given, one from each.
+fn solve_network(network: Network, age_lines: [Size] = []) -> Solution {
+  others = List.filled(network.gaps.size - age_lines.size, Reason { rule: :in_order, line: 0 })
+  ages = age_lines.map(line => Reason { rule: :stated_age(0), line })
+  solve(Chronology { network, reasons: others + ages })
+}
 
 test "conflicts and spans agree with the model" (entries: List<Entry>) {
   sample = network_of(entries)
-  solution = solve(sample)
+  solution = solve_network(sample)
   facts = all_facts(sample)
   expect solution.doubts.conflicts.is_empty() == (exact_spans(sample, facts) is not none)
   for cited in solution.doubts.conflicts { expect_minimal_conflict(sample, cited) }
@@ -11,12 +19,12 @@ test "conflicts and spans agree with the model" (entries: List<Entry>) {
 }
 
 test "no two conflicts have the same facts" (entries: List<Entry>) {
-  conflicts = solve(network_of(entries)).doubts.conflicts.map(facts => Set.of(facts))
+  conflicts = solve_network(network_of(entries)).doubts.conflicts.map(facts => Set.of(facts))
   for at, facts in conflicts { expect not conflicts[..at].has(facts) }
 }
 
 test "a conflict that another hides is found too" {
-  solution = solve(network_of([
+  solution = solve_network(network_of([
     :after(0, 10),
     :after(1, 8),
     :before(3, 9),
@@ -34,11 +42,11 @@ test "a conflict that another hides is found too" {
 
 test "no date is blamed for a loop" {
   sample = network_of([:between(0, 0, 0), :between(1, 5, 0), :gap(0, 1, 1), :gap(1, 0, 1)])
-  expect solve(sample).doubts.conflicts == [[:gap(0), :gap(1)]]
+  expect solve_network(sample).doubts.conflicts == [[:gap(0), :gap(1)]]
 }
 
 test "an empty network has nothing to say" {
-  expect solve(Network { dates: [], gaps: [] })
+  expect solve_network(Network { dates: [], gaps: [] })
     == Solution { doubts: Doubts { conflicts: [], facts: Set() }, spans: [] }
 }
 
@@ -52,8 +60,8 @@ test "ages add conflicts after the others, and put only their own lines in doubt
   sample = network_of(entries)
   age_lines = drawn_lines.first_items(sample.gaps.size).map(line => Size(line))
   first_age = sample.gaps.size - age_lines.size
-  dated = solve(Network { dates: sample.dates, gaps: sample.gaps[..first_age] })
-  solution = solve(sample, age_lines)
+  dated = solve_network(Network { dates: sample.dates, gaps: sample.gaps[..first_age] })
+  solution = solve_network(sample, age_lines)
   expect solution.doubts.conflicts.first_items(dated.doubts.conflicts.size)
     == dated.doubts.conflicts
 
@@ -76,5 +84,5 @@ test "ages add conflicts after the others, and put only their own lines in doubt
 
 test "no date is blamed for a loop of ages" {
   sample = network_of([:between(0, 0, 0), :between(1, 5, 0), :gap(0, 1, 6), :gap(1, 0, -4)])
-  expect solve(sample, [7, 8]).doubts.conflicts == [[:gap(0), :gap(1)]]
+  expect solve_network(sample, [7, 8]).doubts.conflicts == [[:gap(0), :gap(1)]]
 }

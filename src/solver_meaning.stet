@@ -8,39 +8,32 @@ spec fn are_minimal(network: Network, conflicts: [List<Fact>]) -> Bool {
 }
 
 // Each fact in doubt is cited, or comes from the same AGE line as one that is.
-spec fn are_cited(
-  in_doubt: Set<Fact>,
-  conflicts: [List<Fact>],
-  network: Network,
-  age_lines: [Size],
-) -> Bool {
+spec fn are_cited(in_doubt: Set<Fact>, conflicts: [List<Fact>], built: Chronology) -> Bool {
   every fact in in_doubt {
     any facts in conflicts {
       facts.has(fact)
-        or (age_line(network, age_lines, fact) is some(line)
-          and any other in facts { age_line(network, age_lines, other) == line })
+        or (built.age_line(fact) is some(line)
+          and any other in facts { built.age_line(other) == line })
     }
   }
 }
 
-spec fn cites_an_age(network: Network, age_lines: [Size], facts: [Fact]) -> Bool {
-  any fact in facts { age_line(network, age_lines, fact) is not none }
+spec fn cites_an_age(built: Chronology, facts: [Fact]) -> Bool {
+  any fact in facts { built.age_line(fact) is not none }
 }
 
 // These begin with the conflicts that were found without the ages, and every later one cites an
 // age. Apart from ages, the same facts are in doubt.
-spec fn Doubts.only_add_ages_to(self, dated: Doubts, network: Network, age_lines: [Size]) -> Bool {
+spec fn Doubts.only_add_ages_to(self, dated: Doubts, built: Chronology) -> Bool {
   @conflicts.size >= dated.conflicts.size
     and @conflicts[..dated.conflicts.size] == dated.conflicts
-    and (every facts in @conflicts[dated.conflicts.size..] {
-      cites_an_age(network, age_lines, facts)
-    })
+    and (every facts in @conflicts[dated.conflicts.size..] { cites_an_age(built, facts) })
     and every fact: Fact {
-      age_line(network, age_lines, fact) is not none or @facts.has(fact) == dated.facts.has(fact)
+      built.age_line(fact) is not none or @facts.has(fact) == dated.facts.has(fact)
     }
 }
 
 // Every conflict cites an age, and nothing else is in doubt.
-pub spec fn Doubts.blame_only_ages(self, network: Network, age_lines: [Size]) -> Bool {
-  @only_add_ages_to(Doubts {}, network, age_lines)
+pub spec fn Doubts.blame_only_ages(self, built: Chronology) -> Bool {
+  @only_add_ages_to(Doubts {}, built)
 }
