@@ -8,8 +8,13 @@ spec fn all_fit(gaps: [Gap], days: [Int]) -> Bool {
 
 spec fn Builder.fits(self, timeline: Timeline) -> Bool { all_fit(@gaps, timeline.days) }
 
-spec fn Builder.has_no_ages(self) -> Bool { every reason in @reasons { not reason.is_from_age() } }
-spec fn Builder.has_only_ages(self) -> Bool { every reason in @reasons { reason.is_from_age() } }
+spec fn Builder.has_no_ages(self) -> Bool {
+  every reason in @reasons { not reason.is_from_age() }
+}
+
+spec fn Builder.has_only_ages(self) -> Bool {
+  every reason in @reasons { reason.is_from_age() }
+}
 
 spec fn Builder.may_add(self, gap: Gap, reason: Reason) -> Bool {
   reason.explains(gap, @tree, @limits)

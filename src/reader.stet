@@ -13,47 +13,50 @@ import ./written_date { Unreadable }
 
 part reader_ages
 
-fn why_unreadable(date: Node, style: DateStyle) -> Unreadable? {
-  if date.may_be_cut() { return :cut_short }
-  _ = style.read(date.value()) catch reason { return reason }
-  none
+fn span_of(date: Node, text: Str, style: DateStyle) -> Span {
+  if date.may_be_cut() { fail Unreadable.cut_short }
+  style.read(text)
 }
 
-// Warns of dates anywhere in the record, including those that no rule uses.
-fn warn_of_unreadable_dates(edit tree: Tree, record: Node, style: DateStyle) {
-  for date in record.descendants_tagged("DATE") {
-    reason = why_unreadable(date, style) else continue
-    tree.warn(date.number(), "the date \"{date.value()}\" can't be read: {reason.message}")
+fn read_date(edit tree: Tree, date: Node, style: DateStyle) -> DateLine {
+  claim result.line == date.number() and result.text == date.value()
+  claim result.keeps_every_day(style)
+  claim (result.span is none) == (date.may_be_cut() or (style.read(result.text) fails))
+  claim if not date.may_be_cut() and style.read(result.text) returns span { result.span == span }
+
+  // A date is left unused just when it gets a warning.
+  claim (result.span is none) == (tree.warnings.size > old tree.warnings.size)
+
+  (line, text) = (date.number(), date.value())
+  span: Span? = some(span_of(date, text, style)) catch reason {
+    tree.warn(line, "the date \"{text}\" can't be read: {reason.message}")
+    none
   }
-}
 
-pub fn date_line(line: Size, text: Str, style: DateStyle) -> DateLine {
-  claim result.line == line and result.text == text and result.keeps_every_day(style)
-  claim (result.span is none) == (style.read(text) fails)
-  claim if style.read(text) returns span { result.span == span }
-
-  span: Span? = some(style.read(text)) catch _ { none }  // It has had its warning.
   DateLine { line, text, span }
 }
 
-fn read_date(date: Node, style: DateStyle) -> DateLine {
-  claim result.keeps_every_day(style)
-  claim if date.may_be_cut() { result.span is none }
-
-  // A date is left unused just when it gets a warning.
-  claim (result.span is none) == (why_unreadable(date, style) is not none)
-
-  if date.may_be_cut() {
-    return DateLine { line: date.number(), text: date.value(), span: none }
-  }
-
-  date_line(date.number(), date.value(), style)
+spec fn each_keeps_every_day(dates: [DateLine], style: DateStyle) -> Bool {
+  every date in dates { date.keeps_every_day(style) }
 }
 
-fn read_dates(event: Node, style: DateStyle) -> List<DateLine> {
-  claim every date in result { date.keeps_every_day(style) }
+// Reads the dates anywhere in the record, in the file's order. Even one that no rule uses gets its
+// warning.
+fn read_dates(edit tree: Tree, record: Node, style: DateStyle) -> List<DateLine> {
+  claim each_keeps_every_day(result, style)
 
-  event.tagged("DATE").map(date => read_date(date, style))
+  var dates = List<DateLine>()
+  for date in record.descendants_tagged("DATE") { dates.push(read_date(edit tree, date, style)) }
+  dates
+}
+
+// Picks an event's own dates out of all those in its record.
+fn dates_of(event: Node, all_dates: [DateLine]) -> List<DateLine> {
+  claim every date in result { all_dates.has(date) }
+
+  event.tagged("DATE").map(node => {
+    all_dates[all_dates.partition_point(date => date.line < node.number())]
+  })
 }
 
 fn event_kind(node: Node) -> Kind? {
@@ -82,8 +85,12 @@ fn person_label(record: Node) -> Text {
   if words.is_empty() { record_label(record) } else { "{words} ({record_label(record)})" }
 }
 
-fn add_person(edit tree: Tree, record: Node, style: DateStyle) {
-  claim if keep_every_day(old tree.events, style) { keep_every_day(tree.events, style) }
+fn add_person(edit tree: Tree, record: Node, all_dates: [DateLine]) {
+  claim every style: DateStyle {
+    if keep_every_day(old tree.events, style) and each_keeps_every_day(all_dates, style) {
+      keep_every_day(tree.events, style)
+    }
+  }
 
   owner = Owner.person(tree.people.size)
   birth = add_event(edit tree, Event { kind: :birth, owner, line: record.number(), dates: [] })
@@ -91,7 +98,7 @@ fn add_person(edit tree: Tree, record: Node, style: DateStyle) {
   var events: List<Size> = [birth, death]
   for node in record.children() {
     kind = event_kind(node) else continue
-    dates = read_dates(node, style)
+    dates = dates_of(node, all_dates)
     match kind.timing {
       :birth => tree.events[birth].dates.append(dates)
       :death => tree.events[death].dates.append(dates)
@@ -106,15 +113,19 @@ fn add_person(edit tree: Tree, record: Node, style: DateStyle) {
   tree.people.push(Person { label: person_label(record), birth, death, events })
 }
 
-fn add_family(edit tree: Tree, record: Node, style: DateStyle) {
-  claim if keep_every_day(old tree.events, style) { keep_every_day(tree.events, style) }
+fn add_family(edit tree: Tree, record: Node, all_dates: [DateLine]) {
+  claim every style: DateStyle {
+    if keep_every_day(old tree.events, style) and each_keeps_every_day(all_dates, style) {
+      keep_every_day(tree.events, style)
+    }
+  }
 
   owner = Owner.family(tree.families.size)
   var events = List<Size>()
   for node in record.children() {
     kind = event_kind(node) else continue
     if kind.timing is not (:marriage | :divorce) { continue }
-    dates = read_dates(node, style)
+    dates = dates_of(node, all_dates)
     events.push(add_event(edit tree, Event { kind, owner, line: node.number(), dates }))
   }
 
@@ -131,16 +142,16 @@ fn add_record(
   claim if are_childless(old tree.families) { are_childless(tree.families) }
   claim if keep_every_day(old tree.events, style) { keep_every_day(tree.events, style) }
 
-  warn_of_unreadable_dates(edit tree, record, style)
+  dates = read_dates(edit tree, record, style)
   var owner: Owner? = none
   if record.tag() == "INDI" {
     owner = :person(tree.people.size)
     links.add_person(record)
-    add_person(edit tree, record, style)
+    add_person(edit tree, record, dates)
   } else if record.tag() == "FAM" {
     owner = :family(tree.families.size)
     links.add_family(record, tree.families.size)
-    add_family(edit tree, record, style)
+    add_family(edit tree, record, dates)
   }
 
   find_ages(edit tree, record, owner)

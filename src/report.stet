@@ -12,7 +12,7 @@ import ./reader
 import ./solver { Solution, solve }
 import ./span { Span }
 import ./tally { most_cited }
-import ./tree { Event, Owner, Tree, have_no_rival_parents }
+import ./tree { DateLine, Event, Owner, Tree, have_no_rival_parents }
 
 pub type Report {
   pub readonly tree: Tree,
@@ -102,10 +102,12 @@ fn Report.old_style_span(self, at: Size) -> Span {
   until = max(@style.old_style_until else last_julian_year, last_julian_year)
   style = DateStyle { ..@style, old_style_until: until }
   event = @tree.events[at]
-  Event {
-    ..event,
-    dates: event.dates.map(date => reader.date_line(date.line, date.text, style)),
-  }.span()
+  dates = event.dates.map(date => {
+    span = style.read(date.text) catch _ { panic("the Old Style only adds readings") }
+    DateLine { ..date, span }
+  })
+
+  Event { ..event, dates }.span()
 }
 
 // Whether a conflict would go away if its dates had been copied unmarked from an old register.
