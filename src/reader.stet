@@ -174,13 +174,14 @@ pub fn read(bytes: [u8], style: DateStyle) -> Tree {
   var last_line: Size = 0, has_trailer = false
   gedcom.each_record(gedcom.decode(bytes), record => {
     match record {
-      :damaged(first, bad_line) => leave_out(edit tree, edit links, first, bad_line)
-      :whole(node) => ages.append(add_record(edit tree, edit links, node, style))
-    }
-
-    (last_line, has_trailer) = match record {
-      :damaged(first, _) => (first.number(), false)
-      :whole(node) => (node.number(), node.tag() == "TRLR")
+      :damaged(first, bad_line) => {
+        leave_out(edit tree, edit links, first, bad_line)
+        (last_line, has_trailer) = (first.number(), false)
+      }
+      :whole(node) => {
+        ages.append(add_record(edit tree, edit links, node, style))
+        (last_line, has_trailer) = (node.number(), node.tag() == "TRLR")
+      }
     }
   })
 

@@ -8,7 +8,8 @@ data Place { subject: Subject, event: Size }
 // `place` is none if no rule uses an age where this one is written.
 data FoundAge { line: Size, text: Text, age: Age, place: Place? }
 
-// Finds the event that was made from a line, which can't be a birth or a death.
+// Returns the owner's events by their lines. A birth and a death have the line of the whole record,
+// so the line of a BIRT or a DEAT finds neither.
 fn events_by_line(tree: Tree, owner: Owner) -> Map<Size, Size> {
   Map.of(tree.events_of(owner), event => (tree.events[event].line, event))
 }
