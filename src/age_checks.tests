@@ -206,7 +206,7 @@ fn cites_an_age(transcript: Transcript, contradiction: Contradiction) -> Bool {
 }
 
 test "ages only add contradictions, and put no date in doubt" (seed: u64, families: FamilyCount) {
-  (transcript, limits) = mistaken_transcript(seed, families, :misstated)
+  (transcript, limits) = mistaken_transcript(seed, families, :mistaken)
   lines = transcript.lines.map(line => line.replace(" AGE ", " NOTE "))
   ageless = print(report_of(Transcript { ..transcript, lines }, limits))
   printed = print(report_of(transcript, limits))
@@ -224,7 +224,7 @@ test "ages only add contradictions, and put no date in doubt" (seed: u64, famili
 }
 
 test "the table uses all that the file says, but for the AGE lines that are cited" (seed: u64) {
-  (transcript, limits) = mistaken_transcript(seed, 2, :misstated)
+  (transcript, limits) = mistaken_transcript(seed, 2, :mistaken)
   printed = print(report_of(transcript, limits))
   var lines = copy transcript.lines
   for fact in printed.contradictions.flat_map(each => each.facts) {
@@ -236,7 +236,7 @@ test "the table uses all that the file says, but for the AGE lines that are cite
 }
 
 test "the histories have every form of age, and their mistakes add every kind of contradiction" {
-  drawn = List.filled_by(60, seed => mistaken_transcript(u64(seed), 4, :misstated))
+  drawn = List.filled_by(60, seed => mistaken_transcript(u64(seed), 4, :mistaken))
   files = drawn.map(((transcript, _)) => transcript.file()).join("")
   for words in ["CHILD", "Infant", "STILLBORN", "AGE <", "AGE >", "w\n", "D\n", "2 WIFE\n3 AGE"] {
     expect files.contains(words)

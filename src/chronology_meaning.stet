@@ -2,10 +2,10 @@
 part of chronology
 
 // People count an age by their birthdays. The program turns it into days, with two weeks to spare.
-type Ages = by_birthdays | in_days
+type Counting = by_birthdays | in_days
 
 // Asks whether a tree's events could have happened on these days.
-spec data Judge { tree: Tree, limits: Limits, ages: Ages, days: List<Int> }
+spec data Judge { tree: Tree, limits: Limits, counting: Counting, days: List<Int> }
 
 spec fn day_of(event: Size, days: [Int]) -> Int { days.get(event) else 0 }
 
@@ -15,14 +15,14 @@ spec fn Judge.died(self, person: Size) -> Int { @day(@tree.people.get(person)?.d
 spec fn Judge.timing(self, event: Size) -> Timing? { @tree.events.get(event)?.kind.timing }
 
 spec fn Judge.is_at_least(self, age: Years, born: Int, day: Int) -> Bool {
-  match @ages {
+  match @counting {
     :by_birthdays => could_be_at_least(age, born, day)
     :in_days => day - born >= fewest_days_at_age(age)
   }
 }
 
 spec fn Judge.is_at_most(self, age: Years, born: Int, day: Int) -> Bool {
-  match @ages {
+  match @counting {
     :by_birthdays => could_be_at_most(age, born, day)
     :in_days => day - born <= most_days_at_age(age)
   }
@@ -99,7 +99,7 @@ spec fn is_taken_as_prompt(tree: Tree, stated: AgeLine) -> Bool {
 spec fn Judge.allows_age(self, stated: AgeLine) -> Bool {
   opaque
   (born, day) = (@born(stated.person), @day(event_of_age(@tree, stated)))
-  is_that_age = match @ages {
+  is_that_age = match @counting {
     :by_birthdays => stated.age.could_be(born, day)
     :in_days => stated.age.allows(@limits.age_slack, day - born)
   }
@@ -117,7 +117,7 @@ spec fn Judge.allows_ages(self) -> Bool {
 pub spec fn is_plausible(tree: Tree, limits: Limits, timeline: Timeline) -> Bool {
   opaque
   tree.allows_dates(timeline.days)
-    and Judge { tree, limits, ages: :in_days, days: timeline.days }.allows_all()
+    and Judge { tree, limits, counting: :in_days, days: timeline.days }.allows_all()
 }
 
 // What could really have happened: each date means what it says, and ages go by birthdays.
@@ -129,19 +129,19 @@ pub spec fn could_be_true(
 ) -> Bool {
   opaque
   tree.is_true_of(timeline.days, style)
-    and Judge { tree, limits, ages: :by_birthdays, days: timeline.days }.allows_all()
+    and Judge { tree, limits, counting: :by_birthdays, days: timeline.days }.allows_all()
 }
 
 // Each age that's used fits, once it's turned into days and given its slack.
 pub spec fn has_plausible_ages(tree: Tree, limits: Limits, timeline: Timeline) -> Bool {
   opaque
-  Judge { tree, limits, ages: :in_days, days: timeline.days }.allows_ages()
+  Judge { tree, limits, counting: :in_days, days: timeline.days }.allows_ages()
 }
 
 // Each age that's used is true by the calendar, and any burial that's taken to be prompt was.
 pub spec fn has_true_ages(tree: Tree, limits: Limits, timeline: Timeline) -> Bool {
   opaque
-  Judge { tree, limits, ages: :by_birthdays, days: timeline.days }.allows_ages()
+  Judge { tree, limits, counting: :by_birthdays, days: timeline.days }.allows_ages()
 }
 
 spec fn is_birth_of(tree: Tree, person: Size, event: Size) -> Bool {

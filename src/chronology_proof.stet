@@ -23,7 +23,7 @@ spec fn Builder.may_add(self, gap: Gap, reason: Reason) -> Bool {
 spec fn Judge.days_from(self, first: Size, second: Size) -> Int { @day(second) - @day(first) }
 
 spec fn Builder.judge(self, timeline: Timeline) -> Judge {
-  Judge { tree: @tree, limits: @limits, ages: :in_days, days: timeline.days }
+  Judge { tree: @tree, limits: @limits, counting: :in_days, days: timeline.days }
 }
 
 pub proof fn what_could_be_true_is_plausible(
@@ -36,8 +36,8 @@ pub proof fn what_could_be_true_is_plausible(
   claim is_plausible(tree, limits, timeline)
 
   true_days_are_allowed(tree, timeline.days, style)
-  strict = Judge { tree, limits, ages: :by_birthdays, days: timeline.days }
-  loose = Judge { ..strict, ages: :in_days }
+  strict = Judge { tree, limits, counting: :by_birthdays, days: timeline.days }
+  loose = Judge { ..strict, counting: :in_days }
   prove every person in tree.people { loose.allows_life(person) }
   prove every family in tree.families {
     every partner in family.partners {
@@ -56,7 +56,7 @@ pub proof fn true_ages_are_plausible(tree: Tree, limits: Limits, timeline: Timel
   require has_true_ages(tree, limits, timeline)
   claim has_plausible_ages(tree, limits, timeline)
 
-  loose = Judge { tree, limits, ages: :in_days, days: timeline.days }
+  loose = Judge { tree, limits, counting: :in_days, days: timeline.days }
   prove every stated in tree.ages { loose.allows_age(stated) } by {
     (born, day) = (loose.born(stated.person), loose.day(event_of_age(tree, stated)))
     a_true_age_is_allowed(stated.age, limits.age_slack, born, day)

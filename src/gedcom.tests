@@ -4,7 +4,7 @@ import ./report { Report }
 import ./scribe { slack_years }
 import ./slack { Slack }
 import ./tangle { draw_tangle, file_of_tangle }
-import ./transcript { Ages }
+import ./transcript { Informant }
 import ./trials { FamilyCount, mistaken_transcript, print_file }
 
 // Describes each record by its tag and its children's.
@@ -82,7 +82,7 @@ test "the report is the same whichever ending the lines have" (seed: u64, famili
 }
 
 test "the case of a file's letters changes none of its facts" (seed: u64, families: FamilyCount) {
-  (transcript, limits) = mistaken_transcript(seed, families, each(Ages.left_out, :misstated))
+  (transcript, limits) = mistaken_transcript(seed, families, each(Informant.silent, :mistaken))
   style = DateStyle { about: Slack.of_years(slack_years) }
   for file in [transcript.file(), file_of_tangle(draw_tangle(seed))] {
     lower = Report.of(file.lower_ascii(), style, limits)

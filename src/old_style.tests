@@ -7,7 +7,7 @@ import ./model { exact_spans }
 import ./report { Report }
 import ./samples { file_of }
 import ./slack { no_slack }
-import ./transcript { Ages }
+import ./transcript { Informant }
 import ./trials { FamilyCount, mistaken_transcript, print, report_until }
 
 fn old_style(value: Str, until: Int = 1752) -> Text {
@@ -94,7 +94,7 @@ test "the Old Style hint appears just when the option would remove the contradic
   families: FamilyCount,
   until: YearOfChange?,
 ) {
-  (transcript, limits) = mistaken_transcript(seed, families, each(Ages.left_out, :misstated))
+  (transcript, limits) = mistaken_transcript(seed, families, each(Informant.silent, :mistaken))
   checked = report_until(transcript, limits, until.map(year => Int(year)))
   again = report_until(transcript, limits, max(until else 0, 1923))
   for at, contradiction in print(checked).contradictions {

@@ -5,7 +5,7 @@ import ./scribe { slack_years }
 import ./slack { Slack, no_slack }
 import ./statements { read_back, statements_of }
 import ./tangle { draw_tangle, file_of_tangle }
-import ./transcript { Ages }
+import ./transcript { Informant }
 import ./tree { Kind }
 import ./trials {
   FamilyCount, mistaken_transcript, print, print_file, report_of, report_until, row_of,
@@ -16,7 +16,7 @@ test "a true history is never impossible, and no true day is narrowed away" (
   seed: u64,
   families: FamilyCount,
 ) {
-  transcript = true_transcript(seed, families, each(Ages.left_out, :truthful))
+  transcript = true_transcript(seed, families, each(Informant.silent, :truthful))
   printed =
     print(report_of(transcript, Limits { ..transcript.history.limits(), age_slack: no_slack }))
   expect printed.contradictions == []
@@ -48,7 +48,7 @@ test "an explanation's sentences, read back with their lines, are a minimal conf
   families: FamilyCount,
 ) {
   (transcript, limits) =
-    mistaken_transcript(seed, min(families, 3), each(Ages.left_out, :misstated))
+    mistaken_transcript(seed, min(families, 3), each(Informant.silent, :mistaken))
   statements = statements_of(transcript, limits)
   for contradiction in print(report_of(transcript, limits)).contradictions {
     (network, said) = read_back(transcript, statements, contradiction.facts)
@@ -63,7 +63,7 @@ test "every rule that applies is a fact, with its own sentence and line, and the
   seed: u64,
   families: FamilyCount,
 ) {
-  (transcript, limits) = mistaken_transcript(seed, families, each(Ages.left_out, :misstated))
+  (transcript, limits) = mistaken_transcript(seed, families, each(Informant.silent, :mistaken))
   checked = report_of(transcript, limits)
   cited = List.filled_by(checked.built.network.gaps.size, at => {
     citation = cite(checked.tree, limits, checked.built, :gap(at))

@@ -6,14 +6,15 @@ import ./scribe { WrittenAge, one_of }
 // `line` is that of the event's tag. It has a DATE line for each opinion, and may have none.
 pub data Entry { owner: Text, tag: Text, day: Int, line: Size, date_lines: List<Size> }
 
-pub type Ages = left_out | truthful | misstated
+// Whoever told the record-keepers how old people were.
+pub type Informant = silent | truthful | mistaken
 
 // An AGE line that should be used, and the position of the entry that it's written under.
 pub data AgeEntry { line: Size, person: Size, entry: Size, age: WrittenAge }
 
 pub data Transcript {
   history: History,
-  manner: Ages = :left_out,
+  informant: Informant = :silent,
   lines: List<Text> = [],
   entries: List<Entry> = [],
   ages: List<AgeEntry> = [],
@@ -52,7 +53,7 @@ fn Transcript.add(edit self, lines: Str) -> Size {
 
 fn Transcript.add_event(edit self, edit rng: Rng, owner: Str, happening: Happening) {
   // An age at a burial says most where the death has no date.
-  undated_share = if happening.tag == "DEAT" and @manner is not :left_out { 0.5 } else { 0.2 }
+  undated_share = if happening.tag == "DEAT" and @informant is not :silent { 0.5 } else { 0.2 }
   var days: List<Int> = if rng.chance(undated_share) { [] } else { [happening.day] }
   if happening.tag is "BIRT" | "DEAT" and not days.is_empty() and rng.chance(0.15) {
     rival = happening.day + one_of(edit rng, [-1, 1]) * rng.between(2500, 20_000)
@@ -72,12 +73,12 @@ fn Transcript.add_event(edit self, edit rng: Rng, owner: Str, happening: Happeni
 
 // May add someone's age to the last entry. In a true file, only a prompt burial gives one.
 fn Transcript.add_age(edit self, edit rng: Rng, at: Size) {
-  if @manner is :left_out or rng.chance(0.4) { return }
+  if @informant is :silent or rng.chance(0.4) { return }
   (person, entry) = (@history.people[at], @entries[@entries.size - 1])
   is_late = entry.tag is "BURI" | "CREM" and entry.day > person.died + 365
-  if is_late and @manner is :truthful { return }
+  if is_late and @informant is :truthful { return }
   var day = if entry.tag is "BURI" | "CREM" | "PROB" { person.died } else { entry.day }
-  if @manner is :misstated { day += slip(edit rng) }
+  if @informant is :mistaken { day += slip(edit rng) }
   age = @history.scribe.write_age(edit rng, person.born, max(day, person.born))
   line = if entry.tag is "MARR" | "DIV" {
     1 + @add("2 {if person.is_woman { "WIFE" } else { "HUSB" }}|3 AGE {age.text}")
@@ -168,8 +169,12 @@ fn Transcript.add_family(edit self, edit rng: Rng, at: Size, children: [Text]) {
   }
 }
 
-pub fn Transcript.of(edit rng: Rng, history: History, manner: Ages = :left_out) -> Transcript {
-  var transcript = Transcript { history, manner }
+pub fn Transcript.of(
+  edit rng: Rng,
+  history: History,
+  informant: Informant = :silent,
+) -> Transcript {
+  var transcript = Transcript { history, informant }
   var children = List.filled(history.families.size, List<Text>())
   _ = transcript.add("0 HEAD")
   for at in 0..history.people.size { transcript.add_person(edit rng, at, edit children) }

@@ -8,27 +8,31 @@ import ./report { Report }
 import ./samples { exact_style }
 import ./scribe { slack_years }
 import ./slack { Slack }
-import ./transcript { Ages, Entry, Transcript, noun_of }
+import ./transcript { Entry, Informant, Transcript, noun_of }
 
 pub type FamilyCount = Int where 1 <= it <= 6
 
-pub fn true_transcript(seed: u64, families: FamilyCount, ages: Ages = :left_out) -> Transcript {
+pub fn true_transcript(
+  seed: u64,
+  families: FamilyCount,
+  informant: Informant = :silent,
+) -> Transcript {
   var rng = random.new(seed)
   history = History.draw(edit rng, families)
-  Transcript.of(edit rng, history, ages)
+  Transcript.of(edit rng, history, informant)
 }
 
 // The limits are the tightest that the history met before its mistakes were put in.
 pub fn mistaken_transcript(
   seed: u64,
   families: FamilyCount,
-  ages: Ages = :left_out,
+  informant: Informant = :silent,
 ) -> (Transcript, Limits) {
   var rng = random.new(seed)
   var history = History.draw(edit rng, families)
   limits = history.limits()
   history.garble(edit rng)
-  (Transcript.of(edit rng, history, ages), limits)
+  (Transcript.of(edit rng, history, informant), limits)
 }
 
 pub fn report_of(transcript: Transcript, limits: Limits) -> Report {
