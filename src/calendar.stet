@@ -115,7 +115,10 @@ pub fn fewest_days_at_age(age: Years) -> Int {
 
   claim 400 * result >= 146_097 * age - 400 * 17  // It's at most 17 days short of average years.
 
-  max(365 * age + age / 4 - age / 100 + age / 400 - calendar_shift - 2, 0)
+  // A life may have one leap day fewer than this, if it takes in a year such as 1900. That's one
+  // of the 2 days that are taken off, and the other is to spare.
+  leap_days = age / 4 - age / 100 + age / 400
+  max(365 * age + leap_days - calendar_shift - 2, 0)
 }
 
 // No one who has lived more days is still this age.
@@ -128,7 +131,10 @@ pub fn most_days_at_age(age: Years) -> Int {
 
   claim 4 * result <= 1461 * (age + 1) + 4 * 14  // It's at most 14 days past the next birthday.
 
-  365 * (age + 1) + age / 4 + 1 + calendar_shift
+  // The 1 rounds up, since the years until the next birthday may begin with a leap day. The
+  // birthday itself is counted too, which leaves a day to spare.
+  leap_days = age / 4 + 1
+  365 * (age + 1) + leap_days + calendar_shift
 }
 
 // The age that someone would give, by comparing the two dates as they're written.
