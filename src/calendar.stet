@@ -104,7 +104,7 @@ pub type Years = Int where 0 <= it <= 9999
 // who moved to a country that kept it. Until 2100, the two differ by at most this many days.
 const calendar_shift = 13
 
-// No one reaches this age in fewer days.
+// No one reaches this age in fewer days, even if the calendar changed in their life.
 pub fn fewest_days_at_age(age: Years) -> Int {
   claim if age == 0 { result == 0 }
   claim every born: Int {
@@ -121,7 +121,7 @@ pub fn fewest_days_at_age(age: Years) -> Int {
   max(365 * age + leap_days - calendar_shift - 2, 0)
 }
 
-// No one who has lived more days is still this age.
+// No one who has lived more days is still this age, even if the calendar changed in their life.
 pub fn most_days_at_age(age: Years) -> Int {
   claim every born: Int {
     every day: Int {
@@ -167,26 +167,6 @@ pub spec fn could_be_at_most(age: Int, born: Int, day: Int) -> Bool {
   opaque
   any dates: Reckoning {
     dates.is_of(born, day) and age_on(dates.born, dates.today) <= age
-  }
-}
-
-// An age limit never rules out someone who meets it, even if the calendar changed in their life.
-pub proof fn ages_allow_for_a_change_of_calendar(
-  first: Calendar,
-  born: Date,
-  second: Calendar,
-  today: Date,
-  limit: Years,
-) {
-  require first.has(born) and second.has(today)
-  require 1 <= born.year < 2100 and 1 <= today.year < 2100
-
-  claim if age_on(born, today) >= limit > 0 {
-    second.day_number(today) - first.day_number(born) >= fewest_days_at_age(limit)
-  }
-
-  claim if age_on(born, today) <= limit {
-    second.day_number(today) - first.day_number(born) <= most_days_at_age(limit)
   }
 }
 

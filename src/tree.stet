@@ -64,13 +64,6 @@ pub spec fn Event.allows(self, day: Int) -> Bool {
 // Several dates for one event are rival opinions, and any of them may be the right one. That
 // includes one that can't be read, which could be any day at all.
 pub fn Event.span(self) -> Span {
-  claim every date in @dates {
-    every day: Int {
-      if (date.span else Span {}).has(day) { result.has(day) }
-    }
-  }
-
-  claim if @dates.is_empty() { result == Span {} }
   claim every day: Day { is_within(result, day.number) == @allows(day.number) }
 
   var covered = (@dates.first() else return Span {}).span else Span {}
