@@ -24,31 +24,44 @@ pub fn Key.of_famc(link: Node) -> Key {
 
 // An id that several records share leads to none of them.
 pub type Target = record(Size) | damaged | several
-pub type Ids { targets: Map<Key, Target> }
 
-pub fn Ids.new() -> Ids { Ids { targets: Map() } }
+// Two maps are quicker than one by Key, since nearly every key is just an id.
+pub type Ids { by_id: Map<Text, Target>, by_line: Map<Size, Target> }
+
+pub fn Ids.new() -> Ids { Ids { by_id: Map(), by_line: Map() } }
 
 pub fn Ids.add(edit self, record: Node, target: Target) {
-  key = Key.of_record(record)
-  @targets[key] = if @targets.has(key) { :several } else { target }
+  if record.id() is some(id) {
+    if @by_id.put(id, target) is not none { @by_id[id] = :several }
+  } else {
+    @by_line[record.number()] = target
+  }
+}
+
+fn Ids.target(self, key: Key) -> Target? {
+  if key.line is some(line) { @by_line.get(line) } else { @by_id.get(key.id) }
 }
 
 // Returns the record's position in the tree.
 pub fn Ids.find(self, key: Key) -> Size? {
-  if @targets.get(key) is some(:record(position)) { position } else { none }
+  if @target(key) is some(:record(position)) { position } else { none }
 }
 
-pub fn Ids.find_or_warn(self, key: Key, line: Size, edit tree: Tree) -> Size? {
-  problem = match @targets.get(key) {
-    some(:record(position)) => return position
+// Call this for a pointer that `find` can't follow.
+pub fn Ids.warn_of_broken(self, key: Key, line: Size, edit tree: Tree) {
+  if key.id == void { return }
+  problem = match @target(key) {
+    some(:record(_)) => panic("the pointer is broken")
     some(:damaged) => "a record that's left out"
     some(:several) => "more than one record"
     none => "no record of the right kind"
   }
 
-  if key.id != void {
-    tree.warn(line, "\"{key.id}\" points to {problem}, so this link isn't used")
-  }
+  tree.warn(line, "\"{key.id}\" points to {problem}, so this link isn't used")
+}
 
-  none
+pub fn Ids.find_or_warn(self, key: Key, line: Size, edit tree: Tree) -> Size? {
+  position = @find(key)
+  if position is none { @warn_of_broken(key, line, edit tree) }
+  position
 }

@@ -111,13 +111,23 @@ fn Links.add_partner(self, link: PartnerLink, edit tree: Tree) {
   }
 }
 
+// A FAMS alone doesn't make a partner, so one that its family doesn't confirm gets a warning.
+fn Links.warn_of_unused_fams(self, person: Size, edit tree: Tree) {
+  for (key, line) in @people[person].partner_in {
+    family = @family_ids.find_or_warn(key, line, edit tree) else continue
+    if not tree.families[family].partners.any(partner => partner.person == person) {
+      tree.warn(line, "{key.id} doesn't have this person as HUSB or WIFE, so this link isn't used")
+    }
+  }
+}
+
 // Gives each family its partners, and each partner the children who were born to them.
 pub fn Links.resolve(edit self, edit tree: Tree) {
   proved require are_childless(tree.families)
   claim have_no_rival_parents(tree.families)
 
   for link in @partners { @add_partner(link, edit tree) }
-  for link in @children {
+  for link in replace(edit @children, []) {
     person = @person_ids.find_or_warn(link.person, link.membership.line, edit tree) else continue
     @people[person].join(link.membership)
   }
@@ -128,16 +138,7 @@ pub fn Links.resolve(edit self, edit tree: Tree) {
       child < person or not is_parent(tree.families, parent, role, child)
     }
 
-    for (key, line) in links.partner_in {
-      family = @family_ids.find_or_warn(key, line, edit tree) else continue
-      if not tree.families[family].partners.any(partner => partner.person == person) {
-        tree.warn(
-          line,
-          "{key.id} doesn't have this person as HUSB or WIFE, so this link isn't used",
-        )
-      }
-    }
-
+    @warn_of_unused_fams(person, edit tree)
     homes = links.child_in.map(link => {
       Home { family: @family_ids.find(link.family), line: link.line, pedigrees: link.pedigrees }
     })
@@ -145,8 +146,10 @@ pub fn Links.resolve(edit self, edit tree: Tree) {
     add_parents(edit tree, person, homes, links.is_adopted_by_unknown)
 
     // A link that's broken still counted as a home. Its warning follows any about the parents.
-    for link in links.child_in {
-      _ = @family_ids.find_or_warn(link.family, link.line, edit tree)
+    for at, link in links.child_in {
+      if homes[at].family is none {
+        @family_ids.warn_of_broken(link.family, link.line, edit tree)
+      }
     }
   }
 }

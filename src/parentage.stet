@@ -40,22 +40,23 @@ fn Home.candidates(self, families: [Family]) -> List<Candidate> {
   })
 }
 
+fn Home.pedigree(self) -> Pedigree { @pedigrees.on(:both) }
+
 // A stepfamily is any family in which something is ruled out.
-fn Home.is_stepfamily(self) -> Bool { @pedigrees.on(:both) is :not_by_birth }
+fn Home.is_stepfamily(self) -> Bool { @pedigree() is :not_by_birth }
 
 // `absent` means that the child has only stepfamilies, if it has any. `unclear` has the line of the
 // first family that it may have been born into.
 type BirthFamily = absent | known(Home) | unclear(Size)
 
+// One that's stated to be by birth comes before those of which nothing is said.
 fn birth_family(homes: [Home], is_adopted_by_unknown: Bool) -> BirthFamily {
-  stated = homes.filter(home => home.pedigrees.on(:both) is :by_birth)
-  if stated is [only] { return :known(only) }
-  if stated is [first, ..] { return :unclear(first.line) }
-  match homes.filter(home => not home.is_stepfamily()) {
-    [] => :absent
-    [only] if not is_adopted_by_unknown => :known(only)
-    [first, ..] => :unclear(first.line)
-  }
+  is_stated = homes.any(home => home.pedigree() is :by_birth)
+  wanted: Pedigree = if is_stated { :by_birth } else { :unstated }
+  first = homes.first_where(home => home.pedigree() == wanted) else return :absent
+  is_only = homes.count(home => home.pedigree() == wanted) == 1
+  is_clear = is_only and (is_stated or not is_adopted_by_unknown)
+  if is_clear { :known(first) } else { :unclear(first.line) }
 }
 
 // `parents` may still have rivals in it. If it isn't clear whether some others are parents,

@@ -45,9 +45,7 @@ spec fn each_keeps_every_day(dates: [DateLine], style: DateStyle) -> Bool {
 fn read_dates(edit tree: Tree, record: Node, style: DateStyle) -> List<DateLine> {
   claim each_keeps_every_day(result, style)
 
-  var dates = List<DateLine>()
-  for date in record.descendants_tagged("DATE") { dates.push(read_date(edit tree, date, style)) }
-  dates
+  record.descendants_tagged("DATE").map(date => read_date(edit tree, date, style))
 }
 
 // Picks an event's own dates out of all those in its record.
