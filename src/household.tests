@@ -1,5 +1,6 @@
 // Draws the families of two children, with any mix of partners and of lines about pedigree, and
-// works out each child's parents. That's written from NOTES.md, and uses nothing of the program's.
+// works out each child's parents. That's written from README.md and NOTES.md, and uses nothing of
+// the program's.
 import random { Rng }
 import ./samples { file_of }
 import ./scribe { one_of }

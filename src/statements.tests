@@ -1,5 +1,6 @@
 // Everything that a report may say about a made-up file, with its line and what it means. This is
-// written from README.md's rules and the history, and doesn't look at the program's tree or gaps.
+// written from the history and the rules in README.md and NOTES.md, and doesn't look at the
+// program's tree or gaps.
 import ./chronology { Limits }
 import ./network { Fact, Gap, Network }
 import ./printed { Remark, read_span }
