@@ -133,6 +133,7 @@ pub fn Links.resolve(edit self, edit tree: Tree) {
   }
 
   for person, links in @people {
+    // Each child is given its parents once, so no later one can be a rival.
     invariant have_no_rival_parents(tree.families)
     invariant every parent: Size, role: Role, child: Size {
       child < person or not is_parent(tree.families, parent, role, child)

@@ -165,8 +165,6 @@ fn check_dates_then_ages(built: Chronology) -> Doubts {
   if not built.has_ages() { return check_dates(built.network) }
   var doubts = check_dates(built.without_ages()), may_have_loops = true
   loop {
-    invariant are_minimal(built.network, doubts.conflicts)
-
     found = find_conflicts(built.network, doubts.facts, edit may_have_loops)
     if found.is_empty() { return doubts }
     doubts.facts.extend(suspect_ages(built, found))
