@@ -44,10 +44,14 @@ fn without(network: Network, facts: Set<Fact>) -> Network {
 }
 
 // Loops come first, so that no date is blamed for a loop that would be impossible without it.
-fn search_loops_first(network: Network, edit may_have_loops: Bool) -> Findings {
+fn search_loops_first(edit network: Network, edit may_have_loops: Bool) -> Findings {
+  claim network == old network
+
   if may_have_loops {
-    undated = Network { dates: List.filled(network.dates.size, Span {}), gaps: network.gaps }
-    findings = search(undated)
+    // Setting the dates aside saves copying the gaps.
+    dates = replace(edit network.dates, List.filled(network.dates.size, Span {}))
+    findings = search(network)
+    network.dates = dates
     if not findings.conflicts.is_empty() { return findings }
     may_have_loops = false
   }
@@ -75,8 +79,8 @@ fn find_conflicts(
     any timeline: Timeline { network.allows(timeline) }
   }
 
-  rest = without(network, in_doubt)
-  findings = search_loops_first(rest, edit may_have_loops)
+  var rest = without(network, in_doubt)
+  findings = search_loops_first(edit rest, edit may_have_loops)
   if findings.conflicts.is_empty() and not meets_every_fact(rest, findings.days) {
     panic("the search missed a conflict")
   }
